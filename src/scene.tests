@@ -1,0 +1,29 @@
+// Steps that the scenario tests share. A scene runs the real server beside an empty database, on a
+// simulated network, and its clock starts on 2027-03-01 at 09:00 UTC.
+import json
+import server/db { Schema }
+import server/scenarios { Reply, TestClient, as_user }
+import server/test_db
+import ./database
+import ./main
+
+const admin_token: Str = "the-operator's-token-for-tests"
+
+pub fn with_server(scene: fn()) {
+  test_db.run(main.main, database.Migrations.steps, settings: ["ADMIN_TOKEN={admin_token}"], scene)
+}
+
+fn with_token(name: Str, token: Str) -> TestClient {
+  as_user(name).with_header("authorization", "Bearer {token}")
+}
+
+pub fn operator() -> TestClient { with_token("operator", admin_token) }
+
+pub data Collector { id: Int, client: TestClient }
+
+pub fn add_collector(name: Str) -> Collector {
+  body = json.object().put("name", name).put("role", "collector").finish()
+  id = operator().post("/accounts", body).int_at("id")
+  token = operator().post("/accounts/{id}/token", "").text_at("token")
+  Collector { id, client: with_token(name, token) }
+}
