@@ -57,3 +57,11 @@ pub Accounts is row_ids.Table {
 }
 
 pub fn all_accounts(_: Operator) -> sql.Writable<Accounts, sql.Everyone> { Accounts.rows() }
+
+// ## Rates
+
+pub type Rates {}
+Rates is tables.Shared { name = "rate" }
+
+pub fn rates(_: User) -> sql.Rows<Rates> { Rates.rows().read_only() }
+pub fn all_rates(_: Operator) -> sql.Writable<Rates, sql.Everyone> { Rates.rows() }

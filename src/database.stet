@@ -24,5 +24,13 @@ pub Migrations is db.Schema {
         insert into account (name, role) values ('admin', 'operator')
         """,
     ),
+    db.step(
+      "create_rate",
+      """
+        create table rate (
+          day date primary key,
+          lbp_per_usd bigint not null check (lbp_per_usd > 0))
+        """,
+    ),
   ]
 }

@@ -27,3 +27,7 @@ pub fn add_collector(name: Str) -> Collector {
   token = operator().post("/accounts/{id}/token", "").text_at("token")
   Collector { id, client: with_token(name, token) }
 }
+
+pub fn set_rate(day: Str, lbp_per_usd: Int) -> Reply {
+  operator().put("/rates/{day}", json.object().put("lbp_per_usd", lbp_per_usd).finish())
+}

@@ -1,0 +1,29 @@
+// The two currencies. Bills are in dollars, and pounds are converted to them.
+
+pub type Usd = Decimal(2)
+pub type Lbp = Decimal(0)
+
+// What one receipt or one handover may hold. These are far above any real payment.
+pub type Dollars = Usd where 0 <= it <= 1_000_000
+pub type Pounds = Lbp where 0 <= it <= 100_000_000_000
+
+// Pounds to the dollar.
+pub type Rate = Int where 1 <= it <= 100_000_000
+
+pub fn to_dollars(pounds: Pounds, rate: Rate) -> Usd {
+  // It's the nearest cent, and half a cent goes to the household.
+  claim -rate < 2 * (result.units * rate - pounds.units * 100) <= rate
+
+  // Whoever pays a sum's full price in pounds isn't left owing a cent of it.
+  claim every cents: Int {
+    if cents * rate <= pounds.units * 100 { cents <= result.units }
+  }
+
+  Usd.units((pounds.units * 200 + rate) / (2 * rate))
+}
+
+expect to_dollars(895_000, 89_500) == 10
+expect to_dollars(1_000_000, 89_500) == 11.17
+expect to_dollars(500, 100_000) == 0.01
+expect to_dollars(499, 100_000) == 0
+expect to_dollars(100_000_000_000, 1) == 100_000_000_000

@@ -1,0 +1,31 @@
+// Each day's exchange rate, which the operator sets.
+import json { Json }
+import sql { Row }
+import time { Date }
+import server/db { Page, Tx }
+import server/http
+import server/verbs { Verbs }
+import ./access { Operator, User }
+import ./inputs { Paging }
+import ./money { Rate }
+
+pub fn add_routes(edit router: http.Router<Text>) {
+  router.read("GET /rates", list_rates)
+  router.change("PUT /rates/:day", set_rate)
+}
+
+data DailyRate is Json, Row { day: Date, lbp_per_usd: Rate }
+
+fn list_rates(user: User, paging: Paging) -> Page<DailyRate> {
+  db.page<DailyRate>(access.rates(user), "day desc", paging.page())
+}
+
+data NewRate is Json { lbp_per_usd: Rate }
+
+fn set_rate(operator: Operator, edit tx: Tx, day: Date, new: NewRate) -> DailyRate {
+  tx.execute("""
+    insert into {access.all_rates(operator)} (day, lbp_per_usd) values ({day}, {new.lbp_per_usd})
+    on conflict (day) do update set lbp_per_usd = excluded.lbp_per_usd
+    """)
+  DailyRate { day, lbp_per_usd: new.lbp_per_usd }
+}
