@@ -9,6 +9,8 @@ import server/http { MaybeStaff, SignedIn, Staff }
 import server/row_ids { Id }
 import server/tables
 
+type Writable<T> = sql.Writable<T, sql.Everyone>
+
 // ## Callers
 
 // In order of rank, since the library knows a role by its number.
@@ -56,7 +58,7 @@ pub Accounts is row_ids.Table {
   fn column() -> row_ids.Column { Accounts.whole().ids_in("id") }
 }
 
-pub fn all_accounts(_: Operator) -> sql.Writable<Accounts, sql.Everyone> { Accounts.rows() }
+pub fn all_accounts(_: Operator) -> Writable<Accounts> { Accounts.rows() }
 
 // ## Rates
 
@@ -64,4 +66,18 @@ pub type Rates {}
 Rates is tables.Shared { name = "rate" }
 
 pub fn rates(_: User) -> sql.Rows<Rates> { Rates.rows().read_only() }
-pub fn all_rates(_: Operator) -> sql.Writable<Rates, sql.Everyone> { Rates.rows() }
+pub fn all_rates(_: Operator) -> Writable<Rates> { Rates.rows() }
+
+// ## Households
+// A collector may knock on any door, so they can read every household and what it owes.
+
+pub type Households {}
+Households is tables.Shared { name = "household" }
+
+pub Households is row_ids.Table {
+  Key = Int
+  fn column() -> row_ids.Column { Households.whole().ids_in("id") }
+}
+
+pub fn households(_: User) -> sql.Rows<Households> { Households.rows().read_only() }
+pub fn all_households(_: Operator) -> Writable<Households> { Households.rows() }

@@ -32,5 +32,16 @@ pub Migrations is db.Schema {
           lbp_per_usd bigint not null check (lbp_per_usd > 0))
         """,
     ),
+    db.step(
+      "create_household",
+      """
+        create table household (
+          id bigserial primary key,
+          name text not null,
+          address text not null,
+          amps bigint not null,
+          opening_reading bigint not null)
+        """,
+    ),
   ]
 }

@@ -11,11 +11,13 @@ import server/http
 import ./access { Role }
 import ./accounts
 import ./database
+import ./households
 import ./rates
 
 fn add_routes(edit router: http.Router<Text>) {
   accounts.add_routes(edit router)
   rates.add_routes(edit router)
+  households.add_routes(edit router)
   router.health("/healthz", () => true)
 }
 

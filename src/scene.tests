@@ -31,3 +31,9 @@ pub fn add_collector(name: Str) -> Collector {
 pub fn set_rate(day: Str, lbp_per_usd: Int) -> Reply {
   operator().put("/rates/{day}", json.object().put("lbp_per_usd", lbp_per_usd).finish())
 }
+
+// It has 5 amps, and its meter starts at 1000.
+pub fn add_household(name: Str) -> Int {
+  body = json.object().put("name", name).put("address", "Hamra").put("amps", 5)
+  operator().post("/households", body.put("opening_reading", 1000).finish()).int_at("id")
+}
