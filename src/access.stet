@@ -68,6 +68,14 @@ Rates is tables.Shared { name = "rate" }
 pub fn rates(_: User) -> sql.Rows<Rates> { Rates.rows().read_only() }
 pub fn all_rates(_: Operator) -> Writable<Rates> { Rates.rows() }
 
+// ## Tariffs
+
+pub type Tariffs {}
+Tariffs is tables.Shared { name = "tariff" }
+
+pub fn tariffs(_: User) -> sql.Rows<Tariffs> { Tariffs.rows().read_only() }
+pub fn all_tariffs(_: Operator) -> Writable<Tariffs> { Tariffs.rows() }
+
 // ## Households
 // A collector may knock on any door, so they can read every household and what it owes.
 

@@ -43,5 +43,14 @@ pub Migrations is db.Schema {
           opening_reading bigint not null)
         """,
     ),
+    db.step(
+      "create_tariff",
+      """
+        create table tariff (
+          month text primary key,
+          usd_per_amp numeric(6, 2) not null,
+          usd_per_kwh numeric(7, 4) not null)
+        """,
+    ),
   ]
 }

@@ -11,6 +11,7 @@ import server/http
 import ./access { Role }
 import ./accounts
 import ./database
+import ./tariffs
 import ./households
 import ./rates
 
@@ -18,6 +19,7 @@ fn add_routes(edit router: http.Router<Text>) {
   accounts.add_routes(edit router)
   rates.add_routes(edit router)
   households.add_routes(edit router)
+  tariffs.add_routes(edit router)
   router.health("/healthz", () => true)
 }
 

@@ -37,3 +37,7 @@ pub fn add_household(name: Str) -> Int {
   body = json.object().put("name", name).put("address", "Hamra").put("amps", 5)
   operator().post("/households", body.put("opening_reading", 1000).finish()).int_at("id")
 }
+
+pub fn set_tariff(month: Str, per_amp: Str = "2", per_kwh: Str = "0.4") -> Reply {
+  operator().put("/tariffs/{month}", "\{\"usd_per_amp\":{per_amp},\"usd_per_kwh\":{per_kwh}}")
+}
