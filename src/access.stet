@@ -89,3 +89,26 @@ pub Households is row_ids.Table {
 
 pub fn households(_: User) -> sql.Rows<Households> { Households.rows().read_only() }
 pub fn all_households(_: Operator) -> Writable<Households> { Households.rows() }
+
+// ## Bills
+
+pub type Bills {}
+Bills is tables.Shared { name = "bill" }
+
+pub fn bills(_: User) -> sql.Rows<Bills> { Bills.rows().read_only() }
+pub fn all_bills(_: Operator) -> Writable<Bills> { Bills.rows() }
+
+pub type Lines {}
+
+Lines is tables.Shared {
+  name = "line"
+  fixed = ["household_id", "amount_usd"]
+}
+
+pub Lines is row_ids.Table {
+  Key = Int
+  fn column() -> row_ids.Column { Lines.whole().ids_in("id") }
+}
+
+pub fn lines(_: User) -> sql.Rows<Lines> { Lines.rows().read_only() }
+pub fn all_lines(_: Operator) -> Writable<Lines> { Lines.rows() }

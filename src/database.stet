@@ -52,5 +52,31 @@ pub Migrations is db.Schema {
           usd_per_kwh numeric(7, 4) not null)
         """,
     ),
+    db.step(
+      "create_bill",
+      """
+        create table bill (
+          household_id bigint not null references household,
+          month text not null references tariff,
+          meter_start bigint not null,
+          meter_end bigint not null,
+          old_meter_end bigint,
+          new_meter_start bigint,
+          primary key (household_id, month));
+        create table line (
+          id bigserial primary key,
+          household_id bigint not null,
+          month text not null,
+          kind text not null check (kind in ('amperage', 'metered')),
+          quantity bigint not null,
+          unit_price_usd numeric(8, 4) not null,
+          amount_usd numeric(14, 2) not null,
+          unpaid_usd numeric(14, 2) not null,
+          constraint line_is_not_overpaid check (unpaid_usd between 0 and amount_usd),
+          unique (household_id, month, kind),
+          foreign key (household_id, month) references bill on delete cascade);
+        create index unpaid_line on line (month, id) where unpaid_usd > 0
+        """,
+    ),
   ]
 }

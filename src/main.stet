@@ -11,6 +11,7 @@ import server/http
 import ./access { Role }
 import ./accounts
 import ./database
+import ./bills
 import ./tariffs
 import ./households
 import ./rates
@@ -20,6 +21,7 @@ fn add_routes(edit router: http.Router<Text>) {
   rates.add_routes(edit router)
   households.add_routes(edit router)
   tariffs.add_routes(edit router)
+  bills.add_routes(edit router)
   router.health("/healthz", () => true)
 }
 

@@ -41,3 +41,22 @@ pub fn add_household(name: Str) -> Int {
 pub fn set_tariff(month: Str, per_amp: Str = "2", per_kwh: Str = "0.4") -> Reply {
   operator().put("/tariffs/{month}", "\{\"usd_per_amp\":{per_amp},\"usd_per_kwh\":{per_kwh}}")
 }
+
+// Bills the month at $2 an amp and $0.40 a kWh.
+pub fn bill(household: Int, month: Str, meter_end: Int) -> Reply {
+  expect set_tariff(month).status() == 200
+  body = json.object().put("month", month).put("meter_end", meter_end).finish()
+  operator().post("/households/{household}/bills", body)
+}
+
+// Returns one field of each of a list's items, with spaces between them.
+pub fn column(reply: Reply, list: Str, field: Str) -> Text {
+  List.filled_by(reply.int_at("{list}.size"), i => reply.json_at("{list}.{i}.{field}")).join(" ")
+}
+
+// Returns what's left to pay on each of the household's unpaid lines, oldest first.
+pub fn unpaid(household: Int) -> Text {
+  column(operator().get("/unpaid-lines?household_id={household}"), "items", "unpaid_usd")
+}
+
+pub fn refusal(reply: Reply) -> Text { "{reply.status()} {reply.text_at("code")}" }

@@ -1,0 +1,69 @@
+import tasks
+import server/scenarios
+import ./scene { add_household, bill, operator, refusal, unpaid, with_server }
+
+with scenarios
+
+test "a bill has a line for amps and one for the power used since the last" {
+  with_server(() => {
+    home = add_household("Haddad")
+    expect bill(home, "2027-01", 1100).json_at("lines.1")
+      == `{"id":2,"household_id":1,"month":"2027-01","kind":"metered","quantity":100,`
+        + `"unit_price_usd":0.4000,"amount_usd":40.00,"unpaid_usd":40.00}`
+
+    // Neither of these changes January's bill.
+    expect operator().patch("/households/{home}", `{"amps":10}`).status() == 200
+    expect scene.set_tariff("2027-01", "9", "9").status() == 200
+
+    expect bill(home, "2027-02", 1125).int_at("meter_start") == 1100
+    expect unpaid(home) == "10.00 40.00 20.00 10.00"
+    listed = operator().get("/households/{home}/bills")
+    expect listed.text_at("items.0.month") == "2027-02" and listed.int_at("items.0.lines.size") == 2
+    expect operator().get("/unpaid-lines?month=2027-02").int_at("items.size") == 2
+  })
+}
+
+test "a bill is refused out of order, ahead of time, with no tariff or with a lower reading" {
+  with_server(() => {
+    home = add_household("Haddad")
+    early = operator().post("/households/{home}/bills", `{"month":"2027-02","meter_end":1100}`)
+    expect refusal(early) == "409 no_tariff"
+    expect refusal(bill(home, "2027-02", 999)) == "409 meter_backward"
+    expect bill(home, "2027-02", 1000).status() == 201
+    expect refusal(bill(home, "2027-01", 1200)) == "409 already_billed"
+    expect refusal(bill(home, "2027-04", 1200)) == "400 in_the_future"
+    expect unpaid(home) == "10.00"  // A line for no power isn't unpaid.
+  })
+}
+
+test "a month in which the meter was replaced counts both meters" {
+  with_server(() => {
+    home = add_household("Haddad")
+    _ = scene.set_tariff("2027-01")
+    body = `{"month":"2027-01","meter_end":30,`
+      + `"meter_change":{"old_meter_end":1050,"new_meter_start":10}}`
+    expect operator().post("/households/{home}/bills", body).int_at("lines.1.quantity") == 70
+    expect bill(home, "2027-02", 45).int_at("lines.1.quantity") == 15
+  })
+}
+
+test "a mistyped bill is deleted and issued again, if it's the latest" {
+  with_server(() => {
+    home = add_household("Haddad")
+    _ = (bill(home, "2027-01", 1100), bill(home, "2027-02", 11_250))
+    expect refusal(operator().delete("/households/{home}/bills/2027-01")) == "409 not_latest"
+    expect operator().delete("/households/{home}/bills/2027-03").status() == 404
+    expect operator().delete("/households/{home}/bills/2027-02").status() == 204
+    expect bill(home, "2027-02", 1125).status() == 201
+    expect unpaid(home) == "10.00 40.00 10.00 10.00"
+  })
+}
+
+test "a month that's billed twice at once is billed once" {
+  with_server(() => {
+    home = add_household("Haddad")
+    statuses =
+      simulate(only: [], () => tasks.map_index(2, _ => bill(home, "2027-01", 1100).status()))
+    expect statuses.sorted() == [201, 409] and unpaid(home) == "10.00 40.00"
+  })
+}
