@@ -44,6 +44,15 @@ pub fn sign_in(request: http.SignInRequest, admin_token: keys.Key) -> auth.SignI
   })
 }
 
+pub fn account_id(caller_id: Str) -> Int {
+  caller_id.to_int() else panic("sign_in names each caller by their account's id")
+}
+
+// An operator reaches all of the rows, and a collector only those that meet `is_own`.
+fn narrowed<T>(user: User, take rows: Writable<T>, is_own: sql.Where<T>) -> Writable<T> {
+  if user.staff is none { rows.where(is_own) } else { rows }
+}
+
 // ## Accounts
 
 pub type Accounts {}
@@ -112,3 +121,23 @@ pub Lines is row_ids.Table {
 
 pub fn lines(_: User) -> sql.Rows<Lines> { Lines.rows().read_only() }
 pub fn all_lines(_: Operator) -> Writable<Lines> { Lines.rows() }
+
+// ## Books
+
+pub type Books {}
+
+Books is tables.Shared {
+  name = "book"
+  fixed = ["collector_id", "series", "first_number", "last_number"]
+}
+
+pub Books is row_ids.Table {
+  Key = Int
+  fn column() -> row_ids.Column { Books.whole().ids_in("id") }
+}
+
+pub fn books(user: User) -> sql.Rows<Books> {
+  narrowed(user, Books.rows(), "collector_id = {account_id(user.caller.id)}").read_only()
+}
+
+pub fn all_books(_: Operator) -> Writable<Books> { Books.rows() }

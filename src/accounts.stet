@@ -1,4 +1,5 @@
 // Operators add accounts, and hand out their tokens.
+import error
 import json { Json }
 import sql { Row }
 import server/auth
@@ -46,4 +47,11 @@ fn replace_token(operator: Operator, edit tx: Tx, id: Id<Accounts>) -> http.Resp
 // The account stays, since a collector who has left may still owe cash or stubs.
 fn revoke_token(operator: Operator, edit tx: Tx, id: Id<Accounts>) {
   tx.must_change("update {access.all_accounts(operator)} set token_hash = null where id = {id}")
+}
+
+// Fails with 404 unless the account is a collector's.
+pub fn check_collector(operator: Operator, edit tx: Tx, id: Id<Accounts>) {
+  if tx.find<Account>(access.all_accounts(operator), id)?.role != :collector {
+    fail error.not_found("There's no such collector.")
+  }
 }

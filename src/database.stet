@@ -1,5 +1,6 @@
 // The tables. `stet test` checks every statement in the program against them.
 import server/db
+import server/db_rules
 import server/idempotency_sql
 
 pub type Migrations {}
@@ -77,6 +78,30 @@ pub Migrations is db.Schema {
           foreign key (household_id, month) references bill on delete cascade);
         create index unpaid_line on line (month, id) where unpaid_usd > 0
         """,
+    ),
+    db.step(
+      "create_book",
+      """
+        create table book (
+          id bigserial primary key,
+          collector_id bigint not null references account,
+          series text not null,
+          first_number bigint not null,
+          last_number bigint not null check (last_number >= first_number),
+          closed_at timestamptz,
+          unique (collector_id, id));
+        create index book_by_number on book (series, last_number)
+        """,
+    ),
+    db_rules.on_insert(
+      "books_share_no_number",
+      "book",
+      """
+        not exists (select 1 from book other
+          where other.series = new.series and other.id <> new.id
+            and other.first_number <= new.last_number and new.first_number <= other.last_number)
+        """,
+      message: "Another book of that series has some of those numbers.",
     ),
   ]
 }

@@ -11,6 +11,7 @@ import server/http
 import ./access { Role }
 import ./accounts
 import ./database
+import ./books
 import ./bills
 import ./tariffs
 import ./households
@@ -22,6 +23,7 @@ fn add_routes(edit router: http.Router<Text>) {
   households.add_routes(edit router)
   tariffs.add_routes(edit router)
   bills.add_routes(edit router)
+  books.add_routes(edit router)
   router.health("/healthz", () => true)
 }
 

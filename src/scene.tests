@@ -60,3 +60,8 @@ pub fn unpaid(household: Int) -> Text {
 }
 
 pub fn refusal(reply: Reply) -> Text { "{reply.status()} {reply.text_at("code")}" }
+
+pub fn add_book(collector: Collector, first: Int, last: Int) -> Int {
+  body = json.object().put("collector_id", collector.id).put("first_number", first)
+  operator().post("/books", body.put("last_number", last).finish()).int_at("id")
+}

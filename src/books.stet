@@ -1,0 +1,73 @@
+// Receipt books, which the operator issues to collectors.
+import error
+import json { Json }
+import sql { Row }
+import server/db { Page, Tx }
+import server/http { Created }
+import server/row
+import server/row_ids { Id }
+import server/verbs { Verbs }
+import ./access { Accounts, Books, Operator, User }
+import ./accounts
+import ./inputs { Paging }
+import ./numbering { Number }
+
+pub fn add_routes(edit router: http.Router<Text>) {
+  router.read("GET /books", list_books)
+  router.change("POST /books", issue_book)
+  router.query("GET /books/:id", find_book)
+  router.change("DELETE /books/:id", delete_book)
+}
+
+// Tells apart books that were printed with the same numbers. It has only one spelling, so that a
+// book can't be issued again as "a" or "A ".
+type Series = Text
+  where it.size <= 20 and it.bytes.all(byte => byte is 'A'..='Z' | '0'..='9'),
+    "must have up to 20 capital letters and digits"
+
+pub data Book is Json, Row {
+  id: Id<Books>,
+  collector_id: Id<Accounts>,
+  series: Text,
+  first_number: Number,
+  last_number: Number,
+  closed_at: Moment?,
+}
+
+data Filter is http.Query { collector_id: Id<Accounts>? = none }
+
+fn matching(user: User, filter: Filter) -> sql.Rows<Books> {
+  rows = access.books(user)
+  if filter.collector_id is some(id) { rows.where("collector_id = {id}") } else { rows }
+}
+
+fn list_books(user: User, filter: Filter, paging: Paging) -> Page<Book> {
+  db.page<Book>(matching(user, filter), "id desc", paging.page())
+}
+
+fn find_book(user: User, edit tx: Tx, id: Id<Books>) -> Book {
+  error.found(tx.find<Book>(access.books(user), id))
+}
+
+data NewBook is Json {
+  collector_id: Id<Accounts>,
+  series: Series = "",
+  first_number: Number,
+  last_number: Number,
+}
+
+// The rule books_share_no_number refuses a book that overlaps another.
+fn issue_book(operator: Operator, edit tx: Tx, new: NewBook) -> Created<Book> {
+  numbering.check_range(new.first_number, new.last_number)
+  accounts.check_collector(operator, edit tx, new.collector_id)
+  Created(row.required(tx.execute_one<Book>("""
+    insert into {access.all_books(operator)} (collector_id, series, first_number, last_number)
+    values ({new.collector_id}, {new.series}, {new.first_number}, {new.last_number})
+    returning *
+    """)))
+}
+
+// This is for a book that was issued by mistake.
+fn delete_book(operator: Operator, edit tx: Tx, id: Id<Books>) {
+  tx.must_change("delete from {access.all_books(operator)} where id = {id}")
+}
