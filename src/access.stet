@@ -49,8 +49,8 @@ pub fn account_id(caller_id: Str) -> Int {
 }
 
 // An operator reaches all of the rows, and a collector only those that meet `is_own`.
-fn narrowed<T>(user: User, take rows: Writable<T>, is_own: sql.Where<T>) -> Writable<T> {
-  if user.staff is none { rows.where(is_own) } else { rows }
+fn narrowed<T: sql.Named>(user: User, take rows: Writable<T>, is_own: sql.Where<T>) -> Writable<T> {
+  if user.staff is none { rows.restrict_to(is_own) } else { rows }
 }
 
 // ## Accounts
@@ -141,3 +141,23 @@ pub fn books(user: User) -> sql.Rows<Books> {
 }
 
 pub fn all_books(_: Operator) -> Writable<Books> { Books.rows() }
+
+// ## Stubs
+
+pub type Stubs {}
+
+Stubs is tables.Shared {
+  name = "stub"
+  fixed = ["book_id", "number", "state"]
+}
+
+pub Stubs is row_ids.Table {
+  Key = Int
+  fn column() -> row_ids.Column { Stubs.whole().ids_in("id") }
+}
+
+pub fn stubs(user: User) -> Writable<Stubs> {
+  narrowed(user, Stubs.rows(), "collector_id = {account_id(user.caller.id)}")
+}
+
+pub fn all_stubs(_: Operator) -> Writable<Stubs> { Stubs.rows() }

@@ -34,6 +34,12 @@ pub data Book is Json, Row {
   closed_at: Moment?,
 }
 
+pub fn Book.check_open(self) {
+  if @closed_at is not none {
+    fail error.conflict("That book is closed.", code: "book_closed")
+  }
+}
+
 data Filter is http.Query { collector_id: Id<Accounts>? = none }
 
 fn matching(user: User, filter: Filter) -> sql.Rows<Books> {
@@ -45,7 +51,7 @@ fn list_books(user: User, filter: Filter, paging: Paging) -> Page<Book> {
   db.page<Book>(matching(user, filter), "id desc", paging.page())
 }
 
-fn find_book(user: User, edit tx: Tx, id: Id<Books>) -> Book {
+pub fn find_book(user: User, edit tx: Tx, id: Id<Books>) -> Book {
   error.found(tx.find<Book>(access.books(user), id))
 }
 
@@ -69,5 +75,10 @@ fn issue_book(operator: Operator, edit tx: Tx, new: NewBook) -> Created<Book> {
 
 // This is for a book that was issued by mistake.
 fn delete_book(operator: Operator, edit tx: Tx, id: Id<Books>) {
+  if tx.one<Int>("select id from {access.all_stubs(operator)} where book_id = {id} limit 1")
+      is not none {
+    fail error.conflict("Stubs have been entered from that book.", code: "has_stubs")
+  }
+
   tx.must_change("delete from {access.all_books(operator)} where id = {id}")
 }

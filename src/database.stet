@@ -103,5 +103,21 @@ pub Migrations is db.Schema {
         """,
       message: "Another book of that series has some of those numbers.",
     ),
+    db.step(
+      "create_stub",
+      """
+        create table stub (
+          id bigserial primary key,
+          collector_id bigint not null,
+          book_id bigint not null,
+          number bigint not null,
+          state text not null check (state in ('used', 'voided', 'blank')),
+          reason text check ((reason is not null) = (state = 'voided')),
+          entered_by bigint not null references account,
+          entered_at timestamptz not null default now(),
+          constraint number_is_entered_once unique (book_id, number),
+          foreign key (collector_id, book_id) references book (collector_id, id))
+        """,
+    ),
   ]
 }

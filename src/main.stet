@@ -11,6 +11,7 @@ import server/http
 import ./access { Role }
 import ./accounts
 import ./database
+import ./stubs
 import ./books
 import ./bills
 import ./tariffs
@@ -24,6 +25,7 @@ fn add_routes(edit router: http.Router<Text>) {
   tariffs.add_routes(edit router)
   bills.add_routes(edit router)
   books.add_routes(edit router)
+  stubs.add_routes(edit router)
   router.health("/healthz", () => true)
 }
 

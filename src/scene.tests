@@ -65,3 +65,13 @@ pub fn add_book(collector: Collector, first: Int, last: Int) -> Int {
   body = json.object().put("collector_id", collector.id).put("first_number", first)
   operator().post("/books", body.put("last_number", last).finish()).int_at("id")
 }
+
+pub fn void(collector: Collector, book: Int, number: Int) -> Reply {
+  body = json.object().put("number", number).put("reason", "torn").finish()
+  collector.client.post("/books/{book}/voids", body)
+}
+
+pub fn blanks(book: Int, first: Int, last: Int) -> Reply {
+  body = json.object().put("first_number", first).put("last_number", last).finish()
+  operator().post("/books/{book}/blanks", body)
+}

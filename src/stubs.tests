@@ -1,0 +1,41 @@
+import server/scenarios
+import ./scene { add_book, add_collector, blanks, column, operator, refusal, void, with_server }
+
+with scenarios
+
+test "a number is voided or returned blank once, and only in its own book" {
+  with_server(() => {
+    ali = add_collector("Ali")
+    book = add_book(ali, 101, 105)
+    expect void(ali, book, 103).text_at("reason") == "torn"
+    expect refusal(void(ali, book, 103)) == "409 already_entered"
+    expect refusal(void(ali, book, 100)) == "400 not_in_book"
+    expect refusal(blanks(book, 104, 106)) == "400 not_in_book"
+    expect refusal(blanks(book, 105, 104)) == "400 bad_range"
+    expect refusal(blanks(book, 102, 105)) == "409 already_entered"
+    expect blanks(book, 104, 105).status() == 204
+
+    listed = ali.client.get("/books/{book}/stubs")
+    expect column(listed, "items", "number") == "103 104 105"
+    expect column(listed, "items", "state") == `"voided" "blank" "blank"`
+  })
+}
+
+test "a collector can't declare blanks, or write in another's book" {
+  with_server(() => {
+    (ali, rima) = (add_collector("Ali"), add_collector("Rima"))
+    book = add_book(ali, 1, 5)
+    range = `{"first_number":1,"last_number":5}`
+    expect ali.client.post("/books/{book}/blanks", range).status() == 403
+    expect void(rima, book, 1).status() == 404
+  })
+}
+
+test "a book that has a stub can't be deleted" {
+  with_server(() => {
+    ali = add_collector("Ali")
+    book = add_book(ali, 1, 5)
+    _ = void(ali, book, 1)
+    expect refusal(operator().delete("/books/{book}")) == "409 has_stubs"
+  })
+}
