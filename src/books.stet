@@ -40,9 +40,9 @@ pub fn Book.check_open(self) {
   }
 }
 
-data Filter is http.Query { collector_id: Id<Accounts>? = none }
+pub data Filter is http.Query { collector_id: Id<Accounts>? = none }
 
-fn matching(user: User, filter: Filter) -> sql.Rows<Books> {
+pub fn matching(user: User, filter: Filter) -> sql.Rows<Books> {
   rows = access.books(user)
   if filter.collector_id is some(id) { rows.where("collector_id = {id}") } else { rows }
 }

@@ -119,5 +119,13 @@ pub Migrations is db.Schema {
           foreign key (collector_id, book_id) references book (collector_id, id))
         """,
     ),
+    db_rules.always(
+      "closed_book_is_whole",
+      "book",
+      """
+        closed_at is null or last_number - first_number + 1 = (select count(*) from stub
+          where book_id = book.id and number between book.first_number and book.last_number)
+        """,
+    ),
   ]
 }

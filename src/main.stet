@@ -11,6 +11,7 @@ import server/http
 import ./access { Role }
 import ./accounts
 import ./database
+import ./closing
 import ./stubs
 import ./books
 import ./bills
@@ -26,6 +27,7 @@ fn add_routes(edit router: http.Router<Text>) {
   bills.add_routes(edit router)
   books.add_routes(edit router)
   stubs.add_routes(edit router)
+  closing.add_routes(edit router)
   router.health("/healthz", () => true)
 }
 

@@ -13,3 +13,32 @@ pub fn check_range(first: Number, last: Number) {
     code: "bad_range",
   )
 }
+
+// Returns the numbers of a book that have no stub, in order.
+pub fn missing(first: Number, last: Number, entered: Set<Int>) -> List<Int> {
+  claim every number: Int {
+    result.has(number) == (first <= number <= last and not entered.has(number))
+  }
+
+  // No book passes for whole while one of its receipts is unaccounted for.
+  claim if result.is_empty() {
+    every number in first..=last { entered.has(number) }
+  }
+
+  var numbers = List<Int>()
+  for number in first..last + 1 {
+    if not entered.has(number) { numbers.push(number) }
+  }
+
+  numbers
+}
+
+// Returns the missing numbers that come before one that was entered.
+pub fn skipped(missing_numbers: [Int], entered: Set<Int>) -> List<Int> {
+  highest = entered.keys().max() else return []
+  missing_numbers.filter(number => number < highest)
+}
+
+expect missing(1, 4, Set.of([9, 3, 1])) == [2, 4]
+expect skipped([2, 4], Set.of([3, 1])) == [2]
+expect skipped([1, 2], Set<Int>()).is_empty()

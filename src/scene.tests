@@ -1,6 +1,7 @@
 // Steps that the scenario tests share. A scene runs the real server beside an empty database, on a
 // simulated network, and its clock starts on 2027-03-01 at 09:00 UTC.
 import json
+import sql
 import server/db { Schema }
 import server/scenarios { Reply, TestClient, as_user }
 import server/test_db
@@ -74,4 +75,13 @@ pub fn void(collector: Collector, book: Int, number: Int) -> Reply {
 pub fn blanks(book: Int, first: Int, last: Int) -> Reply {
   body = json.object().put("first_number", first).put("last_number", last).finish()
   operator().post("/books/{book}/blanks", body)
+}
+
+pub fn close(book: Int) -> Reply { operator().post("/books/{book}/close", "") }
+
+// Sends a statement straight to the database, and expects that rule or constraint to refuse it.
+pub fn expect_refused(rule: Str, statement: sql.Statement) {
+  with db.Pool = db.new_pool(), db.Db = test_db.of_scene() {
+    expect db.transaction(tx => tx.execute(statement)) fails e and "{e.detail()}".contains(rule)
+  }
 }
