@@ -161,3 +161,14 @@ pub fn stubs(user: User) -> Writable<Stubs> {
 }
 
 pub fn all_stubs(_: Operator) -> Writable<Stubs> { Stubs.rows() }
+
+// ## Receipts
+
+pub type Receipts {}
+Receipts is tables.Shared { name = "receipt" }
+
+pub fn receipts(user: User) -> Writable<Receipts> {
+  narrowed(user, Receipts.rows(), "collector_id = {account_id(user.caller.id)}")
+}
+
+pub fn all_receipts(_: Operator) -> sql.Rows<Receipts> { Receipts.rows().read_only() }

@@ -127,5 +127,39 @@ pub Migrations is db.Schema {
           where book_id = book.id and number between book.first_number and book.last_number)
         """,
     ),
+    db.step(
+      "create_receipt",
+      """
+        alter table rate add unique (day, lbp_per_usd);
+        alter table stub add unique (id, collector_id, book_id, number);
+        create table receipt (
+          id bigint primary key,
+          collector_id bigint not null,
+          book_id bigint not null,
+          number bigint not null,
+          household_id bigint not null references household,
+          paid_on date not null,
+          usd numeric(14, 2) not null check (usd >= 0),
+          lbp numeric(14, 0) not null check (lbp >= 0),
+          lbp_per_usd bigint check ((lbp_per_usd is null) = (lbp = 0)),
+          credit_usd numeric(14, 2) not null,
+          foreign key (id, collector_id, book_id, number)
+            references stub (id, collector_id, book_id, number) on delete cascade,
+          constraint receipt_has_its_days_rate
+            foreign key (paid_on, lbp_per_usd) references rate (day, lbp_per_usd),
+          constraint receipt_is_fully_credited
+            check (credit_usd = usd + coalesce(round(lbp / lbp_per_usd, 2), 0)));
+        create index receipt_by_collector on receipt (collector_id, id);
+        create index receipt_by_book on receipt (book_id, id);
+        create index receipt_by_household on receipt (household_id, id);
+        create index receipt_by_day on receipt (paid_on, id)
+        """,
+    ),
+    db_rules.on_update("receipt_is_final", "receipt", "false"),
+    db_rules.always(
+      "used_stub_has_receipt",
+      "stub",
+      "(state = 'used') = exists (select 1 from receipt where receipt.id = stub.id)",
+    ),
   ]
 }

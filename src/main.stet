@@ -11,6 +11,7 @@ import server/http
 import ./access { Role }
 import ./accounts
 import ./database
+import ./receipts
 import ./closing
 import ./stubs
 import ./books
@@ -28,6 +29,7 @@ fn add_routes(edit router: http.Router<Text>) {
   books.add_routes(edit router)
   stubs.add_routes(edit router)
   closing.add_routes(edit router)
+  receipts.add_routes(edit router)
   router.health("/healthz", () => true)
 }
 

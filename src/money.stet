@@ -1,5 +1,7 @@
 // The two currencies. Bills are in dollars, and pounds are converted to them.
 
+import error
+
 pub type Usd = Decimal(2)
 pub type Lbp = Decimal(0)
 
@@ -9,6 +11,14 @@ pub type Pounds = Lbp where 0 <= it <= 100_000_000_000
 
 // Pounds to the dollar.
 pub type Rate = Int where 1 <= it <= 100_000_000
+
+pub fn check_not_nothing(usd: Dollars, lbp: Pounds) {
+  error.check(
+    usd > 0 or lbp > 0,
+    "Give an amount in dollars, in pounds or in both.",
+    code: "no_money",
+  )
+}
 
 pub fn to_dollars(pounds: Pounds, rate: Rate) -> Usd {
   // It's the nearest cent, and half a cent goes to the household.

@@ -1,4 +1,5 @@
 // Each day's exchange rate, which the operator sets.
+import error
 import json { Json }
 import sql { Row }
 import time { Date }
@@ -20,9 +21,23 @@ fn list_rates(user: User, paging: Paging) -> Page<DailyRate> {
   db.page<DailyRate>(access.rates(user), "day desc", paging.page())
 }
 
+// An earlier day's rate never stands in, since the pound can move a lot in a day.
+pub fn rate_on(user: User, edit tx: Tx, day: Date) -> Rate {
+  tx.one<Rate>("select lbp_per_usd from {access.rates(user)} where day = {day}")
+    else fail error.conflict("That day has no exchange rate yet.", code: "no_rate")
+}
+
 data NewRate is Json { lbp_per_usd: Rate }
 
 fn set_rate(operator: Operator, edit tx: Tx, day: Date, new: NewRate) -> DailyRate {
+  converted = tx.one<Int>("""
+    select id from {access.all_receipts(operator)}
+    where paid_on = {day} and lbp_per_usd <> {new.lbp_per_usd} limit 1
+    """)
+  if converted is not none {
+    fail error.conflict("Receipts have been converted at that day's rate.", code: "rate_in_use")
+  }
+
   tx.execute("""
     insert into {access.all_rates(operator)} (day, lbp_per_usd) values ({day}, {new.lbp_per_usd})
     on conflict (day) do update set lbp_per_usd = excluded.lbp_per_usd

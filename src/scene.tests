@@ -1,12 +1,13 @@
 // Steps that the scenario tests share. A scene runs the real server beside an empty database, on a
 // simulated network, and its clock starts on 2027-03-01 at 09:00 UTC.
-import json
+import json { Json }
 import sql
 import server/db { Schema }
 import server/scenarios { Reply, TestClient, as_user }
 import server/test_db
 import ./database
 import ./main
+import ./money { Lbp, Usd }
 
 const admin_token: Str = "the-operator's-token-for-tests"
 
@@ -84,4 +85,19 @@ pub fn expect_refused(rule: Str, statement: sql.Statement) {
   with db.Pool = db.new_pool(), db.Db = test_db.of_scene() {
     expect db.transaction(tx => tx.execute(statement)) fails e and "{e.detail()}".contains(rule)
   }
+}
+
+// A collector, a book of theirs, and a household that they call on.
+pub data Round { collector: Collector, book: Int, home: Int }
+
+pub fn start_round() -> Round {
+  collector = add_collector("Ali")
+  Round { book: add_book(collector, 1, 50), collector, home: add_household("Haddad") }
+}
+
+data StubEntry is Json { number: Int, household_id: Int, paid_on: Text, usd: Usd, lbp: Lbp }
+
+pub fn Round.pay(self, number: Int, usd: Usd = 0, lbp: Lbp = 0, on: Str = "2027-03-01") -> Reply {
+  entry = StubEntry { number, household_id: @home, paid_on: on, usd, lbp }
+  @collector.client.post("/books/{@book}/receipts", json.encode(entry))
 }

@@ -1,0 +1,84 @@
+// The stubs of receipts that were written out to a household.
+import json { Json }
+import sql { Row }
+import time { Date }
+import server/db { Page, Tx }
+import server/http { Created }
+import server/row_ids { Id }
+import server/verbs { Verbs }
+import ./access { Accounts, Books, Households, Stubs, User }
+import ./books
+import ./calendar
+import ./households
+import ./inputs { Paging }
+import ./money { Dollars, Pounds, Rate, Usd }
+import ./numbering { Number }
+import ./rates
+import ./stubs
+
+pub fn add_routes(edit router: http.Router<Text>) {
+  router.change("POST /books/:id/receipts", enter_receipt)
+  router.read("GET /receipts", list_receipts)
+}
+
+// `usd` and `lbp` are the cash that the collector answers for. `credit_usd` is what the household
+// gets for it, which is worked out once and never again.
+pub data Receipt is Json, Row {
+  id: Id<Stubs>,
+  collector_id: Id<Accounts>,
+  book_id: Id<Books>,
+  number: Number,
+  household_id: Id<Households>,
+  paid_on: Date,
+  usd: Dollars,
+  lbp: Pounds,
+  lbp_per_usd: Rate?,  // A receipt with no pounds needs no rate.
+  credit_usd: Usd,
+}
+
+data NewReceipt is Json {
+  number: Number,
+  household_id: Id<Households>,
+  paid_on: Date,
+  usd: Dollars = 0,
+  lbp: Pounds = 0,
+}
+
+fn enter_receipt(user: User, edit tx: Tx, id: Id<Books>, new: NewReceipt) -> Created<Receipt> {
+  book = books.find_book(user, edit tx, id)
+  household = households.find_household(user, edit tx, new.household_id)
+  money.check_not_nothing(new.usd, new.lbp)
+  calendar.check_not_future(new.paid_on)
+
+  stub = stubs.enter(user, edit tx, book, new.number, :used)
+  rate = if new.lbp > 0 { some(rates.rate_on(user, edit tx, new.paid_on)) } else { none }
+  receipt = Receipt {
+    id: stub.id,
+    collector_id: book.collector_id,
+    book_id: book.id,
+    number: stub.number,
+    household_id: household.id,
+    paid_on: new.paid_on,
+    usd: new.usd,
+    lbp: new.lbp,
+    lbp_per_usd: rate,
+    credit_usd: new.usd + (rate.map(pounds_each => money.to_dollars(new.lbp, pounds_each)) else 0),
+  }
+
+  tx.insert(access.receipts(user), receipt)
+  Created(receipt)
+}
+
+data Filter is http.Query {
+  book_id: Id<Books>? = none,
+  household_id: Id<Households>? = none,
+  paid_on: Date? = none,
+}
+
+fn list_receipts(user: User, filter: Filter, paging: Paging) -> Page<Receipt> {
+  var rows = access.receipts(user).read_only()
+  if filter.book_id is some(id) { rows = rows.where("book_id = {id}") }
+  if filter.household_id is some(id) { rows = rows.where("household_id = {id}") }
+  if filter.paid_on is some(day) { rows = rows.where("paid_on = {day}") }
+  db.page<Receipt>(rows, "id desc", paging.page())
+}

@@ -1,0 +1,74 @@
+import server/scenarios { move_clock }
+import ./scene { add_collector, operator, refusal, set_rate, start_round, with_server }
+
+with scenarios
+
+test "pounds are converted at the rate of the day they were paid, however late the stub comes" {
+  with_server(() => {
+    round = start_round()
+    _ = (set_rate("2027-02-10", 80_000), set_rate("2027-03-01", 100_000))
+    receipt = round.pay(1, usd: 5.5, lbp: 1_000_000, on: "2027-02-10")
+    expect receipt.int_at("lbp_per_usd") == 80_000 and receipt.json_at("credit_usd") == "18.00"
+  })
+}
+
+test "a stub with pounds waits for its day's rate, and one with only dollars doesn't" {
+  with_server(() => {
+    round = start_round()
+    _ = set_rate("2027-02-28", 90_000)
+    expect refusal(round.pay(1, lbp: 900_000)) == "409 no_rate"
+    expect round.pay(2, usd: 10).status() == 201
+
+    _ = set_rate("2027-03-01", 90_000)
+    expect round.pay(1, lbp: 900_000).json_at("credit_usd") == "10.00"
+  })
+}
+
+test "a day's rate is fixed once a receipt has used it" {
+  with_server(() => {
+    _ = set_rate("2027-03-01", 90_000)
+    _ = start_round().pay(1, lbp: 900_000)
+    expect refusal(set_rate("2027-03-01", 100_000)) == "409 rate_in_use"
+    expect set_rate("2027-03-01", 90_000).status() == 200
+
+    scene.expect_refused("receipt_has_its_days_rate", "update rate set lbp_per_usd = 1")
+    scene.expect_refused("receipt_is_fully_credited", "update receipt set credit_usd = 9")
+    scene.expect_refused("receipt_is_final", "update receipt set usd = 1, credit_usd = 11")
+    scene.expect_refused("used_stub_has_receipt", "delete from receipt")
+  })
+}
+
+test "a stub has money on it, a household and a number of its own" {
+  with_server(() => {
+    round = start_round()
+    expect refusal(round.pay(1)) == "400 no_money"
+    expect round.pay(1, usd: -1).status() == 400
+    expect scene.Round { ..copy round, home: 99 }.pay(1, usd: 1).status() == 404
+    expect round.pay(1, usd: 1).status() == 201
+    expect refusal(round.pay(1, usd: 1)) == "409 already_entered"
+    expect refusal(scene.void(round.collector, round.book, 1)) == "409 already_entered"
+  })
+}
+
+test "tomorrow begins at midnight in Beirut" {
+  with_server(() => {
+    round = start_round()
+    move_clock(12h + 55m)  // It's 23:55 there.
+    expect refusal(round.pay(1, usd: 1, on: "2027-03-02")) == "400 in_the_future"
+    move_clock(10m)
+    expect round.pay(1, usd: 1, on: "2027-03-02").status() == 201
+  })
+}
+
+test "receipts are listed by book, household and day, but not to another collector" {
+  with_server(() => {
+    _ = start_round().pay(1, usd: 1)
+    all = "book_id=1&household_id=1&paid_on=2027-03-01"
+    expect operator().get("/receipts?{all}").int_at("items.size") == 1
+    for other in ["book_id=2", "household_id=2", "paid_on=2027-02-01"] {
+      expect operator().get("/receipts?{other}").int_at("items.size") == 0
+    }
+
+    expect add_collector("Rima").client.get("/receipts?{all}").int_at("items.size") == 0
+  })
+}
