@@ -172,3 +172,24 @@ pub fn receipts(user: User) -> Writable<Receipts> {
 }
 
 pub fn all_receipts(_: Operator) -> sql.Rows<Receipts> { Receipts.rows().read_only() }
+
+// ## Payments
+// A payment is the part of a receipt that was applied to a line.
+
+pub type Payments {}
+Payments is tables.Shared { name = "payment" }
+
+pub data Ledger {
+  receipts: sql.Rows<Receipts>,
+  lines: Writable<Lines>,
+  payments: Writable<Payments>,
+}
+
+// This has every collector's receipts, so package.stet lets only ledger.stet call it.
+pub fn ledger_of(household: Id<Households>) -> Ledger {
+  Ledger {
+    receipts: Receipts.rows().where("household_id = {household}").read_only(),
+    lines: Lines.rows().where("household_id = {household}"),
+    payments: Payments.rows(),
+  }
+}

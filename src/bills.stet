@@ -6,15 +6,15 @@ import sql { Row }
 import time { YearMonth }
 import server/db { Page, Tx }
 import server/http { Created }
-import server/row
 import server/row_ids { Id }
 import server/verbs { Verbs }
 import ./access { Households, Lines, Operator, User }
 import ./calendar
 import ./households { Household }
 import ./inputs { Paging }
+import ./ledger
 import ./money { Usd }
-import ./power { Amps, FineUsd, Kwh, MeterChange, Reading }
+import ./power { Amps, FineUsd, Kwh, LineKind, MeterChange, Reading }
 import ./tariffs { Tariff }
 
 pub fn add_routes(edit router: http.Router<Text>) {
@@ -23,9 +23,6 @@ pub fn add_routes(edit router: http.Router<Text>) {
   router.change("DELETE /households/:id/bills/:month", delete_bill)
   router.read("GET /unpaid-lines", list_unpaid_lines)
 }
-
-pub type LineKind = amperage | metered
-pub LineKind is Json, Row
 
 data Line is Json, Row {
   id: Id<Lines>,
@@ -105,8 +102,16 @@ fn issue_bill(operator: Operator, edit tx: Tx, id: Id<Households>, new: NewBill)
   }
 
   tx.insert(access.all_bills(operator), heading)
-  lines =
-    charges(household.amps, kwh, tariff).map(charge => add_line(operator, edit tx, heading, charge))
+  for charge in charges(household.amps, kwh, tariff) {
+    add_line(operator, edit tx, heading, charge)
+  }
+
+  ledger.settle(edit tx, id)
+
+  lines = tx.all<Line>("""
+    select * from {access.all_lines(operator)}
+    where household_id = {id} and month = {new.month} order by id
+    """)
   Created(Bill { heading: format.Flat(heading), lines })
 }
 
@@ -136,17 +141,17 @@ fn charges(amps: Amps, kwh: Kwh, tariff: Tariff) -> List<Charge> {
   ]
 }
 
-fn add_line(operator: Operator, edit tx: Tx, bill: Heading, charge: Charge) -> Line {
-  row.required(tx.execute_one<Line>("""
+fn add_line(operator: Operator, edit tx: Tx, bill: Heading, charge: Charge) {
+  tx.execute("""
     insert into {access.all_lines(operator)}
       (household_id, month, kind, quantity, unit_price_usd, amount_usd, unpaid_usd)
     values ({bill.household_id}, {bill.month}, {charge.kind}, {charge.quantity},
       {charge.unit_price}, {charge.amount}, {charge.amount})
-    returning *
-    """))
+    """)
 }
 
-// Only the latest bill can go, since the next one starts from its reading.
+// Only the latest bill can go, since the next one starts from its reading. What was paid on it
+// becomes credit again.
 fn delete_bill(operator: Operator, edit tx: Tx, id: Id<Households>, month: YearMonth) {
   if error.found(latest_bill(operator, edit tx, id)).month > month {
     fail error.conflict("The household has a later bill.", code: "not_latest")
@@ -155,4 +160,5 @@ fn delete_bill(operator: Operator, edit tx: Tx, id: Id<Households>, month: YearM
   tx.must_change(
     "delete from {access.all_bills(operator)} where household_id = {id} and month = {month}"
   )
+  ledger.settle(edit tx, id)
 }

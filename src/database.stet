@@ -161,5 +161,50 @@ pub Migrations is db.Schema {
       "stub",
       "(state = 'used') = exists (select 1 from receipt where receipt.id = stub.id)",
     ),
+    db.step(
+      "create_payment",
+      """
+        create table payment (
+          id bigserial primary key,
+          receipt_id bigint not null references receipt on delete cascade,
+          line_id bigint not null references line on delete cascade,
+          amount_usd numeric(14, 2) not null check (amount_usd > 0));
+        create index payment_by_receipt on payment (receipt_id);
+        create index payment_by_line on payment (line_id)
+        """,
+    ),
+    db_rules.always(
+      "line_adds_up",
+      "line",
+      """
+        amount_usd - unpaid_usd
+          = (select coalesce(sum(amount_usd), 0) from payment where line_id = line.id)
+        """,
+    ),
+    db_rules.always(
+      "receipt_is_not_overspent",
+      "receipt",
+      """
+        credit_usd
+          >= (select coalesce(sum(amount_usd), 0) from payment where receipt_id = receipt.id)
+        """,
+    ),
+    db_rules.on_insert(
+      "receipt_pays_its_household",
+      "payment",
+      """
+        (select household_id from receipt where id = new.receipt_id)
+          = (select household_id from line where id = new.line_id)
+        """,
+    ),
+    db_rules.on_update("payment_is_final", "payment", "false"),
+    db_rules.on_delete(
+      "payment_stays",
+      "payment",
+      """
+        not exists (select 1 from receipt where id = old.receipt_id)
+          or not exists (select 1 from line where id = old.line_id)
+        """,
+    ),
   ]
 }

@@ -11,6 +11,7 @@ import server/http
 import ./access { Role }
 import ./accounts
 import ./database
+import ./ledger
 import ./receipts
 import ./closing
 import ./stubs
@@ -30,6 +31,7 @@ fn add_routes(edit router: http.Router<Text>) {
   stubs.add_routes(edit router)
   closing.add_routes(edit router)
   receipts.add_routes(edit router)
+  ledger.add_routes(edit router)
   router.health("/healthz", () => true)
 }
 

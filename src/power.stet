@@ -1,6 +1,11 @@
 // What a household subscribes to and uses, and what that costs.
 import json { Json }
+import sql { Row }
 import ./money { Usd }
+
+// What a bill charges for.
+pub type LineKind = amperage | metered
+pub LineKind is Json, Row
 
 pub type Amps = Int where 0 <= it <= 10_000
 

@@ -1,4 +1,6 @@
 // The stubs of receipts that were written out to a household.
+import error
+import format { Flat }
 import json { Json }
 import sql { Row }
 import time { Date }
@@ -11,6 +13,7 @@ import ./books
 import ./calendar
 import ./households
 import ./inputs { Paging }
+import ./ledger { Applied }
 import ./money { Dollars, Pounds, Rate, Usd }
 import ./numbering { Number }
 import ./rates
@@ -19,6 +22,7 @@ import ./stubs
 pub fn add_routes(edit router: http.Router<Text>) {
   router.change("POST /books/:id/receipts", enter_receipt)
   router.read("GET /receipts", list_receipts)
+  router.query("GET /receipts/:id", show_receipt)
 }
 
 // `usd` and `lbp` are the cash that the collector answers for. `credit_usd` is what the household
@@ -36,6 +40,19 @@ pub data Receipt is Json, Row {
   credit_usd: Usd,
 }
 
+data AppliedReceipt is Json { receipt: Flat<Receipt>, applied: List<Applied>, unapplied_usd: Usd }
+
+fn with_lines(edit tx: Tx, receipt: Receipt) -> AppliedReceipt {
+  applied = ledger.applied(edit tx, receipt.household_id, receipt.id)
+  unapplied_usd = receipt.credit_usd - applied.sum(part => part.amount_usd)
+  AppliedReceipt { receipt: Flat(receipt), applied, unapplied_usd }
+}
+
+fn show_receipt(user: User, edit tx: Tx, id: Id<Stubs>) -> AppliedReceipt {
+  receipt = error.found(tx.find<Receipt>(access.receipts(user), id))
+  with_lines(edit tx, receipt)
+}
+
 data NewReceipt is Json {
   number: Number,
   household_id: Id<Households>,
@@ -44,7 +61,12 @@ data NewReceipt is Json {
   lbp: Pounds = 0,
 }
 
-fn enter_receipt(user: User, edit tx: Tx, id: Id<Books>, new: NewReceipt) -> Created<Receipt> {
+fn enter_receipt(
+  user: User,
+  edit tx: Tx,
+  id: Id<Books>,
+  new: NewReceipt,
+) -> Created<AppliedReceipt> {
   book = books.find_book(user, edit tx, id)
   household = households.find_household(user, edit tx, new.household_id)
   money.check_not_nothing(new.usd, new.lbp)
@@ -66,7 +88,8 @@ fn enter_receipt(user: User, edit tx: Tx, id: Id<Books>, new: NewReceipt) -> Cre
   }
 
   tx.insert(access.receipts(user), receipt)
-  Created(receipt)
+  ledger.settle(edit tx, household.id)
+  Created(with_lines(edit tx, receipt))
 }
 
 data Filter is http.Query {

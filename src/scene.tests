@@ -101,3 +101,5 @@ pub fn Round.pay(self, number: Int, usd: Usd = 0, lbp: Lbp = 0, on: Str = "2027-
   entry = StubEntry { number, household_id: @home, paid_on: on, usd, lbp }
   @collector.client.post("/books/{@book}/receipts", json.encode(entry))
 }
+
+pub fn balance(household: Int) -> Reply { operator().get("/households/{household}/balance") }

@@ -1,0 +1,82 @@
+// Applies a household's receipts to its lines. This works in dollars that have already been
+// credited, and reads neither the rates nor the collectors' cash.
+import json { Json }
+import sql { Row }
+import time { YearMonth }
+import server/db { Tx }
+import server/http
+import server/row
+import server/row_ids { Id }
+import server/verbs { Verbs }
+import ./access { Households, Lines, Stubs, User }
+import ./allocation { Amount }
+import ./households
+import ./money { Usd }
+import ./power { LineKind }
+
+pub fn add_routes(edit router: http.Router<Text>) {
+  router.query("GET /households/:id/balance", show_balance)
+}
+
+data Credit is Row { id: Id<Stubs>, left_usd: Amount }
+data Debt is Row { id: Id<Lines>, unpaid_usd: Amount }
+data Payment is Row { receipt_id: Id<Stubs>, line_id: Id<Lines>, amount_usd: Usd }
+
+// Pays what the household owes from what's left of its receipts. Call it after any change to
+// either, in the same transaction.
+pub fn settle(edit tx: Tx, household: Id<Households>) {
+  rows = access.ledger_of(household)
+  credits = tx.all<Credit>("""
+    select id, left_usd from (
+      select receipt.id, paid_on, credit_usd - (select coalesce(sum(amount_usd), 0)
+        from {rows.payments} where payment.receipt_id = receipt.id) as left_usd
+      from {rows.receipts}) credit
+    where left_usd > 0 order by paid_on, id
+    """)
+  debts =
+    tx.all<Debt>("select id, unpaid_usd from {rows.lines} where unpaid_usd > 0 order by month, id")
+
+  for share in allocation.allocate(
+    credits.map(credit => credit.left_usd),
+    debts.map(debt => debt.unpaid_usd),
+  ) {
+    (receipt_id, line_id) = (credits[share.receipt].id, debts[share.line].id)
+    tx.insert(rows.payments, Payment { receipt_id, line_id, amount_usd: share.amount })
+    tx.must_change(
+      "update {rows.lines} set unpaid_usd = unpaid_usd - {share.amount} where id = {line_id}"
+    )
+  }
+}
+
+// The part of a receipt that went to one line.
+pub data Applied is Json, Row {
+  line_id: Id<Lines>,
+  month: YearMonth,
+  kind: LineKind,
+  amount_usd: Usd,
+}
+
+pub fn applied(edit tx: Tx, household: Id<Households>, receipt: Id<Stubs>) -> List<Applied> {
+  rows = access.ledger_of(household)
+  tx.all<Applied>("""
+    select line_id, month, kind, sum(payment.amount_usd) as amount_usd
+    from {rows.payments} join {rows.lines} on line.id = payment.line_id
+    where receipt_id = {receipt} group by line_id, month, kind order by month, line_id
+    """)
+}
+
+// `unapplied_usd` is credit that's waiting for the next bill.
+data Balance is Json { billed_usd: Usd, credited_usd: Usd, unpaid_usd: Usd, unapplied_usd: Usd }
+data LineTotals is Row { billed_usd: Usd, unpaid_usd: Usd }
+
+fn show_balance(user: User, edit tx: Tx, id: Id<Households>) -> Balance {
+  rows = access.ledger_of(households.find_household(user, edit tx, id).id)
+  LineTotals { billed_usd, unpaid_usd } = row.required(tx.one<LineTotals>("""
+    select coalesce(sum(amount_usd), 0) as billed_usd, coalesce(sum(unpaid_usd), 0) as unpaid_usd
+    from {rows.lines}
+    """))
+  credited_usd =
+    row.required(tx.one<Usd>("select coalesce(sum(credit_usd), 0) from {rows.receipts}"))
+  unapplied_usd = credited_usd - (billed_usd - unpaid_usd)
+  Balance { billed_usd, credited_usd, unpaid_usd, unapplied_usd }
+}

@@ -1,0 +1,99 @@
+import tasks
+import server/scenarios
+import ./scene {
+  Round, balance, bill, column, operator, set_rate, start_round, unpaid, with_server,
+}
+
+with scenarios
+
+test "part payments go to the oldest lines first" {
+  with_server(() => {
+    round = start_round()
+    _ = (bill(round.home, "2027-01", 1100), bill(round.home, "2027-02", 1150))
+    _ = set_rate("2027-03-01", 90_000)
+
+    _ = round.pay(1, usd: 4)
+    expect unpaid(round.home) == "6.00 40.00 10.00 20.00"
+    expect column(round.pay(2, usd: 20, lbp: 2_700_000), "applied", "amount_usd")
+      == "6.00 40.00 4.00"
+    expect unpaid(round.home) == "6.00 20.00"
+    expect balance(round.home).body
+      == `{"billed_usd":80.00,"credited_usd":54.00,"unpaid_usd":26.00,"unapplied_usd":0.00}`
+  })
+}
+
+test "a settled line stays settled, and spare credit keeps its worth, when the pound falls" {
+  with_server(() => {
+    round = start_round()
+    _ = (bill(round.home, "2027-01", 1100), set_rate("2027-02-01", 30_000))
+    receipt = round.pay(1, lbp: 1_950_000, on: "2027-02-01")
+    expect receipt.json_at("unapplied_usd") == "15.00"
+
+    _ = set_rate("2027-03-01", 140_000)
+    expect unpaid(round.home) == "" and balance(round.home).json_at("unapplied_usd") == "15.00"
+    expect column(bill(round.home, "2027-02", 1150), "lines", "unpaid_usd") == "0.00 15.00"
+    expect unpaid(round.home) == "15.00"
+
+    shown = operator().get("/receipts/{receipt.int_at("id")}")
+    expect column(shown, "applied", "amount_usd") == "10.00 40.00 10.00 5.00"
+  })
+}
+
+test "what was paid on a deleted bill goes to the one that replaces it" {
+  with_server(() => {
+    round = start_round()
+    _ = (bill(round.home, "2027-01", 11_000), round.pay(1, usd: 30))
+    expect operator().delete("/households/{round.home}/bills/2027-01").status() == 204
+    expect balance(round.home).json_at("unapplied_usd") == "30.00"
+    _ = bill(round.home, "2027-01", 1100)
+    expect unpaid(round.home) == "20.00"
+  })
+}
+
+test "two collectors' stubs and a new bill arrive at once, and all the money is applied" {
+  with_server(() => {
+    (first, rima) = (start_round(), scene.add_collector("Rima"))
+    second = Round { book: scene.add_book(rima, 51, 100), collector: rima, home: first.home }
+    _ = (bill(first.home, "2027-01", 1100), scene.set_tariff("2027-02"))
+
+    statuses = simulate(only: [], () => tasks.map_index(3, i => match i {
+      0 => first.pay(1, usd: 35).status()
+      1 => second.pay(51, usd: 35).status()
+      else =>
+        operator().post("/households/1/bills", `{"month":"2027-02","meter_end":1150}`).status()
+    }))
+
+    expect statuses == [201, 201, 201] and unpaid(first.home) == "10.00"
+  })
+}
+
+test "the database refuses to reopen a line, or to pay it with money that isn't there" {
+  with_server(() => {
+    round = start_round()
+    _ = (bill(round.home, "2027-01", 1100), round.pay(1, usd: 10))
+    scene.expect_refused("line_adds_up", "update line set unpaid_usd = 1 where id = 1")
+    scene.expect_refused("payment_is_final", "update payment set amount_usd = amount_usd")
+    scene.expect_refused(
+      "payment_stays",
+      """
+        with gone as (delete from payment) update line set unpaid_usd = amount_usd
+        """,
+    )
+    scene.expect_refused(
+      "receipt_is_not_overspent",
+      """
+        with paid as (update line set unpaid_usd = 39 where id = 2)
+        insert into payment (receipt_id, line_id, amount_usd) values (1, 2, 1)
+        """,
+    )
+
+    _ = Round { ..round, home: scene.add_household("Khoury") }.pay(2, usd: 5)
+    scene.expect_refused(
+      "receipt_pays_its_household",
+      """
+        with paid as (update line set unpaid_usd = 39 where id = 2)
+        insert into payment (receipt_id, line_id, amount_usd) values (2, 2, 1)
+        """,
+    )
+  })
+}
