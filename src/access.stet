@@ -67,6 +67,11 @@ pub Accounts is row_ids.Table {
   fn column() -> row_ids.Column { Accounts.whole().ids_in("id") }
 }
 
+pub fn collectors(user: User) -> sql.Rows<Accounts> {
+  everyone = Accounts.rows().where("role = 'collector'")
+  narrowed(user, everyone, "id = {account_id(user.caller.id)}").read_only()
+}
+
 pub fn all_accounts(_: Operator) -> Writable<Accounts> { Accounts.rows() }
 
 // ## Rates
@@ -193,3 +198,23 @@ pub fn ledger_of(household: Id<Households>) -> Ledger {
     payments: Payments.rows(),
   }
 }
+
+// ## Handovers
+
+pub type Handovers {}
+
+Handovers is tables.Shared {
+  name = "handover"
+  fixed = ["collector_id", "usd", "lbp"]
+}
+
+pub Handovers is row_ids.Table {
+  Key = Int
+  fn column() -> row_ids.Column { Handovers.whole().ids_in("id") }
+}
+
+pub fn handovers(user: User) -> sql.Rows<Handovers> {
+  narrowed(user, Handovers.rows(), "collector_id = {account_id(user.caller.id)}").read_only()
+}
+
+pub fn all_handovers(_: Operator) -> Writable<Handovers> { Handovers.rows() }

@@ -206,5 +206,18 @@ pub Migrations is db.Schema {
           or not exists (select 1 from line where id = old.line_id)
         """,
     ),
+    db.step(
+      "create_handover",
+      """
+        create table handover (
+          id bigserial primary key,
+          collector_id bigint not null references account,
+          handed_on date not null,
+          usd numeric(14, 2) not null check (usd >= 0),
+          lbp numeric(14, 0) not null check (lbp >= 0),
+          received_by bigint not null references account);
+        create index handover_by_collector on handover (collector_id, id)
+        """,
+    ),
   ]
 }

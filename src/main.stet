@@ -11,6 +11,7 @@ import server/http
 import ./access { Role }
 import ./accounts
 import ./database
+import ./handovers
 import ./ledger
 import ./receipts
 import ./closing
@@ -32,6 +33,7 @@ fn add_routes(edit router: http.Router<Text>) {
   closing.add_routes(edit router)
   receipts.add_routes(edit router)
   ledger.add_routes(edit router)
+  handovers.add_routes(edit router)
   router.health("/healthz", () => true)
 }
 

@@ -103,3 +103,10 @@ pub fn Round.pay(self, number: Int, usd: Usd = 0, lbp: Lbp = 0, on: Str = "2027-
 }
 
 pub fn balance(household: Int) -> Reply { operator().get("/households/{household}/balance") }
+
+data CashEntry is Json { collector_id: Int, handed_on: Text = "2027-03-01", usd: Usd, lbp: Lbp }
+
+pub fn hand_in(collector: Collector, key: Str, usd: Usd = 0, lbp: Lbp = 0) -> Reply {
+  body = json.encode(CashEntry { collector_id: collector.id, usd, lbp })
+  operator().with_header("idempotency-key", key).post("/handovers", body)
+}

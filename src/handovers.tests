@@ -1,0 +1,62 @@
+import server/scenarios
+import ./scene {
+  add_collector, balance, bill, hand_in, operator, refusal, set_rate, start_round, unpaid,
+  with_server,
+}
+
+with scenarios
+
+test "a collector is short in dollars despite extra pounds, and the household keeps its credit" {
+  with_server(() => {
+    round = start_round()
+    _ = (bill(round.home, "2027-02", 1100), set_rate("2027-03-01", 90_000))
+    _ = round.pay(1, usd: 40, lbp: 900_000)
+
+    handover = hand_in(round.collector, "first", usd: 25, lbp: 2_250_000)
+    expect handover.json_at("cash.usd")
+      == `{"collected":40.00,"handed_in":25.00,"short":15.00,"over":0.00}`
+    expect handover.json_at("cash.lbp")
+      == `{"collected":900000,"handed_in":2250000,"short":0,"over":1350000}`
+    expect operator().get("/shortages").json_at("items.0.cash") == handover.json_at("cash")
+    expect unpaid(round.home) == "" and balance(round.home).json_at("credited_usd") == "50.00"
+
+    expect hand_in(round.collector, "second", usd: 15).json_at("cash.usd.short") == "0.00"
+  })
+}
+
+test "a collector sees only their own cash, and can't record it" {
+  with_server(() => {
+    (ali, rima) = (add_collector("Ali"), add_collector("Rima"))
+    _ = hand_in(ali, "first", usd: 5)
+    expect ali.client.get("/handovers").int_at("items.size") == 1
+    expect rima.client.get("/handovers").int_at("items.size") == 0
+    expect operator().get("/handovers?collector_id={rima.id}").int_at("items.size") == 0
+    expect scene.column(rima.client.get("/shortages"), "items", "name") == `"Rima"`
+
+    own = `{"collector_id":2,"handed_on":"2027-03-01","usd":5}`
+    expect ali.client.with_header("idempotency-key", "k").post("/handovers", own).status() == 403
+  })
+}
+
+test "a handover needs some money and an idempotency key" {
+  with_server(() => {
+    expect refusal(hand_in(add_collector("Ali"), "first")) == "400 no_money"
+    body = `{"collector_id":2,"handed_on":"2027-03-01","usd":5}`
+    expect operator().post("/handovers", body).status() == 400
+  })
+}
+
+test "whatever fails, a retried stub and a retried handover each count once" {
+  set_time_limit(5m)
+  with_server(() => {
+    var round = start_round()
+    round.collector.client = round.collector.client.with_header("idempotency-key", "stub")
+    _ = bill(round.home, "2027-02", 1100)
+    _ = simulate(() => (round.pay(1, usd: 30), hand_in(round.collector, "cash", usd: 20)))
+
+    expect round.pay(1, usd: 30).status() == 201
+    expect hand_in(round.collector, "cash", usd: 20).status() == 201
+    expect unpaid(round.home) == "20.00"
+    expect operator().get("/shortages").json_at("items.0.cash.usd.short") == "10.00"
+  })
+}
