@@ -9,3 +9,8 @@ limits src/main.stet
   only src/access may use server/tables
   only src/ledger may use src/access.ledger_of
   nobody may use db.unchecked
+
+  // Neither a rate nor a handover can reach what a household has paid.
+  only src/bills, src/receipts, src/withdrawals may use src/ledger.settle
+  only src/withdrawals may use src/ledger.take_back
+  only src/bills may use src/access.all_lines, src/access.all_bills

@@ -218,3 +218,10 @@ pub fn handovers(user: User) -> sql.Rows<Handovers> {
 }
 
 pub fn all_handovers(_: Operator) -> Writable<Handovers> { Handovers.rows() }
+
+// ## Withdrawals
+
+pub type Withdrawals {}
+Withdrawals is tables.Shared { name = "withdrawal" }
+
+pub fn all_withdrawals(_: Operator) -> Writable<Withdrawals> { Withdrawals.rows() }

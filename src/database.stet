@@ -219,5 +219,16 @@ pub Migrations is db.Schema {
         create index handover_by_collector on handover (collector_id, id)
         """,
     ),
+    db.step(
+      "create_withdrawal",
+      """
+        create table withdrawal (
+          id bigserial primary key,
+          entry text not null,
+          reason text not null,
+          withdrawn_by bigint not null references account,
+          withdrawn_at timestamptz not null default now())
+        """,
+    ),
   ]
 }

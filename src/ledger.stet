@@ -48,6 +48,17 @@ pub fn settle(edit tx: Tx, household: Id<Households>) {
   }
 }
 
+// Takes a receipt's money off the lines that it paid. The same transaction has to delete the
+// receipt, or the database refuses this.
+pub fn take_back(edit tx: Tx, household: Id<Households>, receipt: Id<Stubs>) {
+  lines = access.ledger_of(household).lines
+  for part in applied(edit tx, household, receipt) {
+    tx.must_change(
+      "update {lines} set unpaid_usd = unpaid_usd + {part.amount_usd} where id = {part.line_id}"
+    )
+  }
+}
+
 // The part of a receipt that went to one line.
 pub data Applied is Json, Row {
   line_id: Id<Lines>,

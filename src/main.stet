@@ -11,6 +11,7 @@ import server/http
 import ./access { Role }
 import ./accounts
 import ./database
+import ./withdrawals
 import ./handovers
 import ./ledger
 import ./receipts
@@ -34,6 +35,7 @@ fn add_routes(edit router: http.Router<Text>) {
   receipts.add_routes(edit router)
   ledger.add_routes(edit router)
   handovers.add_routes(edit router)
+  withdrawals.add_routes(edit router)
   router.health("/healthz", () => true)
 }
 

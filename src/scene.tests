@@ -110,3 +110,7 @@ pub fn hand_in(collector: Collector, key: Str, usd: Usd = 0, lbp: Lbp = 0) -> Re
   body = json.encode(CashEntry { collector_id: collector.id, usd, lbp })
   operator().with_header("idempotency-key", key).post("/handovers", body)
 }
+
+pub fn withdraw(path: Str) -> Reply {
+  operator().post("{path}/withdrawal", `{"reason":"mistyped"}`)
+}

@@ -1,0 +1,65 @@
+// An operator withdraws a stub or a handover that was entered wrongly, so that it can be entered
+// again. It moves out of its table and into a record of withdrawals, so no total has to skip it.
+import error
+import json { Json }
+import sql { Row }
+import server/db { Page, Tx }
+import server/http
+import server/row
+import server/row_ids { Id }
+import server/verbs { Verbs }
+import ./access { Accounts, Handovers, Operator, Stubs }
+import ./books { Book }
+import ./handovers { Handover }
+import ./inputs { Paging, Reason }
+import ./ledger
+import ./receipts { Receipt }
+import ./stubs { Stub }
+
+// These go by id and not by a receipt's number, so a late retry can't withdraw the corrected entry.
+pub fn add_routes(edit router: http.Router<Text>) {
+  router.change("POST /stubs/:id/withdrawal", withdraw_stub)
+  router.change("POST /handovers/:id/withdrawal", withdraw_handover)
+  router.read("GET /withdrawals", list_withdrawals)
+}
+
+data Why is Json { reason: Reason }
+
+// What was withdrawn, as the API showed it then.
+data Entry is Json { stub: Stub? = none, receipt: Receipt? = none, handover: Handover? = none }
+
+fn withdraw_stub(operator: Operator, edit tx: Tx, id: Id<Stubs>, why: Why) {
+  stub = error.found(tx.find<Stub>(access.all_stubs(operator), id))
+  row.required(tx.find<Book>(access.all_books(operator), stub.book_id)).check_open()
+  receipt = tx.find<Receipt>(access.all_receipts(operator), id)
+
+  if receipt is some(wrong) { ledger.take_back(edit tx, wrong.household_id, id) }
+  tx.delete(access.all_stubs(operator), stub)  // Its receipt and payments go with it.
+  if receipt is some(wrong) { ledger.settle(edit tx, wrong.household_id) }
+  record(operator, edit tx, Entry { stub, receipt }, why)
+}
+
+fn withdraw_handover(operator: Operator, edit tx: Tx, id: Id<Handovers>, why: Why) {
+  handover = error.found(tx.find<Handover>(access.all_handovers(operator), id))
+  tx.delete(access.all_handovers(operator), handover)
+  record(operator, edit tx, Entry { handover }, why)
+}
+
+fn record(operator: Operator, edit tx: Tx, entry: Entry, why: Why) {
+  tx.execute("""
+    insert into {access.all_withdrawals(operator)} (entry, reason, withdrawn_by)
+    values ({json.encode(entry)}, {why.reason}, {access.account_id(operator.id)})
+    """)
+}
+
+data Withdrawal is Json, Row {
+  id: Int,
+  entry: json.AsText<json.RawJson>,
+  reason: Text,
+  withdrawn_by: Id<Accounts>,
+  withdrawn_at: Moment,
+}
+
+fn list_withdrawals(operator: Operator, paging: Paging) -> Page<Withdrawal> {
+  db.page<Withdrawal>(access.all_withdrawals(operator), "id desc", paging.page())
+}

@@ -1,0 +1,96 @@
+import tasks
+import server/scenarios
+import ./scene {
+  bill, blanks, close, hand_in, operator, refusal, set_rate, start_round, unpaid, with_server,
+  withdraw,
+}
+
+with scenarios
+
+test "a mistyped stub is withdrawn, kept on record and entered again" {
+  with_server(() => {
+    round = start_round()
+    _ = bill(round.home, "2027-02", 1100)
+    mistyped = round.pay(1, usd: 200).int_at("id")
+    _ = round.pay(2, usd: 15)
+    expect round.collector.client.post("/stubs/{mistyped}/withdrawal", `{"reason":"x"}`).status()
+      == 403
+
+    // The second receipt had been spare credit, and now pays what it can.
+    expect withdraw("/stubs/{mistyped}").status() == 204
+    expect unpaid(round.home) == "35.00"
+    expect operator().get("/missing-stubs").json_at("items.0.skipped") == "[1]"
+
+    _ = round.pay(1, usd: 20)
+    expect withdraw("/stubs/{mistyped}").status() == 404
+    expect unpaid(round.home) == "15.00"
+    expect operator().get("/shortages").json_at("items.0.cash.usd.short") == "35.00"
+
+    trail = operator().get("/withdrawals")
+    expect trail.json_at("items.0.entry.receipt.usd") == "200.00"
+    expect trail.text_at("items.0.reason") == "mistyped" and trail.int_at("items.size") == 1
+  })
+}
+
+test "a mistyped rate can be corrected once its receipts are withdrawn" {
+  with_server(() => {
+    round = start_round()
+    _ = set_rate("2027-03-01", 9000)
+    _ = withdraw("/stubs/{round.pay(1, lbp: 900_000).int_at("id")}")
+    expect set_rate("2027-03-01", 90_000).status() == 200
+    expect round.pay(1, lbp: 900_000).json_at("credit_usd") == "10.00"
+  })
+}
+
+test "money from a deleted bill pays an older line that a withdrawal left unpaid" {
+  with_server(() => {
+    round = start_round()
+    _ = (bill(round.home, "2027-01", 1100), bill(round.home, "2027-02", 1150))
+    january = round.pay(1, usd: 50).int_at("id")
+    _ = (round.pay(2, usd: 30), withdraw("/stubs/{january}"))
+    expect unpaid(round.home) == "10.00 40.00"
+    _ = operator().delete("/households/{round.home}/bills/2027-02")
+    expect unpaid(round.home) == "20.00"
+  })
+}
+
+test "a stub leaves a closed book only after the book is reopened" {
+  with_server(() => {
+    round = start_round()
+    voided = scene.void(round.collector, round.book, 1).int_at("id")
+    _ = (blanks(round.book, 2, 50), close(round.book))
+    expect refusal(withdraw("/stubs/{voided}")) == "409 book_closed"
+
+    // The household turns up with the receipt that was said to be void.
+    _ = operator().post("/books/{round.book}/reopen", "")
+    expect withdraw("/stubs/{voided}").status() == 204
+    expect refusal(close(round.book)) == "409 missing_stubs"
+    found = `{"number":1,"household_id":1,"paid_on":"2027-03-01","usd":30}`
+    expect operator().post("/books/{round.book}/receipts", found).status() == 201
+    expect close(round.book).status() == 200
+    expect operator().get("/shortages").json_at("items.0.cash.usd.short") == "30.00"
+  })
+}
+
+test "a book isn't closed while one of its stubs is being withdrawn" {
+  with_server(() => {
+    round = start_round()
+    stub = round.pay(1, usd: 5).int_at("id")
+    _ = blanks(round.book, 2, 50)
+    statuses = simulate(only: [], () => tasks.map_index(2, i => {
+      if i == 0 { close(round.book).status() } else { withdraw("/stubs/{stub}").status() }
+    }))
+
+    expect statuses == [200, 409] or statuses == [409, 204]
+  })
+}
+
+test "a withdrawn handover no longer counts" {
+  with_server(() => {
+    round = start_round()
+    id = hand_in(round.collector, "first", usd: 500).int_at("id")
+    expect withdraw("/handovers/{id}").status() == 204
+    expect operator().get("/shortages").json_at("items.0.cash.usd.handed_in") == "0.00"
+    expect operator().get("/withdrawals").json_at("items.0.entry.handover.usd") == "500.00"
+  })
+}
