@@ -1,0 +1,143 @@
+#!/usr/bin/env python3
+"""Runs a neighborhood's month through two copies of the built server on one database, with all
+the collectors working at once. Then sends the largest values that the routes allow."""
+import json
+import os
+import subprocess
+import time
+import urllib.error
+import urllib.request
+import uuid
+from concurrent.futures import ThreadPoolExecutor
+from decimal import Decimal
+
+HOUSEHOLDS, COLLECTORS = 200, 4
+ADMIN = "a-token-for-this-script-alone"
+DAY = "2024-03-05"
+PORTS = [int(os.environ["PORT"]) + copy for copy in range(2)]
+
+
+def call(method, path, body=None, token=ADMIN, port=PORTS[0]):
+    headers = {"authorization": f"Bearer {token}", "content-type": "application/json",
+               "idempotency-key": str(uuid.uuid4())}
+    data = None if body is None else json.dumps(body).encode()
+    request = urllib.request.Request(f"http://127.0.0.1:{port}{path}", data, headers, method=method)
+    try:
+        with urllib.request.urlopen(request, timeout=60) as reply:
+            return json.loads(reply.read() or "null", parse_float=Decimal)
+    except urllib.error.HTTPError as refusal:
+        raise AssertionError(f"{method} {path}: {refusal.code} {refusal.read()}") from None
+
+
+def all_items(path):
+    page = call("GET", path)
+    items = page["items"]
+    while "next" in page:
+        page = call("GET", f"{path}?after={page['next']}")
+        items += page["items"]
+    return items
+
+
+def wait_until_up(port):
+    for _ in range(600):
+        try:
+            return urllib.request.urlopen(f"http://127.0.0.1:{port}/healthz", timeout=5).close()
+        except OSError:
+            time.sleep(0.1)
+    raise AssertionError("the server didn't start")
+
+
+def add_collector(name):
+    account = call("POST", "/accounts", {"name": name, "role": "collector"})["id"]
+    return account, call("POST", f"/accounts/{account}/token")["token"]
+
+
+def add_billed_household(name, amps, month, kwh):
+    details = {"name": name, "address": name, "amps": amps, "opening_reading": 0}
+    home = call("POST", "/households", details)["id"]
+    call("POST", f"/households/{home}/bills", {"month": month, "meter_end": kwh})
+    return home
+
+
+def add_book(collector, first, last):
+    details = {"collector_id": collector, "first_number": first, "last_number": last}
+    return call("POST", "/books", details)["id"]
+
+
+def collect(index, homes):
+    collector, token = add_collector(f"Collector {index}")
+    first = index * 1000
+    book = add_book(collector, first, first + len(homes) - 1)
+    for number, home in enumerate(homes, first):
+        stub = {"number": number, "household_id": home, "paid_on": DAY, "usd": 1, "lbp": 1_000_000}
+        call("POST", f"/books/{book}/receipts", stub, token, PORTS[index % 2])
+
+    cash = {"usd": len(homes) - 7, "lbp": len(homes) * 1_000_000}
+    call("POST", "/handovers", {"collector_id": collector, "handed_on": DAY, **cash})
+    call("POST", f"/books/{book}/close")
+
+
+def run_a_month():
+    call("PUT", "/tariffs/2024-02", {"usd_per_amp": 2, "usd_per_kwh": 0.4})
+    call("PUT", f"/rates/{DAY}", {"lbp_per_usd": 89_500})
+    with ThreadPoolExecutor(COLLECTORS) as pool:
+        homes = list(pool.map(lambda n: add_billed_household(f"Home {n}", 5, "2024-02", 100),
+                              range(HOUSEHOLDS)))
+        list(pool.map(lambda index: collect(index, homes), range(COLLECTORS)))
+
+    left = 50 - COLLECTORS * Decimal("12.17")
+    assert [line["unpaid_usd"] for line in all_items("/unpaid-lines")] == [left] * HOUSEHOLDS
+    shortages = [row["cash"] for row in all_items("/shortages")]
+    assert [(c["usd"]["short"], c["lbp"]["short"]) for c in shortages] == [(7, 0)] * COLLECTORS
+    assert all_items("/missing-stubs") == []
+
+
+def send_the_largest():
+    call("PUT", "/tariffs/2024-01", {"usd_per_amp": 1000, "usd_per_kwh": 100})
+    call("PUT", "/rates/2024-01-01", {"lbp_per_usd": 1})
+    call("PUT", "/rates/2024-01-02", {"lbp_per_usd": 100_000_000})
+    home = add_billed_household("ح" * 200, 10_000, "2024-01", 99_999_999)
+    collector, token = add_collector("ع" * 200)
+
+    top = 999_999_999_999
+    books = [add_book(collector, top - 999 - n * 1000, top - n * 1000) for n in range(100)]
+    cash = {"usd": 1_000_000, "lbp": 100_000_000_000}
+    for number, day, credit in [(top, "2024-01-01", 100_001_000_000), (top - 1, "2024-01-02", 1_001_000)]:
+        stub = {"number": number, "household_id": home, "paid_on": day, **cash}
+        assert call("POST", f"/books/{books[0]}/receipts", stub, token)["credit_usd"] == credit
+
+    assert call("GET", f"/households/{home}/balance")["unapplied_usd"] == 89_992_001_100
+    handover = call("POST", "/handovers", {"collector_id": collector, "handed_on": DAY, **cash})
+    assert handover["cash"]["lbp"]["short"] == cash["lbp"]
+    assert sum(len(book["missing"]) for book in all_items("/missing-stubs")) == 99_998
+
+    for n, book in enumerate(books):
+        blanks = {"first_number": top - 999 - n * 1000, "last_number": top - 2 - n * 1000}
+        call("POST", f"/books/{book}/blanks", blanks)
+    assert sum(len(book["missing"]) for book in all_items("/missing-stubs")) == 99 * 2
+    call("POST", f"/books/{books[0]}/close")
+
+
+def main():
+    with open("server.log", "w") as log:
+        servers = [subprocess.Popen([os.environ["PROGRAM"]], stdout=log, stderr=log,
+                                    env={**os.environ, "PORT": str(port), "ADMIN_TOKEN": ADMIN})
+                   for port in PORTS]
+    try:
+        for port in PORTS:
+            wait_until_up(port)
+        run_a_month()
+        send_the_largest()
+    except BaseException:
+        with open("server.log") as log:
+            print("".join(log.readlines()[-20:]))
+        raise
+    finally:
+        for server in servers:
+            server.terminate()
+        for server in servers:
+            server.wait()
+
+
+if __name__ == "__main__":
+    main()
