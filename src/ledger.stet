@@ -36,10 +36,9 @@ pub fn settle(edit tx: Tx, household: Id<Households>) {
   debts =
     tx.all<Debt>("select id, unpaid_usd from {rows.lines} where unpaid_usd > 0 order by month, id")
 
-  for share in allocation.allocate(
-    credits.map(credit => credit.left_usd),
-    debts.map(debt => debt.unpaid_usd),
-  ) {
+  shares =
+    allocation.allocate(credits.map(credit => credit.left_usd), debts.map(debt => debt.unpaid_usd))
+  for share in shares {
     (receipt_id, line_id) = (credits[share.receipt].id, debts[share.line].id)
     tx.insert(rows.payments, Payment { receipt_id, line_id, amount_usd: share.amount })
     tx.must_change(

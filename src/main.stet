@@ -6,22 +6,22 @@ import keys
 import settings
 import system
 import server/config
-import server/db { Db, Tx }
+import server/db { Db }
 import server/http
 import ./access { Role }
 import ./accounts
-import ./database
-import ./withdrawals
-import ./handovers
-import ./ledger
-import ./receipts
-import ./closing
-import ./stubs
-import ./books
 import ./bills
-import ./tariffs
+import ./books
+import ./closing
+import ./database
+import ./handovers
 import ./households
+import ./ledger
 import ./rates
+import ./receipts
+import ./stubs
+import ./tariffs
+import ./withdrawals
 
 fn add_routes(edit router: http.Router<Text>) {
   accounts.add_routes(edit router)
@@ -60,8 +60,7 @@ fn main() {
   opened.migrate<database.Migrations>()
 
   // Up to four cores serve requests. They share what's created above, and the database's
-  // connections. Each has its own copy of anything that's created inside this call
-  // (`stet doc SERVICE.cores`).
+  // connections. Each has its own copy of anything that's created inside this call.
   cores.each(config.core_count(port), _ => {
     with Db = opened {
       http.serve(
