@@ -15,3 +15,19 @@ SPEC.md doesn't settle these. Each has the answer that the service gives today.
 5. A receipt book closes only when every number is used, voided or returned blank.
 6. A collector's shortage is counted in each currency: extra pounds never hide missing dollars.
 7. A collector sees and writes only their own books, and never records their own cash.
+
+## Other rules
+- One installation serves one generator. Its operators all see and do everything.
+- Every collector can read every household, its bills and its balance, and take its money.
+- ADMIN_TOKEN always signs in as account 1. Only changing that setting revokes it.
+- Dates are Beirut's. A receipt or a handover can't be dated after today, nor a bill after this month.
+- A rate is a whole number of pounds to the dollar. It can be changed only while no receipt is converted at it, so to mend a mistyped one, withdraw that day's receipts that have pounds, and enter them again.
+- The only way that a settled line reopens is for an operator to withdraw a receipt that paid it. Other receipts stay on the lines that they paid, and any spare credit is applied.
+- A household is billed once a month at most, in order. A month may be left out, and its power then goes on the next bill.
+- A bill charges the household's amps as they are when it's issued, for the whole month. Changing the amps or the tariff later doesn't change it.
+- Only a household's latest bill can be deleted. No copy is kept, and what was paid on it becomes credit.
+- A book has up to 1,000 numbers, and no two books of one series share a number. A book can be deleted only while it has no stubs.
+- A stub that's lost has to be voided, with a reason, before its book can close.
+- An operator may enter stubs in a collector's book. That cash is still the collector's to hand in.
+- A closed book has to be reopened before one of its stubs can be withdrawn.
+- Cash that's handed in ahead of its stubs shows as `over` until they're entered. A collector who changes money, or gives change in the other currency, shows as short in one and over in the other.

@@ -1,3 +1,100 @@
 # Generator collectors' receipt books
 
 An HTTP service on Postgres for a neighborhood generator. It matches the stubs of numbered paper receipts, in dollars and Lebanese pounds, to households' bills and to the cash that each collector hands in.
+
+## Running it
+`stet build` writes the program to tmp/main. It needs Postgres 14 or later, and creates its own tables. Set DATABASE_URL to the database's URL, and then:
+
+```sh
+export ADMIN_TOKEN=$(openssl rand -hex 16)
+tmp/main &
+```
+
+It listens on 127.0.0.1:8080, unless you set HOST or PORT. If it's reached by a domain name, list that in HOSTS. ADMIN_TOKEN is the first operator's token.
+
+## A month, in short
+```sh
+api() { curl -s -w '\n' -H "Authorization: Bearer $1" -X "$2" "127.0.0.1:${PORT:-8080}$3" "${@:4}"; }
+operator() { api "$ADMIN_TOKEN" "$@"; }
+
+# Bill a household $10 for its amps and $40 for 100 kWh.
+operator POST /households --json '{"name":"Haddad","address":"Hamra, 3rd floor","amps":5,"opening_reading":1000}'
+operator PUT /tariffs/2026-11 --json '{"usd_per_amp":2,"usd_per_kwh":0.40}'
+operator POST /households/1/bills --json '{"month":"2026-11","meter_end":1100}'
+
+# Give a collector a token and a book.
+operator POST /accounts --json '{"name":"Ali","role":"collector"}'
+ALI=$(operator POST /accounts/2/token | cut -d'"' -f4)
+operator POST /books --json '{"collector_id":2,"first_number":101,"last_number":150}'
+
+# He enters a stub for $20 and 895,000 pounds, which is worth $30, and hands in $5 too little.
+operator PUT /rates/2026-12-03 --json '{"lbp_per_usd":89500}'
+api "$ALI" POST /books/1/receipts --json '{"number":102,"household_id":1,"paid_on":"2026-12-03","usd":20,"lbp":895000}'
+operator POST /handovers -H 'Idempotency-Key: ali-1' --json '{"collector_id":2,"handed_on":"2026-12-04","usd":15,"lbp":895000}'
+
+operator GET /unpaid-lines    # $20 is left on the metered line.
+operator GET /shortages       # Ali is short $5, and no pounds.
+operator GET /missing-stubs   # He skipped 101.
+
+api "$ALI" POST /books/1/voids --json '{"number":101,"reason":"Wrote the wrong name"}'
+operator POST /books/1/blanks --json '{"first_number":103,"last_number":150}'
+operator POST /books/1/close
+```
+
+## Routes
+Operators may call them all. Collectors may call those marked ✓, and reach only their own books, receipts and cash. Inputs in brackets are optional.
+
+| Route | Collector | Body, or a list's filters |
+|-|-|-|
+| `GET`, `POST /accounts` | | `name`, `role` (`operator` or `collector`) |
+| `POST`, `DELETE /accounts/:id/token` | | |
+| `PUT /rates/:day` | | `lbp_per_usd` |
+| `PUT /tariffs/:month` | | `usd_per_amp`, `usd_per_kwh` |
+| `GET /rates`, `/tariffs` | ✓ | |
+| `POST /households`, `PATCH /households/:id` | | `name`, `address`, `amps`, `opening_reading` |
+| `GET /households` | ✓ | [`search`] |
+| `GET /households/:id`, and its `/bills` and `/balance` | ✓ | |
+| `POST /households/:id/bills` | | `month`, `meter_end`, [`meter_change`: {`old_meter_end`, `new_meter_start`}] |
+| `DELETE /households/:id/bills/:month` | | |
+| `POST /books` | | `collector_id`, `first_number`, `last_number`, [`series`] |
+| `GET /books` | ✓ | [`collector_id`] |
+| `GET /books/:id`, and its `/stubs` | ✓ | |
+| `POST /books/:id/receipts` | ✓ | `number`, `household_id`, `paid_on`, [`usd`], [`lbp`] |
+| `POST /books/:id/voids` | ✓ | `number`, `reason` |
+| `POST /books/:id/blanks` | | `first_number`, `last_number` |
+| `POST /books/:id/close`, `/books/:id/reopen`, `DELETE /books/:id` | | |
+| `GET /receipts` | ✓ | [`book_id`], [`household_id`], [`paid_on`] |
+| `GET /receipts/:id`, which has the lines that it paid | ✓ | |
+| `POST /handovers` | | `collector_id`, `handed_on`, [`usd`], [`lbp`] |
+| `GET /handovers` | ✓ | [`collector_id`] |
+| `POST /stubs/:id/withdrawal`, `/handovers/:id/withdrawal` | | `reason` |
+| `GET /withdrawals` | | |
+| **`GET /unpaid-lines`** | ✓ | [`household_id`], [`month`] |
+| **`GET /missing-stubs`** | ✓ | [`collector_id`] |
+| **`GET /shortages`** | ✓ | |
+
+- A list has up to 100 `items`. If it has a `next`, pass that as `?after=` for more.
+- In `/missing-stubs`, `missing` is every number with no stub, and `skipped` is those that come before one that was entered.
+- To mend a wrong entry, withdraw it and enter it again. A receipt has the same id as its stub.
+- A write that's repeated within a day with the same `Idempotency-Key` header is done once, except for a new token. A handover has to have that header.
+- A refusal has an `error` to read, and most have a `code`, such as `no_rate`, `already_entered` or `missing_stubs`.
+
+NOTES.md has the rules, and the choices that the spec left open.
+
+## How sure it is
+**Proved,** of the functions that do the sums:
+- Pounds are converted to the nearest cent, and paying a sum's full price in pounds leaves none of it owing.
+- When receipts are applied, none pays more than is left of it, no line gets more than it asks, a line gets nothing until those before it are settled, and no money is left over while a line is unpaid.
+- Given the numbers that were entered, a book's missing numbers are exactly the others.
+- A collector is shown as short in a currency exactly when they handed in less of it than they collected, and by the whole difference.
+- On one meter, the power used is the difference of its readings. Power is priced to the nearest cent.
+
+Reading those functions' inputs from the database, in the right order, and saving and showing their answers, is only tested.
+
+**Checked by the database at every commit:**
+- A number is entered once, and a closed book has a stub for each of its numbers.
+- A receipt's credit is its dollars plus its pounds at its day's rate. A receipt can be withdrawn but never edited, and that rate can't change while it stands.
+- A line's unpaid amount agrees with the payments on it, and a payment goes only when its receipt or its bill does.
+- A receipt pays only its own household's lines, and no more than it's worth.
+
+**Only tested:** who may see and do what, that a shortage leaves the household's credit alone, bills with a replaced meter, requests that race, and retries after a crash. The reports are also compared with a paper model on generated histories, and test/month.py runs the built program.
