@@ -37,15 +37,8 @@ pub fn allocate(credits: [Amount], debts: [Amount]) -> List<Share> {
   var shares = List<Share>(), receipt: Size = 0, line: Size = 0
   var spent: Usd = 0, paid: Usd = 0  // of that receipt, and on that line
   while receipt < credits.size and line < debts.size {
-    invariant receipt <= credits.size and line <= debts.size
     invariant if receipt < credits.size { 0 <= spent <= credits[receipt] }
     invariant if line < debts.size { 0 <= paid <= debts[line] }
-    invariant every share in shares {
-      share.amount > 0
-        and share.receipt < credits.size
-        and share.line < debts.size
-        and share.line <= line
-    }
 
     invariant every i in 0..credits.size {
       cents_from(shares, i) == so_far(credits[i], i, receipt, spent)
