@@ -34,6 +34,18 @@ pub fn allocate(credits: [Amount], debts: [Amount]) -> List<Share> {
     every j in 0..share.line { cents_to(result, j) == debts[j].units }
   }
 
+  // A receipt pays nothing unless all the older ones are used up.
+  claim every share in result {
+    every i in 0..share.receipt { cents_from(result, i) == credits[i].units }
+  }
+
+  // An older receipt never pays a later line than a newer one does.
+  claim every one in result {
+    every other in result {
+      if one.receipt < other.receipt { one.line <= other.line }
+    }
+  }
+
   var shares = List<Share>(), receipt: Size = 0, line: Size = 0
   var spent: Usd = 0, paid: Usd = 0  // of that receipt, and on that line
   while receipt < credits.size and line < debts.size {

@@ -125,6 +125,15 @@ data Charge { kind: LineKind, quantity: Int, unit_price: FineUsd, amount: Usd }
 
 // They're in the order that they get paid in.
 fn charges(amps: Amps, kwh: Kwh, tariff: Tariff) -> List<Charge> {
+  claim result.size == 2 and result[0].kind == :amperage and result[1].kind == :metered
+  claim result[0].quantity == amps and result[0].unit_price.units == tariff.usd_per_amp.units * 100
+  claim result[1].quantity == kwh and result[1].unit_price == tariff.usd_per_kwh
+
+  // A household that multiplies out a line gets its amount, to the nearest cent.
+  claim every charge in result {
+    -50 < charge.amount.units * 100 - charge.quantity * charge.unit_price.units <= 50
+  }
+
   [
     Charge {
       kind: :amperage,

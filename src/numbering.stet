@@ -7,6 +7,8 @@ pub type Number = Int where 0 <= it <= 999_999_999_999
 const max_receipts = 1000
 
 pub fn check_range(first: Number, last: Number) {
+  claim succeeds == (1 <= last - first + 1 <= 1000)
+
   error.check(
     first <= last < first + max_receipts,
     "A range has 1 to {max_receipts} numbers.",
@@ -14,11 +16,20 @@ pub fn check_range(first: Number, last: Number) {
   )
 }
 
+// They're in order, and none is listed twice.
+spec fn rises(numbers: [Int]) -> Bool {
+  every j in 0..numbers.size {
+    every i in 0..j { numbers[i] < numbers[j] }
+  }
+}
+
 // Returns the numbers of a book that have no stub, in order.
 pub fn missing(first: Number, last: Number, entered: Set<Int>) -> List<Int> {
   claim every number: Int {
     result.has(number) == (first <= number <= last and not entered.has(number))
   }
+
+  claim rises(result)
 
   // No book passes for whole while one of its receipts is unaccounted for.
   claim if result.is_empty() {
@@ -35,6 +46,12 @@ pub fn missing(first: Number, last: Number, entered: Set<Int>) -> List<Int> {
 
 // Returns the missing numbers that come before one that was entered.
 pub fn skipped(missing_numbers: [Int], entered: Set<Int>) -> List<Int> {
+  claim every number: Int {
+    result.has(number) == (missing_numbers.has(number) and any later in entered { later > number })
+  }
+
+  claim if rises(missing_numbers) { rises(result) }
+
   highest = entered.keys().max() else return []
   missing_numbers.filter(number => number < highest)
 }

@@ -29,6 +29,20 @@ pub fn kwh_used(start: Reading, end: Reading, change: MeterChange?) -> Kwh? {
   claim if change is none { (result is none) == (end < start) }
   claim if change is none and result is some(kwh) { start + kwh == end }
 
+  // With a replaced meter it's what the two counted, and neither makes up for the other.
+  claim if change is some(swap) {
+    (result is none) == (swap.old_meter_end < start or end < swap.new_meter_start)
+  }
+
+  claim if change is some(swap) and result is some(kwh) {
+    kwh == (swap.old_meter_end - start) + (end - swap.new_meter_start)
+  }
+
+  // A new meter that takes over at the old one's reading costs the household nothing extra.
+  claim if change is some(swap) and swap.old_meter_end == swap.new_meter_start {
+    if result is some(kwh) { start + kwh == end }
+  }
+
   replaced = change else return Kwh.of(end - start)
   on_old_meter = try Reading.of(replaced.old_meter_end - start)
   on_new_meter = try Reading.of(end - replaced.new_meter_start)
@@ -39,7 +53,11 @@ expect kwh_used(1000, 30, MeterChange { old_meter_end: 1050, new_meter_start: 10
 expect kwh_used(1000, 500, MeterChange { old_meter_end: 999, new_meter_start: 0 }) is none
 expect kwh_used(1000, 9, MeterChange { old_meter_end: 1050, new_meter_start: 10 }) is none
 
-pub fn amperage_charge(amps: Amps, price: AmpPrice) -> Usd { price * amps }
+pub fn amperage_charge(amps: Amps, price: AmpPrice) -> Usd {
+  claim result.units == amps * price.units
+
+  price * amps
+}
 
 pub fn metered_charge(kwh: Kwh, price: KwhPrice) -> Usd {
   // It's the nearest cent, and half a cent rounds up.

@@ -12,6 +12,9 @@ pub Tally<T: Json> is Json
 pub data CashCheck is Json { usd: Tally<Usd>, lbp: Tally<Lbp> }
 
 pub fn compare(collected: Cash, handed_in: Cash) -> CashCheck {
+  claim result.usd.collected == collected.usd and result.usd.handed_in == handed_in.usd
+  claim result.lbp.collected == collected.lbp and result.lbp.handed_in == handed_in.lbp
+
   // In each currency, all of the difference is reported, as a shortage or as an excess.
   claim result.usd.short - result.usd.over == collected.usd - handed_in.usd
   claim result.lbp.short - result.lbp.over == collected.lbp - handed_in.lbp

@@ -36,6 +36,8 @@ fn list_stubs(user: User, edit tx: Tx, id: Id<Books>, paging: Paging) -> Page<St
 }
 
 fn check_enterable(book: Book, number: Number) {
+  claim succeeds == (book.closed_at is none and book.first_number <= number <= book.last_number)
+
   book.check_open()
   error.check(
     book.first_number <= number <= book.last_number,
