@@ -1,8 +1,9 @@
 // Runs generated histories on the server and on a paper model, which is written from the spec's
 // words and calls none of the server's code. Each side has a collector, a book and a household.
-import json
-import server/scenarios
+import json { Json }
+import server/scenarios { Reply }
 import ./money { Lbp, Usd }
+import ./paper { Account, Balance, Bill, Line, Receipt }
 import ./scene { Round, operator, with_server }
 
 with scenarios
@@ -12,6 +13,7 @@ type Leaf = Int where 0 <= it <= 2  // A book has three receipts.
 type Cents = Int where 0 <= it <= 5000
 type Thousands = Int where 0 <= it <= 3000  // of pounds
 type Use = Int where 0 <= it <= 100         // kWh
+type Pick = Int where 0 <= it <= 5          // one of those there are, counting round
 
 table Day | date: Str {
   friday  | "2027-02-26"
@@ -30,20 +32,20 @@ type Action =
   | bill(Side, Use)
   | pay(Slip)
   | void(Side, Leaf)
-  | withdraw_oldest
+  | withdraw_stub(Pick)
   | hand_in(Side, Cents, Thousands)
   | close(Side)
 
 type Actions = List<Action> where it.size <= 20
 
 // A voided stub is one with no money on it.
-data Paper { id: Int, slip: Slip, credit: Int }
+data Stub { id: Int, slip: Slip }
 
 data Model {
   rounds: List<Round>,
   rates: Map<Day, Market> = Map(),
-  bills: List<(Side, Int)> = [],
-  papers: List<Paper> = [],
+  accounts: List<Account> = [Account {}, Account {}],
+  stubs: List<Stub> = [],
   cash: List<(Side, Int, Int)> = [],
   closed: Set<Side> = Set(),
 }
@@ -51,7 +53,7 @@ data Model {
 fn number(book: Side, leaf: Int) -> Int { Int(book) * 3 + leaf }
 
 fn Model.has(self, book: Side, leaf: Int) -> Bool {
-  @papers.any(paper => paper.slip.book == book and paper.slip.leaf == leaf)
+  @stubs.any(stub => stub.slip.book == book and stub.slip.leaf == leaf)
 }
 
 fn Model.pay(edit self, slip: Slip) {
@@ -69,38 +71,51 @@ fn Model.pay(edit self, slip: Slip) {
       credit += pounds.mul_div(100, known.rate, :half_up) else panic("it's small")
     }
 
-    @papers.push(Paper { id: reply.int_at("id"), slip, credit })
+    id = reply.int_at("id")
+    @stubs.push(Stub { id, slip })
+    @accounts[Int(slip.home)].add_receipt(id, slip.day.date, Usd.units(credit))
   }
+}
+
+fn Model.bill(edit self, home: Side, kwh: Use) {
+  edit account = @accounts[Int(home)]
+  month = "{2001 + account.bills.size}-01"
+  meter_start = account.reading()
+  expect scene.bill(@rounds[Int(home)].home, month, meter_start + kwh).status() == 201
+  lines: List<Line> = [
+    paper.new_line(month, "amperage", 5, 2),
+    paper.new_line(month, "metered", kwh, 0.4),
+  ]
+  account.add_bill(Bill { month, meter_start, meter_end: meter_start + kwh, lines })
+}
+
+fn Model.withdraw_stub(edit self, at: Int) {
+  Stub { id, slip } = @stubs[at]
+  is_closed = @closed.has(slip.book)
+  expect scene.withdraw("/stubs/{id}").status() == if is_closed { 409 } else { 204 }
+  if is_closed { return }
+  _ = @stubs.remove(at)
+  @accounts[Int(slip.home)].withdraw(id)
 }
 
 fn Model.act(edit self, action: Action) {
   match action {
     :set_rate(day, market) => {
       is_fixed = @rates.get(day) != market
-        and @papers.any(paper => paper.slip.day == day and paper.slip.thousands > 0)
+        and @stubs.any(stub => stub.slip.day == day and stub.slip.thousands > 0)
       expect scene.set_rate(day.date, market.rate).status() == if is_fixed { 409 } else { 200 }
       if not is_fixed { @rates[day] = market }
     }
-    :bill(home, kwh) => {
-      @bills.push((home, kwh))
-      reading = 1000 + @bills.filter(bill => bill.0 == home).sum(bill => bill.1)
-      expect scene.bill(@rounds[Int(home)].home, "{2000 + @bills.size}-01", reading).status() == 201
-    }
+    :bill(home, kwh) => @bill(home, kwh)
     :pay(slip) => @pay(slip)
     :void(book, leaf) => {
       round = @rounds[Int(book)]
       reply = scene.void(round.collector, round.book, number(book, leaf))
       expect reply.status() == if @has(book, leaf) { 409 } else { 201 }
       slip = Slip { book, leaf, home: book, day: :friday, cents: 0, thousands: 0 }
-      if reply.status() == 201 {
-        @papers.push(Paper { id: reply.int_at("id"), slip, credit: 0 })
-      }
+      if reply.status() == 201 { @stubs.push(Stub { id: reply.int_at("id"), slip }) }
     }
-    :withdraw_oldest => if @papers.first() is some(paper) {
-      is_closed = @closed.has(paper.slip.book)
-      expect scene.withdraw("/stubs/{paper.id}").status() == if is_closed { 409 } else { 204 }
-      if not is_closed { _ = @papers.remove(0) }
-    }
+    :withdraw_stub(pick) => if not @stubs.is_empty() { @withdraw_stub(pick % @stubs.size) }
     :hand_in(side, cents, thousands) => {
       @cash.push((side, cents, thousands))
       collector = @rounds[Int(side)].collector
@@ -115,15 +130,35 @@ fn Model.act(edit self, action: Action) {
   }
 }
 
+data Items<T> { items: List<T> }
+Items<T: Json> is Json
+
+fn items<T: Json + Owned>(reply: Reply) -> List<T> { json.decode<Items<T>>(reply.body).items }
+
+fn expect_same_account(home: Int, account: Account) {
+  expect items<Bill>(operator().get("/households/{home}/bills")) == account.bills.reversed()
+  expect items<Line>(operator().get("/unpaid-lines?household_id={home}"))
+    == account.lines().filter(line => line.unpaid_usd > 0)
+  expect json.decode<Balance>(scene.balance(home).body) == account.balance()
+  for receipt in account.receipts {
+    expect json.decode<Receipt>(operator().get("/receipts/{receipt.id}").body) == receipt
+  }
+}
+
+// This holds the model itself to the rule: a line owes more only by what a withdrawn receipt paid.
+fn expect_nothing_reopened(before: Account, after: Account) {
+  withdrawn = before.receipts.filter(gone => not after.receipts.any(kept => kept.id == gone.id))
+  parts = withdrawn.flat_map(receipt => copy receipt.applied)
+  (earlier, later) = (before.lines(), after.lines())
+  for i in 0..min(earlier.size, later.size) {
+    taken_back = parts.filter(part => part.is_on(earlier[i])).sum(part => part.amount_usd)
+    expect later[i].unpaid_usd <= earlier[i].unpaid_usd + taken_back
+  }
+}
+
 fn Model.expect_same_reports(self, side: Side) {
   round = @rounds[Int(side)]
-  billed = @bills.filter(bill => bill.0 == side).sum(bill => 5 * 200 + bill.1 * 40)
-  credited = @papers.filter(paper => paper.slip.home == side).sum(paper => paper.credit)
-  balance = scene.balance(round.home)
-  expect balance.json_at("unpaid_usd") == "{Usd.units(max(billed - credited, 0))}"
-  expect balance.json_at("unapplied_usd") == "{Usd.units(max(credited - billed, 0))}"
-
-  slips = @papers.map(paper => paper.slip).filter(slip => slip.book == side)
+  slips = @stubs.map(stub => stub.slip).filter(slip => slip.book == side)
   handed = @cash.filter(cash => cash.0 == side)
   cents = slips.sum(slip => slip.cents) - handed.sum(cash => cash.1)
   thousands = slips.sum(slip => slip.thousands) - handed.sum(cash => cash.2)
@@ -143,15 +178,43 @@ fn start_side(side: Side) -> Round {
   Round { collector, book, home: scene.add_household(side.name) }
 }
 
-test "the server's reports agree with a paper model" (actions: Actions) {
-  set_time_limit(5m)
+fn expect_agreement(actions: [Action]) {
   with_server(() => {
     var model = Model { rounds: Side.all.map(side => start_side(side)) }
-    model.act(:set_rate(:friday, :calm))
-    model.act(:bill(:east, 50))
     for action in actions {
+      before = copy model.accounts
       model.act(action)
-      for side in Side.all { model.expect_same_reports(side) }
+      for side in Side.all {
+        expect_same_account(model.rounds[Int(side)].home, model.accounts[Int(side)])
+        expect_nothing_reopened(before[Int(side)], model.accounts[Int(side)])
+        model.expect_same_reports(side)
+      }
     }
   })
+}
+
+fn east_pays(book: Side, leaf: Leaf, day: Day, cents: Cents, thousands: Thousands = 0) -> Action {
+  :pay(Slip { book, leaf, home: :east, day, cents, thousands })
+}
+
+test "the server agrees with a paper model" (actions: Actions) {
+  set_time_limit(5m)
+  opening: List<Action> = [:set_rate(:friday, :calm), :bill(:east, 50)]
+  expect_agreement(opening + actions)
+}
+
+// A short history seldom gets this far by itself. Two bills are paid, and what's left over is on
+// two receipts, of which the older was entered later.
+test "the server agrees with it for a household that has paid ahead" (actions: Actions) {
+  set_time_limit(5m)
+  opening: List<Action> = [
+    :set_rate(:friday, :calm),
+    :bill(:east, 10),
+    :bill(:east, 20),
+    east_pays(:east, 0, :monday, 1500),
+    east_pays(:west, 1, :monday, 3000),
+    east_pays(:east, 2, :friday, 300, 200),
+  ]
+
+  expect_agreement(opening + actions)
 }

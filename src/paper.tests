@@ -1,0 +1,96 @@
+// A household's account as a clerk would keep it on paper. It's written from SPEC.md and NOTES.md,
+// and calls none of the server's code. Its records have the API's names, so a reply can be read
+// into them and compared.
+import json { Json }
+import ./money { Usd }
+import ./power { FineUsd }
+
+pub data Line is Json {
+  month: Text,
+  kind: Text,
+  quantity: Int,
+  unit_price_usd: FineUsd,
+  amount_usd: Usd,
+  unpaid_usd: Usd,
+}
+
+pub data Bill is Json { month: Text, meter_start: Int, meter_end: Int, lines: List<Line> }
+pub data Part is Json { month: Text, kind: Text, amount_usd: Usd }
+
+pub data Receipt is Json {
+  id: Int,
+  paid_on: Text,
+  credit_usd: Usd,
+  applied: List<Part>,
+  unapplied_usd: Usd,
+}
+
+pub data Balance is Json { billed_usd: Usd, credited_usd: Usd, unpaid_usd: Usd, unapplied_usd: Usd }
+
+// The bills are in the order of their months.
+pub data Account { bills: List<Bill> = [], receipts: List<Receipt> = [] }
+
+pub fn Part.is_on(self, line: Line) -> Bool { @month == line.month and @kind == line.kind }
+
+pub fn Account.lines(self) -> List<Line> { @bills.flat_map(bill => copy bill.lines) }
+pub fn Account.reading(self) -> Int { @bills.last()?.meter_end else 1000 }
+
+pub fn Account.balance(self) -> Balance {
+  billed_usd = @lines().sum(line => line.amount_usd)
+  credited_usd = @receipts.sum(receipt => receipt.credit_usd)
+  Balance {
+    billed_usd,
+    credited_usd,
+    unpaid_usd: max(billed_usd - credited_usd, 0),
+    unapplied_usd: max(credited_usd - billed_usd, 0),
+  }
+}
+
+pub fn new_line(month: Str, kind: Str, quantity: Int, price: FineUsd) -> Line {
+  amount_usd = Usd.units(price.units.mul_div(quantity, 100, :half_up) else panic("it's small"))
+  Line { month, kind, quantity, unit_price_usd: price, amount_usd, unpaid_usd: amount_usd }
+}
+
+pub fn Account.add_bill(edit self, take bill: Bill) {
+  @bills.push(bill)
+  @pay_what_it_can()
+}
+
+pub fn Account.add_receipt(edit self, id: Int, paid_on: Str, credit_usd: Usd) {
+  @receipts.push(Receipt { id, paid_on, credit_usd, applied: [], unapplied_usd: credit_usd })
+  @pay_what_it_can()
+}
+
+pub fn Account.withdraw(edit self, id: Int) {
+  gone = @receipts.remove(@receipts.find_where(receipt => receipt.id == id) else return)
+  for edit bill in @bills {
+    for edit line in bill.lines {
+      line.unpaid_usd += gone.applied.filter(part => part.is_on(line)).sum(part => part.amount_usd)
+    }
+  }
+
+  @pay_what_it_can()
+}
+
+// Each line in turn takes from the oldest receipt that has anything left.
+fn Account.pay_what_it_can(edit self) {
+  @receipts.sort_by(receipt => (receipt.paid_on[..], receipt.id))
+  for edit bill in @bills {
+    for edit line in bill.lines {
+      for edit receipt in @receipts { receipt.pay(edit line) }
+    }
+  }
+}
+
+fn Receipt.pay(edit self, edit line: Line) {
+  amount_usd = min(@unapplied_usd, line.unpaid_usd)
+  if amount_usd == 0 { return }
+  @unapplied_usd -= amount_usd
+  line.unpaid_usd -= amount_usd
+  if @applied.find_where(part => part.is_on(line)) is some(at) {
+    @applied[at].amount_usd += amount_usd
+  } else {
+    @applied.push(Part { month: line.month, kind: line.kind, amount_usd })
+    @applied.sort_by(part => (part.month[..], part.kind != "amperage"))
+  }
+}
