@@ -4,6 +4,7 @@ import json { Json }
 import server/scenarios { Reply }
 import ./money { Lbp, Usd }
 import ./paper { Account, Balance, Bill, Line, Receipt }
+import ./power { FineUsd }
 import ./scene { Round, operator, with_server }
 
 with scenarios
@@ -13,7 +14,9 @@ type Leaf = Int where 0 <= it <= 2  // A book has three receipts.
 type Cents = Int where 0 <= it <= 5000
 type Thousands = Int where 0 <= it <= 3000  // of pounds
 type Use = Int where 0 <= it <= 100         // kWh
-type Pick = Int where 0 <= it <= 5          // one of those there are, counting round
+type Amps = Int where 0 <= it <= 15
+type Month = Int where 0 <= it <= 3  // counted from the first that can be billed
+type Pick = Int where 0 <= it <= 5   // one of those there are, counting round
 
 table Day | date: Str {
   friday  | "2027-02-26"
@@ -25,11 +28,23 @@ table Market | rate: Int {
   crashed    | 89_500
 }
 
+table Plan | per_amp: Usd | per_kwh: FineUsd {
+  usual    | 2            | 0.4
+  dear     | 2.35         | 0.4875
+  free     | 0            | 0
+}
+
+// `on_new_meter` is set if the meter was replaced, and `kwh` is then what the old one counted.
+data Visit { home: Side, kwh: Use, on_new_meter: Use? = none, skips_a_month: Bool = false }
+
 data Slip { book: Side, leaf: Leaf, home: Side, day: Day, cents: Cents, thousands: Thousands }
 
 type Action =
   | set_rate(Day, Market)
-  | bill(Side, Use)
+  | set_tariff(Month, Plan)
+  | set_amps(Side, Amps)
+  | bill(Visit)
+  | delete_bill(Side)
   | pay(Slip)
   | void(Side, Leaf)
   | withdraw_stub(Pick)
@@ -44,6 +59,7 @@ data Stub { id: Int, slip: Slip }
 data Model {
   rounds: List<Round>,
   rates: Map<Day, Market> = Map(),
+  tariffs: Map<Int, Plan> = Map(),
   accounts: List<Account> = [Account {}, Account {}],
   stubs: List<Stub> = [],
   cash: List<(Side, Int, Int)> = [],
@@ -51,6 +67,10 @@ data Model {
 }
 
 fn number(book: Side, leaf: Int) -> Int { Int(book) * 3 + leaf }
+
+// They start in November, so that most histories cross into a new year.
+const months: List<Text> =
+  List.filled_by(60, i => "{2020 + (i + 10) / 12}-{((i + 10) % 12 + 1).zero_pad(2)}")
 
 fn Model.has(self, book: Side, leaf: Int) -> Bool {
   @stubs.any(stub => stub.slip.book == book and stub.slip.leaf == leaf)
@@ -77,16 +97,41 @@ fn Model.pay(edit self, slip: Slip) {
   }
 }
 
-fn Model.bill(edit self, home: Side, kwh: Use) {
-  edit account = @accounts[Int(home)]
-  month = "{2001 + account.bills.size}-01"
+fn Model.set_tariff(edit self, month: Int, plan: Plan) {
+  expect scene.set_tariff(months[month], "{plan.per_amp}", "{plan.per_kwh}").status() == 200
+  @tariffs[month] = plan
+}
+
+fn Model.bill(edit self, visit: Visit) {
+  next = months.count(month => @accounts[Int(visit.home)].bills.any(bill => bill.month >= month))
+  at = if visit.skips_a_month { next + 1 } else { next }
+  if not @tariffs.has(at) { @set_tariff(at, :usual) }
+  (month, plan) = (months[at], @tariffs.get(at) else panic("it was just set"))
+
+  edit account = @accounts[Int(visit.home)]
   meter_start = account.reading()
-  expect scene.bill(@rounds[Int(home)].home, month, meter_start + kwh).status() == 201
+  var meter_end = meter_start + visit.kwh, body = json.object().put("month", month)
+  if visit.on_new_meter is some(kwh) {
+    change = json.object().put("old_meter_end", meter_end).put("new_meter_start", 7)
+    body = body.object("meter_change", change)
+    meter_end = 7 + kwh
+  }
+
+  path = "/households/{@rounds[Int(visit.home)].home}/bills"
+  expect operator().post(path, body.put("meter_end", meter_end).finish()).status() == 201
   lines: List<Line> = [
-    paper.new_line(month, "amperage", 5, 2),
-    paper.new_line(month, "metered", kwh, 0.4),
+    paper.new_line(month, "amperage", account.amps, FineUsd.units(plan.per_amp.units * 100)),
+    paper.new_line(month, "metered", visit.kwh + (visit.on_new_meter else 0), plan.per_kwh),
   ]
-  account.add_bill(Bill { month, meter_start, meter_end: meter_start + kwh, lines })
+
+  account.add_bill(Bill { month, meter_start, meter_end, lines })
+}
+
+fn Model.delete_bill(edit self, home: Side) {
+  latest = @accounts[Int(home)].bills.last()?.month
+  reply = operator().delete("/households/{@rounds[Int(home)].home}/bills/{latest else months[0]}")
+  expect reply.status() == if latest is none { 404 } else { 204 }
+  @accounts[Int(home)].delete_latest_bill()
 }
 
 fn Model.withdraw_stub(edit self, at: Int) {
@@ -106,7 +151,14 @@ fn Model.act(edit self, action: Action) {
       expect scene.set_rate(day.date, market.rate).status() == if is_fixed { 409 } else { 200 }
       if not is_fixed { @rates[day] = market }
     }
-    :bill(home, kwh) => @bill(home, kwh)
+    :set_tariff(month, plan) => @set_tariff(month, plan)
+    :set_amps(home, amps) => {
+      body = json.object().put("amps", amps).finish()
+      expect operator().patch("/households/{@rounds[Int(home)].home}", body).status() == 200
+      @accounts[Int(home)].amps = amps
+    }
+    :bill(visit) => @bill(visit)
+    :delete_bill(home) => @delete_bill(home)
     :pay(slip) => @pay(slip)
     :void(book, leaf) => {
       round = @rounds[Int(book)]
@@ -199,7 +251,7 @@ fn east_pays(book: Side, leaf: Leaf, day: Day, cents: Cents, thousands: Thousand
 
 test "the server agrees with a paper model" (actions: Actions) {
   set_time_limit(5m)
-  opening: List<Action> = [:set_rate(:friday, :calm), :bill(:east, 50)]
+  opening: List<Action> = [:set_rate(:friday, :calm), :bill(Visit { home: :east, kwh: 50 })]
   expect_agreement(opening + actions)
 }
 
@@ -209,12 +261,31 @@ test "the server agrees with it for a household that has paid ahead" (actions: A
   set_time_limit(5m)
   opening: List<Action> = [
     :set_rate(:friday, :calm),
-    :bill(:east, 10),
-    :bill(:east, 20),
+    :bill(Visit { home: :east, kwh: 10 }),
+    :bill(Visit { home: :east, kwh: 20 }),
     east_pays(:east, 0, :monday, 1500),
     east_pays(:west, 1, :monday, 3000),
     east_pays(:east, 2, :friday, 300, 200),
   ]
 
   expect_agreement(opening + actions)
+}
+
+// Each step here has an effect, which a generated one may not.
+test "the server agrees with it while an operator mends one mistake after another" {
+  expect_agreement([
+    :set_rate(:friday, :crashed),
+    :set_tariff(1, :dear),
+    :bill(Visit { home: :east, kwh: 25 }),
+    :bill(Visit { home: :east, kwh: 3, on_new_meter: 30 }),
+    east_pays(:east, 0, :monday, 1500),
+    east_pays(:east, 1, :monday, 2000),
+    east_pays(:west, 2, :friday, 100, 1000),
+    :withdraw_stub(0),
+    :delete_bill(:east),
+    :set_tariff(0, :free),
+    :set_amps(:east, 10),
+    :bill(Visit { home: :east, kwh: 40, skips_a_month: true }),
+    :withdraw_stub(1),
+  ])
 }

@@ -28,7 +28,7 @@ pub data Receipt is Json {
 pub data Balance is Json { billed_usd: Usd, credited_usd: Usd, unpaid_usd: Usd, unapplied_usd: Usd }
 
 // The bills are in the order of their months.
-pub data Account { bills: List<Bill> = [], receipts: List<Receipt> = [] }
+pub data Account { amps: Int = 5, bills: List<Bill> = [], receipts: List<Receipt> = [] }
 
 pub fn Part.is_on(self, line: Line) -> Bool { @month == line.month and @kind == line.kind }
 
@@ -53,6 +53,16 @@ pub fn new_line(month: Str, kind: Str, quantity: Int, price: FineUsd) -> Line {
 
 pub fn Account.add_bill(edit self, take bill: Bill) {
   @bills.push(bill)
+  @pay_what_it_can()
+}
+
+pub fn Account.delete_latest_bill(edit self) {
+  gone = @bills.pop() else return
+  for edit receipt in @receipts {
+    receipt.applied.retain(part => part.month != gone.month)
+    receipt.unapplied_usd = receipt.credit_usd - receipt.applied.sum(part => part.amount_usd)
+  }
+
   @pay_what_it_can()
 }
 
