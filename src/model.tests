@@ -47,14 +47,17 @@ type Action =
   | delete_bill(Side)
   | pay(Slip)
   | void(Side, Leaf)
+  | blanks(Side, Leaf, Leaf)
   | withdraw_stub(Pick)
   | hand_in(Side, Cents, Thousands)
+  | withdraw_handover(Pick)
   | close(Side)
+  | reopen(Side)
 
 type Actions = List<Action> where it.size <= 20
 
-// A voided stub is one with no money on it.
-data Stub { id: Int, slip: Slip }
+data Stub { id: Int, state: Text, slip: Slip }
+data Handover { id: Int, side: Side, cents: Cents, thousands: Thousands }
 
 data Model {
   rounds: List<Round>,
@@ -62,9 +65,13 @@ data Model {
   tariffs: Map<Int, Plan> = Map(),
   accounts: List<Account> = [Account {}, Account {}],
   stubs: List<Stub> = [],
-  cash: List<(Side, Int, Int)> = [],
+  handovers: List<Handover> = [],
+  withdrawn: List<Text> = [],
+  steps: Int = 0,
   closed: Set<Side> = Set(),
 }
+
+const leaves: List<Leaf> = [0, 1, 2]
 
 fn number(book: Side, leaf: Int) -> Int { Int(book) * 3 + leaf }
 
@@ -92,7 +99,7 @@ fn Model.pay(edit self, slip: Slip) {
     }
 
     id = reply.int_at("id")
-    @stubs.push(Stub { id, slip })
+    @stubs.push(Stub { id, state: "used", slip })
     @accounts[Int(slip.home)].add_receipt(id, slip.day.date, Usd.units(credit))
   }
 }
@@ -134,16 +141,51 @@ fn Model.delete_bill(edit self, home: Side) {
   @accounts[Int(home)].delete_latest_bill()
 }
 
+fn unused(id: Int, state: Str, book: Side, leaf: Leaf) -> Stub {
+  Stub { id, state, slip: Slip { book, leaf, home: book, day: :friday, cents: 0, thousands: 0 } }
+}
+
+fn Model.blanks(edit self, book: Side, first: Leaf, last: Leaf) {
+  id = @rounds[Int(book)].book
+  range = leaves.filter(leaf => first <= leaf <= last)
+  is_taken = range.any(leaf => @has(book, leaf))
+  expect scene.blanks(id, number(book, first), number(book, last)).status()
+    == if is_taken { 409 } else { 204 }
+  if is_taken { return }
+  for listed in items<ListedStub>(operator().get("/books/{id}/stubs")) {
+    if range.first_where(leaf => number(book, leaf) == listed.number) is some(leaf) {
+      @stubs.push(unused(listed.id, "blank", book, leaf))
+    }
+  }
+}
+
 fn Model.withdraw_stub(edit self, at: Int) {
-  Stub { id, slip } = @stubs[at]
+  Stub { id, slip, .. } = @stubs[at]
   is_closed = @closed.has(slip.book)
   expect scene.withdraw("/stubs/{id}").status() == if is_closed { 409 } else { 204 }
   if is_closed { return }
   _ = @stubs.remove(at)
+  @withdrawn.push("stub {id}")
   @accounts[Int(slip.home)].withdraw(id)
 }
 
+fn Model.hand_in(edit self, side: Side, cents: Cents, thousands: Thousands) {
+  collector = @rounds[Int(side)].collector
+  reply = scene.hand_in(collector, "{@steps}", Usd.units(cents), Lbp(thousands * 1000))
+  expect reply.status() == if cents + thousands == 0 { 400 } else { 201 }
+  if cents + thousands == 0 { return }
+  @handovers.push(Handover { id: reply.int_at("id"), side, cents, thousands })
+  expect reply.json_at("cash") == @cash(side)
+}
+
+fn Model.withdraw_handover(edit self, at: Int) {
+  id = @handovers.remove(at).id
+  expect scene.withdraw("/handovers/{id}").status() == 204
+  @withdrawn.push("handover {id}")
+}
+
 fn Model.act(edit self, action: Action) {
+  @steps += 1
   match action {
     :set_rate(day, market) => {
       is_fixed = @rates.get(day) != market
@@ -164,20 +206,24 @@ fn Model.act(edit self, action: Action) {
       round = @rounds[Int(book)]
       reply = scene.void(round.collector, round.book, number(book, leaf))
       expect reply.status() == if @has(book, leaf) { 409 } else { 201 }
-      slip = Slip { book, leaf, home: book, day: :friday, cents: 0, thousands: 0 }
-      if reply.status() == 201 { @stubs.push(Stub { id: reply.int_at("id"), slip }) }
+      if reply.status() == 201 {
+        @stubs.push(unused(reply.int_at("id"), "voided", book, leaf))
+      }
     }
+    :blanks(book, one, other) => @blanks(book, min(one, other), max(one, other))
     :withdraw_stub(pick) => if not @stubs.is_empty() { @withdraw_stub(pick % @stubs.size) }
-    :hand_in(side, cents, thousands) => {
-      @cash.push((side, cents, thousands))
-      collector = @rounds[Int(side)].collector
-      reply = scene.hand_in(collector, "{@cash.size}", Usd.units(cents), Lbp(thousands * 1000))
-      expect reply.status() == if cents + thousands == 0 { 400 } else { 201 }
+    :hand_in(side, cents, thousands) => @hand_in(side, cents, thousands)
+    :withdraw_handover(pick) => if not @handovers.is_empty() {
+      @withdraw_handover(pick % @handovers.size)
     }
     :close(book) => {
-      may_close = not @closed.has(book) and [0, 1, 2].all(leaf => @has(book, leaf))
+      may_close = not @closed.has(book) and leaves.all(leaf => @has(book, leaf))
       expect scene.close(@rounds[Int(book)].book).status() == if may_close { 200 } else { 409 }
       if may_close { @closed.add(book) }
+    }
+    :reopen(book) => {
+      expect operator().post("/books/{@rounds[Int(book)].book}/reopen", "").status() == 200
+      @closed.retain(other => other != book)
     }
   }
 }
@@ -208,20 +254,56 @@ fn expect_nothing_reopened(before: Account, after: Account) {
   }
 }
 
-fn Model.expect_same_reports(self, side: Side) {
-  round = @rounds[Int(side)]
-  slips = @stubs.map(stub => stub.slip).filter(slip => slip.book == side)
-  handed = @cash.filter(cash => cash.0 == side)
-  cents = slips.sum(slip => slip.cents) - handed.sum(cash => cash.1)
-  thousands = slips.sum(slip => slip.thousands) - handed.sum(cash => cash.2)
-  shortages = round.collector.client.get("/shortages")
-  expect shortages.json_at("items.0.cash.usd.short") == "{Usd.units(max(cents, 0))}"
-  expect shortages.int_at("items.0.cash.lbp.short") == max(thousands, 0) * 1000
+fn tally<T: Decimal>(collected: T, handed_in: T) -> Text {
+  (short, over) = (max(collected, handed_in) - handed_in, max(collected, handed_in) - collected)
+  "\{\"collected\":{collected},\"handed_in\":{handed_in},\"short\":{short},\"over\":{over}}"
+}
 
-  missing = [0, 1, 2].filter(leaf => not @has(side, leaf)).map(leaf => number(side, leaf))
-  report = operator().get("/missing-stubs?collector_id={round.collector.id}")
-  expected = if missing.is_empty() { "" } else { json.encode(missing) }
-  expect scene.column(report, "items", "missing") == expected
+// Returns the JSON that says where a collector stands.
+fn Model.cash(self, side: Side) -> Text {
+  slips = @stubs.map(stub => stub.slip).filter(slip => slip.book == side)
+  handed = @handovers.filter(handover => handover.side == side)
+  usd = tally(slips.sum(slip => Usd.units(slip.cents)), handed.sum(cash => Usd.units(cash.cents)))
+  lbp = tally(
+    slips.sum(slip => Lbp(slip.thousands * 1000)),
+    handed.sum(cash => Lbp(cash.thousands * 1000)),
+  )
+  "\{\"usd\":{usd},\"lbp\":{lbp}}"
+}
+
+data ListedStub is Json { id: Int, number: Int, state: Text }
+
+fn Model.expect_same_book(self, side: Side) {
+  Round { collector, book, .. } = copy @rounds[Int(side)]
+  stubs = @stubs.filter(stub => stub.slip.book == side).map(stub => ListedStub {
+    id: stub.id,
+    number: number(side, stub.slip.leaf),
+    state: stub.state,
+  })
+
+  expect items<ListedStub>(collector.client.get("/books/{book}/stubs"))
+    == stubs.sorted_by(stub => stub.number)
+
+  missing = leaves.filter(leaf => not @has(side, leaf)).map(leaf => number(side, leaf))
+  skipped = missing.filter(gap => stubs.any(stub => stub.number > gap))
+  report = operator().get("/missing-stubs?collector_id={collector.id}")
+  for (field, numbers) in [("missing", copy missing), ("skipped", skipped)] {
+    expected = if missing.is_empty() { "" } else { json.encode(numbers) }
+    expect scene.column(report, "items", field) == expected
+  }
+
+  expect scene.column(collector.client.get("/shortages"), "items", "cash") == @cash(side)
+}
+
+data Named is Json { id: Int }
+data Entry is Json { stub: Named? = none, handover: Named? = none }
+data Withdrawal is Json { entry: Entry }
+
+fn withdrawals_on_record() -> List<Text> {
+  items<Withdrawal>(operator().get("/withdrawals")).reversed().map(record => {
+    if record.entry.stub is some(stub) { return "stub {stub.id}" }
+    "handover {record.entry.handover?.id else panic("it names one or the other")}"
+  })
 }
 
 fn start_side(side: Side) -> Round {
@@ -239,9 +321,11 @@ fn expect_agreement(actions: [Action]) {
       for side in Side.all {
         expect_same_account(model.rounds[Int(side)].home, model.accounts[Int(side)])
         expect_nothing_reopened(before[Int(side)], model.accounts[Int(side)])
-        model.expect_same_reports(side)
+        model.expect_same_book(side)
       }
     }
+
+    expect withdrawals_on_record() == model.withdrawn
   })
 }
 
@@ -271,6 +355,19 @@ test "the server agrees with it for a household that has paid ahead" (actions: A
   expect_agreement(opening + actions)
 }
 
+test "the server agrees with it once a book has closed" (actions: Actions) {
+  set_time_limit(5m)
+  opening: List<Action> = [
+    :bill(Visit { home: :east, kwh: 10 }),
+    east_pays(:east, 0, :monday, 1200),
+    :blanks(:east, 1, 2),
+    :hand_in(:east, 1000, 0),
+    :close(:east),
+  ]
+
+  expect_agreement(opening + actions)
+}
+
 // Each step here has an effect, which a generated one may not.
 test "the server agrees with it while an operator mends one mistake after another" {
   expect_agreement([
@@ -287,5 +384,13 @@ test "the server agrees with it while an operator mends one mistake after anothe
     :set_amps(:east, 10),
     :bill(Visit { home: :east, kwh: 40, skips_a_month: true }),
     :withdraw_stub(1),
+    :hand_in(:east, 5000, 10),
+    :hand_in(:east, 500, 0),
+    :withdraw_handover(0),
+    :blanks(:east, 2, 2),
+    :void(:east, 0),
+    :close(:east),
+    :reopen(:east),
+    :withdraw_stub(0),
   ])
 }
