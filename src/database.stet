@@ -230,5 +230,38 @@ pub Migrations is db.Schema {
           withdrawn_at timestamptz not null default now())
         """,
     ),
+    // A household owes only what its receipts don't cover, so no money lies unused beside a debt.
+    db_rules.always(
+      "credit_is_applied",
+      "household",
+      """
+        (select coalesce(sum(unpaid_usd), 0) from line where household_id = household.id)
+          = greatest(0,
+            (select coalesce(sum(amount_usd), 0) from line where household_id = household.id)
+            - (select coalesce(sum(credit_usd), 0) from receipt where household_id = household.id))
+        """,
+    ),
+    // These two are about new payments only. A withdrawal can leave an old line unpaid behind a
+    // settled one, and a late stub can be older than a receipt that's been spent.
+    db_rules.on_insert(
+      "oldest_line_is_paid_first",
+      "payment",
+      """
+        not exists (select 1 from line paid join line older on older.household_id = paid.household_id
+          where paid.id = new.line_id and older.unpaid_usd > 0
+            and (older.month, older.kind = 'metered') < (paid.month, paid.kind = 'metered'))
+        """,
+    ),
+    db_rules.on_insert(
+      "oldest_receipt_is_spent_first",
+      "payment",
+      """
+        not exists (select 1 from receipt spent
+          join receipt older on older.household_id = spent.household_id
+          where spent.id = new.receipt_id and (older.paid_on, older.id) < (spent.paid_on, spent.id)
+            and older.credit_usd > (select coalesce(sum(part.amount_usd), 0) from payment part
+              where part.receipt_id = older.id))
+        """,
+    ),
   ]
 }

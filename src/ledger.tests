@@ -97,3 +97,88 @@ test "the database refuses to reopen a line, or to pay it with money that isn't 
     )
   })
 }
+
+test "the database refuses a receipt or a bill that leaves money beside an unpaid line" {
+  with_server(() => {
+    round = start_round()
+    _ = (bill(round.home, "2027-01", 1100), scene.set_tariff("2027-02"))
+    scene.expect_refused(
+      "credit_is_applied",
+      """
+        with used as (
+          insert into stub (collector_id, book_id, number, state, entered_by)
+          values (2, 1, 1, 'used', 2) returning id)
+        insert into receipt
+          (id, collector_id, book_id, number, household_id, paid_on, usd, lbp, credit_usd)
+        select id, 2, 1, 1, 1, '2027-03-01', 5, 0, 5 from used
+        """,
+    )
+
+    expect round.pay(1, usd: 50.01).json_at("unapplied_usd") == "0.01"
+    scene.expect_refused(
+      "credit_is_applied",
+      """
+        with issued as (
+          insert into bill (household_id, month, meter_start, meter_end)
+          values (1, '2027-02', 1100, 1100))
+        insert into line
+          (household_id, month, kind, quantity, unit_price_usd, amount_usd, unpaid_usd)
+        values (1, '2027-02', 'amperage', 5, 2, 10, 10), (1, '2027-02', 'metered', 0, 0.4, 0, 0)
+        """,
+    )
+  })
+}
+
+test "the database refuses to pay a line while an older one is unpaid" {
+  with_server(() => {
+    round = start_round()
+    _ = (bill(round.home, "2027-01", 1100), bill(round.home, "2027-02", 1150))
+
+    // These are January's power, and February's amperage.
+    for line in [2, 3] {
+      scene.expect_refused(
+        "oldest_line_is_paid_first",
+        """
+          with used as (
+            insert into stub (collector_id, book_id, number, state, entered_by)
+            values (2, 1, 1, 'used', 2) returning id),
+          entered as (
+            insert into receipt
+              (id, collector_id, book_id, number, household_id, paid_on, usd, lbp, credit_usd)
+            select id, 2, 1, 1, 1, '2027-03-01', 5, 0, 5 from used),
+          paid as (update line set unpaid_usd = unpaid_usd - 5 where id = {line})
+          insert into payment (receipt_id, line_id, amount_usd) select id, {line}, 5 from used
+          """,
+      )
+    }
+  })
+}
+
+test "receipts are spent by the day they were paid, and the database refuses another order" {
+  with_server(() => {
+    round = start_round()
+    _ = (round.pay(1, usd: 20), round.pay(2, usd: 20, on: "2027-02-01"))
+    _ = (round.pay(3, usd: 20, on: "2027-02-01"), scene.set_tariff("2027-01"))
+    for receipt in [1, 3] {
+      scene.expect_refused(
+        "oldest_receipt_is_spent_first",
+        """
+          with issued as (
+            insert into bill (household_id, month, meter_start, meter_end)
+            values (1, '2027-01', 1000, 1000)),
+          added as (
+            insert into line
+              (household_id, month, kind, quantity, unit_price_usd, amount_usd, unpaid_usd)
+            values (1, '2027-01', 'amperage', 5, 2, 10, 0), (1, '2027-01', 'metered', 0, 0.4, 0, 0)
+            returning id, kind)
+          insert into payment (receipt_id, line_id, amount_usd)
+          select {receipt}, id, 10 from added where kind = 'amperage'
+          """,
+      )
+    }
+
+    _ = bill(round.home, "2027-01", 1050)
+    left = [1, 2, 3].map(id => operator().get("/receipts/{id}").json_at("unapplied_usd"))
+    expect left.join(" ") == "20.00 0.00 10.00"
+  })
+}
