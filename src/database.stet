@@ -230,15 +230,21 @@ pub Migrations is db.Schema {
           withdrawn_at timestamptz not null default now())
         """,
     ),
+    db.step(
+      "index_unpaid_line_by_household",
+      """
+        create index concurrently if not exists unpaid_line_by_household
+          on line (household_id, month) where unpaid_usd > 0
+        """,
+    ),
     // A household owes only what its receipts don't cover, so no money lies unused beside a debt.
     db_rules.always(
       "credit_is_applied",
       "household",
       """
-        (select coalesce(sum(unpaid_usd), 0) from line where household_id = household.id)
-          = greatest(0,
-            (select coalesce(sum(amount_usd), 0) from line where household_id = household.id)
+        (select coalesce(sum(unpaid_usd), 0) = greatest(0, coalesce(sum(amount_usd), 0)
             - (select coalesce(sum(credit_usd), 0) from receipt where household_id = household.id))
+          from line where household_id = household.id)
         """,
     ),
     // These two are about new payments only. A withdrawal can leave an old line unpaid behind a
@@ -252,11 +258,15 @@ pub Migrations is db.Schema {
             and (older.month, older.kind = 'metered') < (paid.month, paid.kind = 'metered'))
         """,
     ),
+    // While a household still owes, credit_is_applied leaves nothing on any of its receipts, so
+    // there's no need to add up each one.
     db_rules.on_insert(
       "oldest_receipt_is_spent_first",
       "payment",
       """
-        not exists (select 1 from receipt spent
+        exists (select 1 from line where unpaid_usd > 0
+          and household_id = (select household_id from receipt where id = new.receipt_id))
+        or not exists (select 1 from receipt spent
           join receipt older on older.household_id = spent.household_id
           where spent.id = new.receipt_id and (older.paid_on, older.id) < (spent.paid_on, spent.id)
             and older.credit_usd > (select coalesce(sum(part.amount_usd), 0) from payment part
