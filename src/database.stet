@@ -273,5 +273,53 @@ pub Migrations is db.Schema {
               where part.receipt_id = older.id))
         """,
     ),
+    db.step(
+      "index_withdrawal_by_stub",
+      """
+        create index concurrently if not exists withdrawal_by_stub
+          on withdrawal (((entry::jsonb -> 'stub' ->> 'id')::bigint))
+        """,
+    ),
+    db.step(
+      "index_withdrawal_by_handover",
+      """
+        create index concurrently if not exists withdrawal_by_handover
+          on withdrawal (((entry::jsonb -> 'handover' ->> 'id')::bigint))
+        """,
+    ),
+    // What's been entered is never edited, and only leaves by a withdrawal that keeps its amounts.
+    // These read the JSON of withdrawals.Entry.
+    db_rules.on_update("stub_is_final", "stub", "false"),
+    db_rules.on_delete(
+      "stub_goes_by_withdrawal",
+      "stub",
+      "exists (select 1 from withdrawal where (entry::jsonb -> 'stub' ->> 'id')::bigint = old.id)",
+    ),
+    db_rules.on_delete(
+      "receipt_goes_by_withdrawal",
+      "receipt",
+      """
+        exists (select 1 from withdrawal where (entry::jsonb -> 'stub' ->> 'id')::bigint = old.id
+          and entry::jsonb -> 'receipt' @> jsonb_build_object('household_id', old.household_id,
+            'usd', old.usd, 'lbp', old.lbp, 'credit_usd', old.credit_usd))
+        """,
+    ),
+    db_rules.on_update("handover_is_final", "handover", "false"),
+    db_rules.on_delete(
+      "handover_goes_by_withdrawal",
+      "handover",
+      """
+        exists (select 1 from withdrawal where (entry::jsonb -> 'handover' ->> 'id')::bigint = old.id
+          and entry::jsonb -> 'handover' @> jsonb_build_object('collector_id', old.collector_id,
+            'usd', old.usd, 'lbp', old.lbp))
+        """,
+    ),
+    db_rules.on_insert(
+      "only_an_operator_withdraws",
+      "withdrawal",
+      "exists (select 1 from account where id = new.withdrawn_by and role = 'operator')",
+    ),
+    db_rules.on_update("withdrawal_is_final", "withdrawal", "false"),
+    db_rules.on_delete("withdrawal_stays", "withdrawal", "false"),
   ]
 }

@@ -25,7 +25,7 @@ pub fn add_routes(edit router: http.Router<Text>) {
 
 data Why is Json { reason: Reason }
 
-// What was withdrawn, as the API showed it then.
+// What was withdrawn, as the API showed it then. The database's rules read its JSON.
 data Entry is Json { stub: Stub? = none, receipt: Receipt? = none, handover: Handover? = none }
 
 fn withdraw_stub(operator: Operator, edit tx: Tx, id: Id<Stubs>, why: Why) {

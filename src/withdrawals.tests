@@ -1,3 +1,4 @@
+import sql
 import tasks
 import server/scenarios
 import ./scene {
@@ -92,5 +93,84 @@ test "a withdrawn handover no longer counts" {
     expect withdraw("/handovers/{id}").status() == 204
     expect operator().get("/shortages").json_at("items.0.cash.usd.handed_in") == "0.00"
     expect operator().get("/withdrawals").json_at("items.0.entry.handover.usd") == "500.00"
+  })
+}
+
+test "the database refuses to take a household's credit away with no withdrawal on record" {
+  with_server(() => {
+    round = start_round()
+    _ = (bill(round.home, "2027-02", 1100), round.pay(1, usd: 50))
+
+    // Each of these leaves the lines adding up.
+    scene.expect_refused(
+      "stub_goes_by_withdrawal",
+      "with reopened as (update line set unpaid_usd = amount_usd) delete from stub",
+    )
+    scene.expect_refused(
+      "stub_is_final",
+      """
+        with reopened as (update line set unpaid_usd = amount_usd), gone as (delete from receipt)
+        update stub set state = 'voided', reason = 'the cash was short'
+        """,
+    )
+
+    _ = (round.pay(2, usd: 5), scene.void(round.collector, round.book, 3))
+    scene.expect_refused("stub_goes_by_withdrawal", "delete from stub where number = 3")
+    scene.expect_refused(
+      "receipt_goes_by_withdrawal",
+      """
+        with gone as (delete from receipt where number = 2 returning *)
+        insert into receipt
+          (id, collector_id, book_id, number, household_id, paid_on, usd, lbp, credit_usd)
+        select id, collector_id, book_id, number, household_id, paid_on, 1, 0, 1 from gone
+        """,
+    )
+  })
+}
+
+fn withdraw_by_hand(entry: Str, operator_id: Int = 1) -> sql.Statement {
+  """
+    with recorded as (
+      insert into withdrawal (entry, reason, withdrawn_by) values ({entry}, 'x', {operator_id}))
+    delete from stub where id = 1
+    """
+}
+
+test "the database refuses a withdrawal that misstates its receipt, or isn't an operator's" {
+  with_server(() => {
+    _ = start_round().pay(1, usd: 5)
+    entry = `{"stub":{"id":1},"receipt":{"household_id":1,"usd":5,"lbp":0,"credit_usd":5}}`
+    scene.expect_refused("only_an_operator_withdraws", withdraw_by_hand(entry, 2))
+    scene.expect_refused("stub_goes_by_withdrawal", withdraw_by_hand(`{"stub":{"id":2}}`))
+    scene.expect_refused("receipt_goes_by_withdrawal", withdraw_by_hand(`{"stub":{"id":1}}`))
+    for field in ["household_id", "usd", "lbp", "credit_usd"] {
+      misstated = entry.replace("\"{field}\":", "\"{field}\":1")
+      scene.expect_refused("receipt_goes_by_withdrawal", withdraw_by_hand(misstated))
+    }
+  })
+}
+
+test "the database keeps a handover until it's withdrawn, and keeps a withdrawal for good" {
+  with_server(() => {
+    collector = scene.add_collector("Ali")
+    _ = (hand_in(collector, "first", usd: 5), hand_in(collector, "second", usd: 5))
+    expect withdraw("/handovers/1").status() == 204
+    scene.expect_refused("handover_goes_by_withdrawal", "delete from handover")
+    scene.expect_refused("handover_is_final", "update handover set usd = 50")
+    scene.expect_refused("withdrawal_is_final", "update withdrawal set reason = 'none'")
+    scene.expect_refused("withdrawal_stays", "delete from withdrawal")
+  })
+}
+
+test "a stub can be withdrawn whatever was written on it" {
+  with_server(() => {
+    round = start_round()
+    path = "/books/{round.book}/voids"
+    expect round.collector.client.post(path, `{"number":1,"reason":"a\u0000"}`).status() == 400
+    for reason in [`\\u0000 \" \u0001\n`, `ممزق \ud83d\ude00 \uffff \u2028`] {
+      voided = round.collector.client.post(path, "\{\"number\":1,\"reason\":\"{reason}\"}")
+      expect withdraw("/stubs/{voided.int_at("id")}").status() == 204
+      expect operator().get("/withdrawals").json_at("items.0.entry.stub") == voided.body
+    }
   })
 }
