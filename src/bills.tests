@@ -67,3 +67,29 @@ test "a month that's billed twice at once is billed once" {
     expect statuses.sorted() == [201, 409] and unpaid(home) == "10.00 40.00"
   })
 }
+
+test "the database refuses to reopen a settled line by pricing it again" {
+  with_server(() => {
+    round = scene.start_round()
+    _ = (bill(round.home, "2027-01", 1100), round.pay(1, usd: 50))
+    scene.expect_refused(
+      "line_keeps_its_price",
+      "update line set unit_price_usd = 0.5, amount_usd = 50, unpaid_usd = 10 where id = 2",
+    )
+
+    _ = bill(round.home, "2027-02", 1150)
+    scene.expect_refused("line_goes_with_its_bill", "delete from line where id = 4")
+  })
+}
+
+test "the database refuses a line that's mispriced, or the loss of an earlier bill" {
+  with_server(() => {
+    home = add_household("Haddad")
+    _ = (bill(home, "2027-01", 1100), bill(home, "2027-02", 1150))
+    scene.expect_refused(
+      "line_is_priced_to_the_cent",
+      "update line set amount_usd = 40.01, unpaid_usd = 40.01 where id = 2",
+    )
+    scene.expect_refused("only_the_latest_bill_goes", "delete from bill where month = '2027-01'")
+  })
+}

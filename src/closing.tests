@@ -37,6 +37,10 @@ test "the database refuses a closed book with a missing stub, whoever writes it"
     book = add_book(add_collector("Ali"), 1, 5)
     _ = blanks(book, 1, 4)
     scene.expect_refused("closed_book_is_whole", "update book set closed_at = now()")
+    scene.expect_refused(
+      "book_keeps_its_numbers",
+      "update book set last_number = 4, closed_at = now()",
+    )
 
     _ = (blanks(book, 5, 5), close(book))
     scene.expect_refused("closed_book_is_whole", "delete from stub where number = 3")

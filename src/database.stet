@@ -321,5 +321,55 @@ pub Migrations is db.Schema {
     ),
     db_rules.on_update("withdrawal_is_final", "withdrawal", "false"),
     db_rules.on_delete("withdrawal_stays", "withdrawal", "false"),
+    // A line could also reopen by being given a new price, or by being swapped for another.
+    db_rules.on_update(
+      "line_keeps_its_price",
+      "line",
+      """
+        (new.household_id, new.month, new.kind, new.quantity, new.unit_price_usd, new.amount_usd)
+          = (old.household_id, old.month, old.kind, old.quantity, old.unit_price_usd, old.amount_usd)
+        """,
+    ),
+    db_rules.on_delete(
+      "line_goes_with_its_bill",
+      "line",
+      "not exists (select 1 from bill where household_id = old.household_id and month = old.month)",
+    ),
+    db_rules.on_delete(
+      "only_the_latest_bill_goes",
+      "bill",
+      "not exists (select 1 from bill where household_id = old.household_id and month > old.month)",
+    ),
+    db.step(
+      "check_line_amount",
+      """
+        alter table line add constraint line_is_priced_to_the_cent
+          check (amount_usd = round(quantity * unit_price_usd, 2)) not valid
+        """,
+    ),
+    db.step(
+      "validate_line_amount",
+      "alter table line validate constraint line_is_priced_to_the_cent",
+    ),
+    // Or a book could close by giving up the numbers that are missing.
+    db_rules.on_update(
+      "book_keeps_its_numbers",
+      "book",
+      """
+        (new.collector_id, new.series, new.first_number, new.last_number)
+          = (old.collector_id, old.series, old.first_number, old.last_number)
+        """,
+    ),
+    db.step(
+      "check_handover_receiver",
+      """
+        alter table handover add constraint nobody_receives_their_own_cash
+          check (received_by <> collector_id) not valid
+        """,
+    ),
+    db.step(
+      "validate_handover_receiver",
+      "alter table handover validate constraint nobody_receives_their_own_cash",
+    ),
   ]
 }

@@ -35,6 +35,13 @@ test "a collector sees only their own cash, and can't record it" {
 
     own = `{"collector_id":2,"handed_on":"2027-03-01","usd":5}`
     expect ali.client.with_header("idempotency-key", "k").post("/handovers", own).status() == 403
+    scene.expect_refused(
+      "nobody_receives_their_own_cash",
+      """
+        insert into handover (collector_id, handed_on, usd, lbp, received_by)
+        values (2, '2027-03-01', 5, 0, 2)
+        """,
+    )
   })
 }
 
