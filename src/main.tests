@@ -3,6 +3,7 @@ import server/access_test { Customer }
 import server/request_search
 import server/scenarios
 import server/test_db
+import server/two_worlds
 import ./scene { Round, operator, with_server }
 
 with scenarios
@@ -13,6 +14,9 @@ fn set_up_collector(name: Str) -> Customer {
   book = scene.add_book(collector, first, first + 9)
   round = Round { collector, book, home: scene.add_household("Haddad") }
   _ = (scene.set_rate("2027-03-01", 90_000), scene.bill(round.home, "2027-02", 1100))
+  replaced = `{"month":"2027-03","meter_end":30,`
+    + `"meter_change":{"old_meter_end":1150,"new_meter_start":10}}`
+  _ = (scene.set_tariff("2027-03"), operator().post("/households/{round.home}/bills", replaced))
   _ = (round.pay(first, usd: 5, lbp: 900_000), round.pay(first + 1, usd: 1))
   _ = (scene.void(collector, book, first + 2), scene.blanks(book, first + 8, first + 9))
   _ = scene.hand_in(collector, name, usd: 5)
@@ -69,6 +73,46 @@ test "each route keeps collectors apart, and away from the operator's work" {
     ],
     read_rows: test_db.rows,
   )
+}
+
+// These only work once, so the test above can't repeat them as a collector.
+test "a collector can't issue, finish or close a book, even their own" {
+  with_server(() => {
+    Round { collector, book, .. } = scene.start_round()
+    books = operator().get("/books").body
+    new_book = `{"collector_id":2,"first_number":51,"last_number":60}`
+    expect collector.client.post("/books", new_book).status() == 403
+    range = `{"first_number":1,"last_number":50}`
+    expect collector.client.post("/books/{book}/blanks", range).status() == 403
+    expect scene.blanks(book, 1, 50).status() == 204
+    expect collector.client.post("/books/{book}/close", "").status() == 403
+    expect operator().get("/books").body == books
+  })
+}
+
+// A household's balance is open to every collector, so it's credited the same in both worlds.
+test "no reply tells a collector about another's stubs or cash" {
+  set_time_limit(5m)
+  two_worlds.run(with_server, worlds => {
+    (round, rima) = (scene.start_round(), scene.add_collector("Rima"))
+    _ = scene.void(rima, scene.add_book(rima, 51, 100), 51)
+    _ = (scene.set_rate("2027-03-01", 90_000), scene.bill(round.home, "2027-02", 1100))
+    _ = worlds.secretly_either(
+      owner: round.collector.client,
+      outsiders: [rima.client, scenarios.anonymous()],
+      () => {
+        _ = (
+          scene.void(round.collector, round.book, 2),
+          scene.hand_in(round.collector, "k", usd: 10),
+        )
+        round.pay(1, usd: 10)
+      },
+      () => {
+        _ = (scene.blanks(round.book, 9, 9), scene.hand_in(round.collector, "k", lbp: 5000))
+        round.pay(3, lbp: 900_000)
+      },
+    )
+  })
 }
 
 test "no generated request breaks a rule or gets a 500" (seed: request_search.Seed) {
