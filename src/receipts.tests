@@ -1,3 +1,4 @@
+import tasks
 import server/scenarios { move_clock }
 import ./scene { add_collector, operator, refusal, set_rate, start_round, with_server }
 
@@ -70,5 +71,31 @@ test "receipts are listed by book, household and day, but not to another collect
     }
 
     expect add_collector("Rima").client.get("/receipts?{all}").int_at("items.size") == 0
+  })
+}
+
+test "a rate that's changed while a receipt is entered is the one on the receipt, or is refused" {
+  with_server(() => {
+    round = start_round()
+    _ = set_rate("2027-03-01", 90_000)
+    replies = simulate(only: [], () => tasks.map_index(2, i => {
+      if i == 0 { round.pay(1, lbp: 900_000) } else { set_rate("2027-03-01", 100_000) }
+    }))
+
+    outcome = (
+      replies[1].status(),
+      operator().get("/rates").int_at("items.0.lbp_per_usd"),
+      replies[0].json_at("credit_usd"),
+    )
+    expect outcome == (200, 100_000, "9.00") or outcome == (409, 90_000, "10.00")
+  })
+}
+
+test "a stub that's entered twice at once is credited once" {
+  with_server(() => {
+    round = start_round()
+    statuses = simulate(only: [], () => tasks.map_index(2, _ => round.pay(1, usd: 5).status()))
+    expect statuses.sorted() == [201, 409]
+    expect scene.balance(round.home).json_at("credited_usd") == "5.00"
   })
 }

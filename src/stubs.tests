@@ -1,3 +1,4 @@
+import tasks
 import server/scenarios
 import ./scene { add_book, add_collector, blanks, column, operator, refusal, void, with_server }
 
@@ -37,5 +38,17 @@ test "a book that has a stub can't be deleted" {
     book = add_book(ali, 1, 5)
     _ = void(ali, book, 1)
     expect refusal(operator().delete("/books/{book}")) == "409 has_stubs"
+  })
+}
+
+test "a book isn't deleted while its first stub is being entered" {
+  with_server(() => {
+    round = scene.start_round()
+    statuses = simulate(only: [], () => tasks.map_index(2, i => {
+      if i == 0 { round.pay(1, usd: 5).status() } else { operator().delete("/books/1").status() }
+    }))
+
+    outcome = (statuses[0], statuses[1], scene.balance(round.home).json_at("credited_usd"))
+    expect outcome == (201, 409, "5.00") or outcome == (404, 204, "0.00")
   })
 }

@@ -174,3 +174,42 @@ test "a stub can be withdrawn whatever was written on it" {
     }
   })
 }
+
+test "a stub that's withdrawn twice at once is taken back once" {
+  with_server(() => {
+    round = start_round()
+    _ = (bill(round.home, "2027-02", 1100), round.pay(1, usd: 4), round.pay(2, usd: 5))
+    statuses = simulate(only: [], () => tasks.map_index(2, _ => withdraw("/stubs/1").status()))
+    expect statuses.sorted() == [204, 404] and unpaid(round.home) == "5.00 40.00"
+    expect operator().get("/withdrawals").int_at("items.size") == 1
+  })
+}
+
+test "a withdrawal, a receipt and a deleted bill arrive at once, and the household owes the rest" {
+  with_server(() => {
+    round = start_round()
+    _ = (bill(round.home, "2027-01", 1100), bill(round.home, "2027-02", 1150))
+    _ = (round.pay(1, usd: 50), round.pay(2, usd: 15))
+    statuses = simulate(only: [], () => tasks.map_index(3, i => match i {
+      0 => withdraw("/stubs/1").status()
+      1 => round.pay(3, usd: 20).status()
+      else => operator().delete("/households/1/bills/2027-02").status()
+    }))
+
+    expect statuses == [204, 201, 204] and unpaid(round.home) == "15.00"
+  })
+}
+
+test "whatever fails, a retried withdrawal takes its receipt back once, and is on record" {
+  set_time_limit(5m)
+  with_server(() => {
+    round = start_round()
+    _ = (bill(round.home, "2027-02", 1100), round.pay(1, usd: 4), round.pay(2, usd: 5))
+    client = operator().with_header("idempotency-key", "undo")
+    _ = simulate(() => client.post("/stubs/1/withdrawal", `{"reason":"mistyped"}`))
+
+    expect client.post("/stubs/1/withdrawal", `{"reason":"mistyped"}`).status() == 204
+    expect unpaid(round.home) == "5.00 40.00"
+    expect operator().get("/withdrawals").int_at("items.size") == 1
+  })
+}
