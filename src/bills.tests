@@ -1,5 +1,5 @@
 import tasks
-import server/scenarios
+import server/scenarios { move_clock }
 import ./scene { add_household, bill, operator, refusal, unpaid, with_server }
 
 with scenarios
@@ -33,6 +33,27 @@ test "a bill is refused out of order, ahead of time, with no tariff or with a lo
     expect refusal(bill(home, "2027-01", 1200)) == "409 already_billed"
     expect refusal(bill(home, "2027-04", 1200)) == "400 in_the_future"
     expect unpaid(home) == "10.00"  // A line for no power isn't unpaid.
+  })
+}
+
+test "a month can be billed from midnight on its first day in Beirut" {
+  with_server(() => {
+    home = add_household("Haddad")
+    move_clock(30 * 24h + 11h + 55m)  // It's 23:55 on 31 March there, in summer time.
+    expect refusal(bill(home, "2027-04", 1100)) == "400 in_the_future"
+    move_clock(10m)
+    expect bill(home, "2027-04", 1100).status() == 201
+  })
+}
+
+test "unpaid lines are listed by month, whenever they were billed" {
+  with_server(() => {
+    (round, other) = (scene.start_round(), add_household("Khoury"))
+    _ = (bill(other, "2027-02", 1000), bill(round.home, "0999-12", 1000))
+    _ = (bill(round.home, "2027-01", 1000), round.pay(1, usd: 1))
+    listed = operator().get("/unpaid-lines")
+    expect scene.column(listed, "items", "month") == `"0999-12" "2027-01" "2027-02"`
+    expect scene.column(listed, "items", "unpaid_usd") == "9.00 10.00 10.00"
   })
 }
 

@@ -67,3 +67,24 @@ test "whatever fails, a retried stub and a retried handover each count once" {
     expect operator().get("/shortages").json_at("items.0.cash.usd.short") == "10.00"
   })
 }
+
+test "a handover is from a collector, and isn't dated after today" {
+  with_server(() => {
+    _ = add_collector("Ali")
+    client = operator().with_header("idempotency-key", "k")
+    tomorrow = `{"collector_id":2,"handed_on":"2027-03-02","usd":5}`
+    expect refusal(client.post("/handovers", tomorrow)) == "400 in_the_future"
+    from_operator = `{"collector_id":1,"handed_on":"2027-03-01","usd":5}`
+    expect client.post("/handovers", from_operator).status() == 404
+  })
+}
+
+test "a collector answers for all of their books, even one that has closed" {
+  with_server(() => {
+    first = start_round()
+    second = scene.Round { ..copy first, book: scene.add_book(first.collector, 51, 100) }
+    _ = (first.pay(1, usd: 5), scene.blanks(first.book, 2, 50), second.pay(51, usd: 7))
+    expect scene.close(first.book).status() == 200
+    expect operator().get("/shortages").json_at("items.0.cash.usd.short") == "12.00"
+  })
+}

@@ -72,6 +72,7 @@ test "the database refuses to reopen a line, or to pay it with money that isn't 
     round = start_round()
     _ = (bill(round.home, "2027-01", 1100), round.pay(1, usd: 10))
     scene.expect_refused("line_adds_up", "update line set unpaid_usd = 1 where id = 1")
+    scene.expect_refused("line_is_not_overpaid", "update line set unpaid_usd = -1 where id = 1")
     scene.expect_refused("payment_is_final", "update payment set amount_usd = amount_usd")
     scene.expect_refused(
       "payment_stays",

@@ -99,3 +99,41 @@ test "a stub that's entered twice at once is credited once" {
     expect scene.balance(round.home).json_at("credited_usd") == "5.00"
   })
 }
+
+test "the server and the database round pounds alike" {
+  with_server(() => {
+    round = start_round()
+    _ = (set_rate("2027-03-01", 100_000), set_rate("2027-02-01", 99_999_999))
+    expect round.pay(1, lbp: 500).json_at("credit_usd") == "0.01"
+    expect round.pay(2, lbp: 499).json_at("credit_usd") == "0.00"
+
+    // These fall either side of $999.995, by about a millionth of a cent.
+    expect round.pay(3, lbp: 99_999_499_000, on: "2027-02-01").json_at("credit_usd") == "999.99"
+    expect round.pay(4, lbp: 99_999_499_001, on: "2027-02-01").json_at("credit_usd") == "1000.00"
+  })
+}
+
+test "a date at either end of the calendar is taken or refused" {
+  with_server(() => {
+    round = start_round()
+    expect set_rate("0000-01-01", 1).status() == 400  // Postgres has no year 0.
+    expect set_rate("9999-12-31", 1).status() == 200
+    expect refusal(round.pay(1, lbp: 1, on: "9999-12-31")) == "400 in_the_future"
+    expect round.pay(1, usd: 1, on: "0000-01-01").status() == 400
+    expect round.pay(1, usd: 1, on: "0001-01-01").text_at("paid_on") == "0001-01-01"
+  })
+}
+
+test "two collectors who choose the same idempotency key each get their own receipt" {
+  with_server(() => {
+    (first, rima) = (start_round(), add_collector("Rima"))
+    second = scene.Round { book: scene.add_book(rima, 51, 100), collector: rima, home: first.home }
+    for (given, number) in [(copy first, 1), (second, 51)] {
+      var round = copy given
+      round.collector.client = round.collector.client.with_header("idempotency-key", "1")
+      expect round.pay(number, usd: 5).int_at("number") == number
+    }
+
+    expect scene.balance(first.home).json_at("credited_usd") == "10.00"
+  })
+}

@@ -19,6 +19,13 @@ test "a number is voided or returned blank once, and only in its own book" {
     listed = ali.client.get("/books/{book}/stubs")
     expect column(listed, "items", "number") == "103 104 105"
     expect column(listed, "items", "state") == `"voided" "blank" "blank"`
+    scene.expect_refused(
+      "number_is_entered_once",
+      """
+        insert into stub (collector_id, book_id, number, state, entered_by)
+        values (2, 1, 103, 'blank', 1)
+        """,
+    )
   })
 }
 
