@@ -9,7 +9,7 @@ import ./database
 import ./main
 import ./money { Lbp, Usd }
 
-const admin_token: Str = "the-operator's-token-for-tests"
+pub const admin_token: Str = "the-operator's-token-for-tests"
 
 pub fn with_server(scene: fn()) {
   test_db.run(main.main, database.Migrations.steps, settings: ["ADMIN_TOKEN={admin_token}"], scene)
