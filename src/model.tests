@@ -323,6 +323,9 @@ fn expect_agreement(actions: [Action]) {
         expect_nothing_reopened(before[Int(side)], model.accounts[Int(side)])
         model.expect_same_book(side)
       }
+
+      expect scene.column(operator().get("/shortages"), "items", "cash")
+        == Side.all.map(side => model.cash(side)).join(" ")
     }
 
     expect withdrawals_on_record() == model.withdrawn
@@ -372,6 +375,7 @@ test "the server agrees with it once a book has closed" (actions: Actions) {
 test "the server agrees with it while an operator mends one mistake after another" {
   expect_agreement([
     :set_rate(:friday, :crashed),
+    :set_tariff(1, :free),
     :set_tariff(1, :dear),
     :bill(Visit { home: :east, kwh: 25 }),
     :bill(Visit { home: :east, kwh: 3, on_new_meter: 30 }),
@@ -384,6 +388,7 @@ test "the server agrees with it while an operator mends one mistake after anothe
     :set_amps(:east, 10),
     :bill(Visit { home: :east, kwh: 40, skips_a_month: true }),
     :withdraw_stub(1),
+    :hand_in(:west, 50, 2000),
     :hand_in(:east, 5000, 10),
     :hand_in(:east, 500, 0),
     :withdraw_handover(0),
