@@ -4,7 +4,7 @@
 SPEC.md doesn't settle these. Each has the answer that the service gives today.
 - **Which currency are bills in?** Dollars. Pounds are converted once, when their stub is entered.
 - **Which day is "that day"?** The day written on the receipt, and not the day that its stub is entered. If the operator has set no rate for that day, a stub with pounds is refused until there is one.
-- **Which lines does a part payment go to?** The oldest month first, and amperage before metered power. What's left over stays as credit, and pays the next bill.
+- **Which lines does a part payment go to?** The oldest month first, and amperage before metered power. What's left over stays as credit, and pays the next bill. Credit is spent in the order of the days on its receipts, and within a day in the order they were entered.
 - **Is cash checked by book or by collector?** By collector, over all of their books. Money counts as short from when its stub is entered until it's handed in.
 
 ## Rules that must always hold
@@ -15,6 +15,8 @@ SPEC.md doesn't settle these. Each has the answer that the service gives today.
 5. A receipt book closes only when every number is used, voided or returned blank.
 6. A collector's shortage is counted in each currency: extra pounds never hide missing dollars.
 7. A collector sees and writes only their own books, and never records their own cash.
+8. A household never has spare credit while one of its lines is unpaid. The oldest line is paid first, from the oldest receipt.
+9. A stub, a receipt or a handover is never edited. It goes only by an operator's withdrawal, which stays on record.
 
 ## Other rules
 - One installation serves one generator. Its operators all see and do everything.
