@@ -156,6 +156,15 @@ test "the database keeps a handover until it's withdrawn, and keeps a withdrawal
     _ = (hand_in(collector, "first", usd: 5), hand_in(collector, "second", usd: 5))
     expect withdraw("/handovers/1").status() == 204
     scene.expect_refused("handover_goes_by_withdrawal", "delete from handover")
+    misstated = `{"handover":{"id":2,"collector_id":2,"usd":4,"lbp":0}}`
+    scene.expect_refused(
+      "handover_goes_by_withdrawal",
+      """
+        with recorded as (
+          insert into withdrawal (entry, reason, withdrawn_by) values ({misstated}, 'x', 1))
+        delete from handover
+        """,
+    )
     scene.expect_refused("handover_is_final", "update handover set usd = 50")
     scene.expect_refused("withdrawal_is_final", "update withdrawal set reason = 'none'")
     scene.expect_refused("withdrawal_stays", "delete from withdrawal")
