@@ -1,4 +1,5 @@
-import server/scenarios { anonymous }
+import tasks
+import server/scenarios { Reply, anonymous, wait }
 import ./scene { add_collector, operator, with_server }
 
 with scenarios
@@ -20,5 +21,27 @@ test "a revoked token stops working" {
     ali = add_collector("Ali")
     expect operator().delete("/accounts/{ali.id}/token").status() == 204
     expect ali.client.get("/accounts").status() == 401
+  })
+}
+
+// Revokes the account's token while the body of a request that has it is still on its way.
+fn send_across_revocation(account: Int, method: Str, path: Str, body: Str) -> Reply {
+  slow = scene.with_new_token("leaver", account)
+    .with_header("idempotency-key", "last")
+    .with_slow_body(500ms)
+  replies = tasks.map_index(2, i => {
+    if i == 0 { return slow.call(method, path, body) }
+    wait(100ms)
+    operator().delete("/accounts/{account}/token")
+  })
+
+  expect replies[1].status() == 204
+  replies[0]
+}
+
+test "an operator whose token has just been revoked can't give themselves another" {
+  with_server(() => {
+    sami = scene.add_account("Sami", "operator")
+    expect send_across_revocation(sami, "POST", "/accounts/{sami}/token", `{ }`).status() == 401
   })
 }

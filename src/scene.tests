@@ -21,13 +21,20 @@ fn with_token(name: Str, token: Str) -> TestClient {
 
 pub fn operator() -> TestClient { with_token("operator", admin_token) }
 
+pub fn add_account(name: Str, role: Str) -> Int {
+  body = json.object().put("name", name).put("role", role).finish()
+  operator().post("/accounts", body).int_at("id")
+}
+
+pub fn with_new_token(name: Str, account: Int) -> TestClient {
+  with_token(name, operator().post("/accounts/{account}/token", "").text_at("token"))
+}
+
 pub data Collector { id: Int, client: TestClient }
 
 pub fn add_collector(name: Str) -> Collector {
-  body = json.object().put("name", name).put("role", "collector").finish()
-  id = operator().post("/accounts", body).int_at("id")
-  token = operator().post("/accounts/{id}/token", "").text_at("token")
-  Collector { id, client: with_token(name, token) }
+  id = add_account(name, "collector")
+  Collector { id, client: with_new_token(name, id) }
 }
 
 pub fn set_rate(day: Str, lbp_per_usd: Int) -> Reply {
