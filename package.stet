@@ -10,6 +10,10 @@ limits src/main.stet
   only src/ledger may use src/access.ledger_of
   nobody may use db.unchecked
 
+  // These go by a sign-in from before the transaction, so a route takes a caller from src/access.
+  nobody may use http.SignedIn.admit, http.Staff.admit, http.MaybeStaff.admit
+  nobody may use http.IfSignedIn.admit, verbs.HasRole.admit
+
   // Neither a rate nor a handover can reach what a household has paid.
   only src/bills, src/receipts, src/withdrawals may use src/ledger.settle
   only src/withdrawals may use src/ledger.take_back, src/access.all_withdrawals
