@@ -1,13 +1,16 @@
 // Who is calling, and which rows they may reach. A statement can only take a table from one of
 // these functions, so a handler can't forget whose rows it may see.
 
+import error
 import json { Json }
 import keys
 import sql { Row }
 import server/auth
-import server/http { MaybeStaff, Staff }
+import server/db { Tx }
+import server/http { SignedIn, Staff }
 import server/row_ids { Id }
 import server/tables
+import server/verbs
 
 type Writable<T> = sql.Writable<T, sql.Everyone>
 
@@ -18,39 +21,67 @@ pub type Role = collector | operator
 pub Role is Json
 pub Role is Row
 
-pub type Operator = Staff<Text>
+// Whose token a request has. ADMIN_TOKEN has no hash, since it's a setting and isn't stored.
+pub type Bearer { account: Int, role: Role, token_hash: [u8; 32]? }
 
-// An operator or a collector.
-pub type User = MaybeStaff<Text>
-
-// The first migration adds this account, which is an operator's.
-const admin_id: Str = "1"
+// The first migration adds this account.
+const admin = Bearer { account: 1, role: :operator, token_hash: none }
 
 data TokenOwner is Row { id: Int, role: Role }
 
-// The admin's token is a setting. Every other is stored, as its hash.
-pub fn sign_in(request: http.SignInRequest, admin_token: keys.Key) -> auth.SignIn<Text> {
+pub fn sign_in(request: http.SignInRequest, admin_token: keys.Key) -> auth.SignIn<Bearer> {
   proof = auth.verify_key("ADMIN_TOKEN", request.bearer(), admin_token) catch e {
     return auth.key_unavailable(e)
   }
 
   if proof is not none {
-    return auth.by_proof_lookup(proof, _ => :found(copy admin_id, Int(Role.operator)))
+    return auth.by_proof_lookup_with_id(proof, _ => :found(admin, Int(admin.role)), account_of)
   }
 
-  auth.by_hash(request.bearer(), hash => {
-    owner = Accounts.whole().find_by_token<TokenOwner>("token_hash", hash) else return :unknown
-    :found("{owner.id}", Int(owner.role))
-  })
+  auth.by_hash_with_id(request.bearer(), hash => find_bearer(hash), account_of)
 }
 
-pub fn account_id(caller_id: Str) -> Int {
-  caller_id.to_int() else panic("sign_in names each caller by their account's id")
+fn find_bearer(token_hash: [u8; 32]) -> auth.LookupResult<Bearer> {
+  owner = Accounts.whole().find_by_token<TokenOwner>("token_hash", token_hash) else return :unknown
+  :found(Bearer { account: owner.id, role: owner.role, token_hash }, Int(owner.role))
+}
+
+fn account_of(bearer: Bearer) -> Text { "{bearer.account}" }
+
+// A token can end after its request has signed in, so the request's transaction looks at it again.
+fn Bearer.check_token(self, edit tx: Tx) {
+  hash = @token_hash else return
+  if tx.one<Int>("select id from {Accounts.rows()} where token_hash = {hash}") is none {
+    fail error.new(401, "That token has been revoked or replaced.", code: "token_ended")
+  }
+}
+
+// An operator or a collector.
+pub check User { pub readonly id: Int, role: Role }
+
+pub User is verbs.Caller<Bearer> {
+  checks = ["token"]
+
+  fn admit(take by: SignedIn<Bearer>, _: (), edit tx: Tx) -> User {
+    by.id.check_token(edit tx)
+    User { id: by.id.account, role: by.id.role }
+  }
+}
+
+pub check Operator { pub readonly id: Int }
+
+pub Operator is verbs.Caller<Bearer> {
+  checks = ["token"]
+
+  fn admit(take by: Staff<Bearer>, _: (), edit tx: Tx) -> Operator {
+    by.id.check_token(edit tx)
+    Operator { id: by.id.account }
+  }
 }
 
 // An operator reaches all of the rows, and a collector only those that meet `is_own`.
 fn narrowed<T: sql.Named>(user: User, take rows: Writable<T>, is_own: sql.Where<T>) -> Writable<T> {
-  if user.staff is none { rows.restrict_to(is_own) } else { rows }
+  if user.role == :operator { rows } else { rows.restrict_to(is_own) }
 }
 
 // ## Accounts
@@ -69,7 +100,7 @@ pub Accounts is row_ids.Table {
 
 pub fn collectors(user: User) -> sql.Rows<Accounts> {
   everyone = Accounts.rows().where("role = 'collector'")
-  narrowed(user, everyone, "id = {account_id(user.caller.id)}").read_only()
+  narrowed(user, everyone, "id = {user.id}").read_only()
 }
 
 pub fn all_accounts(_: Operator) -> Writable<Accounts> { Accounts.rows() }
@@ -142,7 +173,7 @@ pub Books is row_ids.Table {
 }
 
 pub fn books(user: User) -> sql.Rows<Books> {
-  narrowed(user, Books.rows(), "collector_id = {account_id(user.caller.id)}").read_only()
+  narrowed(user, Books.rows(), "collector_id = {user.id}").read_only()
 }
 
 pub fn all_books(_: Operator) -> Writable<Books> { Books.rows() }
@@ -162,7 +193,7 @@ pub Stubs is row_ids.Table {
 }
 
 pub fn stubs(user: User) -> Writable<Stubs> {
-  narrowed(user, Stubs.rows(), "collector_id = {account_id(user.caller.id)}")
+  narrowed(user, Stubs.rows(), "collector_id = {user.id}")
 }
 
 pub fn all_stubs(_: Operator) -> Writable<Stubs> { Stubs.rows() }
@@ -173,7 +204,7 @@ pub type Receipts {}
 Receipts is tables.Shared { name = "receipt" }
 
 pub fn receipts(user: User) -> Writable<Receipts> {
-  narrowed(user, Receipts.rows(), "collector_id = {account_id(user.caller.id)}")
+  narrowed(user, Receipts.rows(), "collector_id = {user.id}")
 }
 
 pub fn all_receipts(_: Operator) -> sql.Rows<Receipts> { Receipts.rows().read_only() }
@@ -214,7 +245,7 @@ pub Handovers is row_ids.Table {
 }
 
 pub fn handovers(user: User) -> sql.Rows<Handovers> {
-  narrowed(user, Handovers.rows(), "collector_id = {account_id(user.caller.id)}").read_only()
+  narrowed(user, Handovers.rows(), "collector_id = {user.id}").read_only()
 }
 
 pub fn all_handovers(_: Operator) -> Writable<Handovers> { Handovers.rows() }

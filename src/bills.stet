@@ -8,7 +8,7 @@ import server/db { Page, Tx }
 import server/http { Created }
 import server/row_ids { Id }
 import server/verbs { Verbs }
-import ./access { Households, Lines, Operator, User }
+import ./access { Bearer, Households, Lines, Operator, User }
 import ./calendar
 import ./households { Household }
 import ./inputs { Paging }
@@ -17,7 +17,7 @@ import ./money { Usd }
 import ./power { Amps, FineUsd, Kwh, LineKind, MeterChange, Reading }
 import ./tariffs { Tariff }
 
-pub fn add_routes(edit router: http.Router<Text>) {
+pub fn add_routes(edit router: http.Router<Bearer>) {
   router.query("GET /households/:id/bills", list_bills)
   router.change("POST /households/:id/bills", issue_bill)
   router.change("DELETE /households/:id/bills/:month", delete_bill)

@@ -7,12 +7,12 @@ import server/http { Created }
 import server/row
 import server/row_ids { Id }
 import server/verbs { Verbs }
-import ./access { Accounts, Books, Operator, User }
+import ./access { Accounts, Bearer, Books, Operator, User }
 import ./accounts
 import ./inputs { Paging }
 import ./numbering { Number }
 
-pub fn add_routes(edit router: http.Router<Text>) {
+pub fn add_routes(edit router: http.Router<Bearer>) {
   router.read("GET /books", list_books)
   router.change("POST /books", issue_book)
   router.query("GET /books/:id", find_book)

@@ -8,12 +8,12 @@ import server/http
 import server/row
 import server/row_ids { Id }
 import server/verbs { Verbs }
-import ./access { Books, Operator, User }
+import ./access { Bearer, Books, Operator, User }
 import ./books { Book }
 import ./inputs { Paging }
 import ./numbering
 
-pub fn add_routes(edit router: http.Router<Text>) {
+pub fn add_routes(edit router: http.Router<Bearer>) {
   router.query("GET /missing-stubs", list_missing)
   router.change("POST /books/:id/close", close_book)
   router.change("POST /books/:id/reopen", reopen_book)

@@ -9,14 +9,14 @@ import server/http { Created }
 import server/row
 import server/row_ids { Id }
 import server/verbs { Verbs }
-import ./access { Accounts, Handovers, Operator, Receipts, User }
+import ./access { Accounts, Bearer, Handovers, Operator, Receipts, User }
 import ./accounts
 import ./calendar
 import ./inputs { Paging }
 import ./money { Dollars, Pounds }
 import ./shortage { Cash, CashCheck }
 
-pub fn add_routes(edit router: http.Router<Text>) {
+pub fn add_routes(edit router: http.Router<Bearer>) {
   // Unlike a stub, a handover has no number, so only the key tells a retry from more cash.
   router.change("POST /handovers", record_handover, key: :required)
   router.read("GET /handovers", list_handovers)
@@ -50,8 +50,7 @@ fn record_handover(operator: Operator, edit tx: Tx, new: NewHandover) -> Created
   handovers = access.all_handovers(operator)
   handover = row.required(tx.execute_one<Handover>("""
     insert into {handovers} (collector_id, handed_on, usd, lbp, received_by)
-    values ({new.collector_id}, {new.handed_on}, {new.usd}, {new.lbp},
-      {access.account_id(operator.id)})
+    values ({new.collector_id}, {new.handed_on}, {new.usd}, {new.lbp}, {operator.id})
     returning *
     """))
   cash = check_cash(edit tx, new.collector_id, access.all_receipts(operator), handovers.read_only())

@@ -7,11 +7,11 @@ import server/http { Created }
 import server/row
 import server/row_ids { Id }
 import server/verbs { Verbs }
-import ./access { Households, Operator, User }
+import ./access { Bearer, Households, Operator, User }
 import ./inputs { Name, Paging }
 import ./power { Amps, Reading }
 
-pub fn add_routes(edit router: http.Router<Text>) {
+pub fn add_routes(edit router: http.Router<Bearer>) {
   router.read("GET /households", list_households)
   router.change("POST /households", add_household)
   router.query("GET /households/:id", find_household)

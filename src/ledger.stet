@@ -8,13 +8,13 @@ import server/http
 import server/row
 import server/row_ids { Id }
 import server/verbs { Verbs }
-import ./access { Households, Lines, Stubs, User }
+import ./access { Bearer, Households, Lines, Stubs, User }
 import ./allocation { Amount }
 import ./households
 import ./money { Usd }
 import ./power { LineKind }
 
-pub fn add_routes(edit router: http.Router<Text>) {
+pub fn add_routes(edit router: http.Router<Bearer>) {
   router.query("GET /households/:id/balance", show_balance)
 }
 

@@ -8,7 +8,7 @@ import system
 import server/config
 import server/db { Db }
 import server/http
-import ./access { Role }
+import ./access { Bearer, Role }
 import ./accounts
 import ./bills
 import ./books
@@ -23,7 +23,7 @@ import ./stubs
 import ./tariffs
 import ./withdrawals
 
-fn add_routes(edit router: http.Router<Text>) {
+fn add_routes(edit router: http.Router<Bearer>) {
   accounts.add_routes(edit router)
   rates.add_routes(edit router)
   households.add_routes(edit router)

@@ -6,11 +6,11 @@ import time { Date }
 import server/db { Page, Tx }
 import server/http
 import server/verbs { Verbs }
-import ./access { Operator, User }
+import ./access { Bearer, Operator, User }
 import ./inputs { Paging }
 import ./money { Rate }
 
-pub fn add_routes(edit router: http.Router<Text>) {
+pub fn add_routes(edit router: http.Router<Bearer>) {
   router.read("GET /rates", list_rates)
   router.change("PUT /rates/:day", set_rate)
 }

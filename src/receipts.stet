@@ -8,7 +8,7 @@ import server/db { Page, Tx }
 import server/http { Created }
 import server/row_ids { Id }
 import server/verbs { Verbs }
-import ./access { Accounts, Books, Households, Stubs, User }
+import ./access { Accounts, Bearer, Books, Households, Stubs, User }
 import ./books
 import ./calendar
 import ./households
@@ -19,7 +19,7 @@ import ./numbering { Number }
 import ./rates
 import ./stubs
 
-pub fn add_routes(edit router: http.Router<Text>) {
+pub fn add_routes(edit router: http.Router<Bearer>) {
   router.change("POST /books/:id/receipts", enter_receipt)
   router.read("GET /receipts", list_receipts)
   router.query("GET /receipts/:id", show_receipt)

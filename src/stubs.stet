@@ -6,12 +6,12 @@ import server/db { Page, Tx }
 import server/http { Created }
 import server/row_ids { Id }
 import server/verbs { Verbs }
-import ./access { Accounts, Books, Operator, Stubs, User }
+import ./access { Accounts, Bearer, Books, Operator, Stubs, User }
 import ./books { Book }
 import ./inputs { Paging, Reason }
 import ./numbering { Number }
 
-pub fn add_routes(edit router: http.Router<Text>) {
+pub fn add_routes(edit router: http.Router<Bearer>) {
   router.query("GET /books/:id/stubs", list_stubs)
   router.change("POST /books/:id/voids", enter_void)
   router.change("POST /books/:id/blanks", return_blanks)
@@ -61,8 +61,7 @@ pub fn enter(
   check_enterable(book, number)
   tx.execute_one<Stub>("""
     insert into {access.stubs(user)} (collector_id, book_id, number, state, reason, entered_by)
-    values ({book.collector_id}, {book.id}, {number}, {state}, {reason},
-      {access.account_id(user.caller.id)})
+    values ({book.collector_id}, {book.id}, {number}, {state}, {reason}, {user.id})
     on conflict (book_id, number) do nothing returning *
     """)
     else fail already_entered()
@@ -96,7 +95,7 @@ fn return_blanks(operator: Operator, edit tx: Tx, id: Id<Books>, blanks: Blanks)
     collector_id: book.collector_id,
     book_id: id,
     number: blanks.first_number + i,
-    entered_by: access.account_id(operator.id),
+    entered_by: operator.id,
   })
 
   added = tx.insert_all_new_and_count(access.all_stubs(operator), "book_id, number", new)

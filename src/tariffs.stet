@@ -5,11 +5,11 @@ import time { YearMonth }
 import server/db { Page, Tx }
 import server/http
 import server/verbs { Verbs }
-import ./access { Operator, User }
+import ./access { Bearer, Operator, User }
 import ./inputs { Paging }
 import ./power { AmpPrice, KwhPrice }
 
-pub fn add_routes(edit router: http.Router<Text>) {
+pub fn add_routes(edit router: http.Router<Bearer>) {
   router.read("GET /tariffs", list_tariffs)
   router.change("PUT /tariffs/:month", set_tariff)
 }

@@ -8,7 +8,7 @@ import server/http
 import server/row
 import server/row_ids { Id }
 import server/verbs { Verbs }
-import ./access { Accounts, Handovers, Operator, Stubs }
+import ./access { Accounts, Bearer, Handovers, Operator, Stubs }
 import ./books { Book }
 import ./handovers { Handover }
 import ./inputs { Paging, Reason }
@@ -17,7 +17,7 @@ import ./receipts { Receipt }
 import ./stubs { Stub }
 
 // These go by id and not by a receipt's number, so a late retry can't withdraw the corrected entry.
-pub fn add_routes(edit router: http.Router<Text>) {
+pub fn add_routes(edit router: http.Router<Bearer>) {
   router.change("POST /stubs/:id/withdrawal", withdraw_stub)
   router.change("POST /handovers/:id/withdrawal", withdraw_handover)
   router.read("GET /withdrawals", list_withdrawals)
@@ -48,7 +48,7 @@ fn withdraw_handover(operator: Operator, edit tx: Tx, id: Id<Handovers>, why: Wh
 fn record(operator: Operator, edit tx: Tx, entry: Entry, why: Why) {
   tx.execute("""
     insert into {access.all_withdrawals(operator)} (entry, reason, withdrawn_by)
-    values ({json.encode(entry)}, {why.reason}, {access.account_id(operator.id)})
+    values ({json.encode(entry)}, {why.reason}, {operator.id})
     """)
 }
 
