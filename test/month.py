@@ -1,55 +1,13 @@
 #!/usr/bin/env python3
 """Runs a neighborhood's month through two copies of the built server on one database, with all
 the collectors working at once. Then sends the largest values that the routes allow."""
-import json
-import os
-import subprocess
-import time
-import urllib.error
-import urllib.request
-import uuid
 from concurrent.futures import ThreadPoolExecutor
 from decimal import Decimal
 
+from api import PORTS, add_book, add_collector, all_items, call, serving
+
 HOUSEHOLDS, COLLECTORS = 200, 4
-ADMIN = "a-token-for-this-script-alone"
 DAY = "2024-03-05"
-PORTS = [int(os.environ["PORT"]) + copy for copy in range(2)]
-
-
-def call(method, path, body=None, token=ADMIN, port=PORTS[0]):
-    headers = {"authorization": f"Bearer {token}", "content-type": "application/json",
-               "idempotency-key": str(uuid.uuid4())}
-    data = None if body is None else json.dumps(body).encode()
-    request = urllib.request.Request(f"http://127.0.0.1:{port}{path}", data, headers, method=method)
-    try:
-        with urllib.request.urlopen(request, timeout=60) as reply:
-            return json.loads(reply.read() or "null", parse_float=Decimal)
-    except urllib.error.HTTPError as refusal:
-        raise AssertionError(f"{method} {path}: {refusal.code} {refusal.read()}") from None
-
-
-def all_items(path):
-    page = call("GET", path)
-    items = page["items"]
-    while "next" in page:
-        page = call("GET", f"{path}?after={page['next']}")
-        items += page["items"]
-    return items
-
-
-def wait_until_up(port):
-    for _ in range(600):
-        try:
-            return urllib.request.urlopen(f"http://127.0.0.1:{port}/healthz", timeout=5).close()
-        except OSError:
-            time.sleep(0.1)
-    raise AssertionError("the server didn't start")
-
-
-def add_collector(name):
-    account = call("POST", "/accounts", {"name": name, "role": "collector"})["id"]
-    return account, call("POST", f"/accounts/{account}/token")["token"]
 
 
 def add_billed_household(name, amps, month, kwh):
@@ -57,11 +15,6 @@ def add_billed_household(name, amps, month, kwh):
     home = call("POST", "/households", details)["id"]
     call("POST", f"/households/{home}/bills", {"month": month, "meter_end": kwh})
     return home
-
-
-def add_book(collector, first, last):
-    details = {"collector_id": collector, "first_number": first, "last_number": last}
-    return call("POST", "/books", details)["id"]
 
 
 def collect(index, homes):
@@ -118,26 +71,7 @@ def send_the_largest():
     call("POST", f"/books/{books[0]}/close")
 
 
-def main():
-    with open("server.log", "w") as log:
-        servers = [subprocess.Popen([os.environ["PROGRAM"]], stdout=log, stderr=log,
-                                    env={**os.environ, "PORT": str(port), "ADMIN_TOKEN": ADMIN})
-                   for port in PORTS]
-    try:
-        for port in PORTS:
-            wait_until_up(port)
+if __name__ == "__main__":
+    with serving(PORTS):
         run_a_month()
         send_the_largest()
-    except BaseException:
-        with open("server.log") as log:
-            print("".join(log.readlines()[-20:]))
-        raise
-    finally:
-        for server in servers:
-            server.terminate()
-        for server in servers:
-            server.wait()
-
-
-if __name__ == "__main__":
-    main()
