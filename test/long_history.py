@@ -1,11 +1,14 @@
 #!/usr/bin/env python3
-"""Sends the built server requests about a household that has thousands of receipts."""
+"""Checks that no request reads a long history many times over. It counts the rows that Postgres
+reads, for the routes and for its own rules, since a time would depend on the machine."""
 import os
 import subprocess
+import time
 
 from api import add_book, add_collector, call, serving
 
 DAY = "2024-03-05"
+MAX_READS = 50  # in one request, for each receipt and line that's stored
 
 
 def sql(statement):
@@ -25,13 +28,65 @@ def fill_with_cents(book, home):
         select id, collector_id, book_id, number, {home}, '{DAY}', 0.01, 0, 0.01 from used""")
 
 
+def add_household():
+    details = {"name": "Haddad", "address": "Hamra", "amps": 1, "opening_reading": 0}
+    return call("POST", "/households", details)["id"]
+
+
+def rows_read():
+    """A connection has only reported all of its reads once it has closed."""
+    while sql("""select count(*) from pg_stat_activity
+            where datname = current_database() and usename = user""") != "1":
+        time.sleep(0.05)
+    return int(sql("select sum(seq_tup_read + idx_tup_fetch) from pg_stat_user_tables"))
+
+
+def cheap_call(method, path, body=None):
+    sql("analyze stub, receipt, line, payment")
+    stored = int(sql("select (select count(*) from receipt) + (select count(*) from line)"))
+    before = rows_read()
+    with serving():
+        reply = call(method, path, body)
+    read = rows_read() - before
+    assert 0 < read <= MAX_READS * stored, f"{method} {path} read {read} rows, with {stored} stored"
+    return reply
+
+
+def use_every_ledger_route(first_number, bills, receipts):
+    """The first bill spends all the small receipts, and each later one is for a dollar."""
+    months = [f"{2000 + i // 12}-{i % 12 + 1:02}" for i in range(bills)]
+    first_bill, *later_bills = [{"month": month, "meter_end": receipts - 100} for month in months]
+    with serving():
+        collector, _ = add_collector("Rima")
+        home = add_household()
+        book = add_book(collector, first_number, first_number + 1)
+        fill_with_cents(add_book(collector, first_number + 2, first_number + 1 + receipts), home)
+        for month in months:
+            call("PUT", f"/tariffs/{month}", {"usd_per_amp": 1, "usd_per_kwh": 0.01})
+
+    path = f"/households/{home}"
+    cheap_call("POST", f"{path}/bills", first_bill)
+    cheap_call("DELETE", f"{path}/bills/{months[0]}")
+    with serving():
+        for bill in [first_bill, *later_bills]:
+            call("POST", f"{path}/bills", bill)
+
+    # One of these leaves half of the lines unpaid, and the other leaves some credit.
+    half = {"household_id": home, "paid_on": DAY, "usd": bills / 2}
+    entered = [cheap_call("POST", f"/books/{book}/receipts", {"number": number, **half})["id"]
+               for number in [first_number, first_number + 1]]
+    for report in [f"{path}/bills", f"{path}/balance", f"/receipts/{entered[0]}", "/shortages"]:
+        cheap_call("GET", report)
+    for stub in entered:
+        cheap_call("POST", f"/stubs/{stub}/withdrawal", {"reason": "mistyped"})
+
+
 def bill_a_household_that_paid_ahead_in_cents():
     with serving():
         call("PUT", "/tariffs/2024-01", {"usd_per_amp": 1, "usd_per_kwh": 0.01})
         collector, _ = add_collector("Ali")
-        details = {"name": "Haddad", "address": "Hamra", "amps": 1, "opening_reading": 0}
-        home = call("POST", "/households", details)["id"]
-        for first in range(0, 10_000, 1000):
+        home = add_household()
+        for first in range(10_000, 20_000, 1000):
             fill_with_cents(add_book(collector, first, first + 999), home)
 
         bill = call("POST", f"/households/{home}/bills", {"month": "2024-01", "meter_end": 9899})
@@ -40,4 +95,7 @@ def bill_a_household_that_paid_ahead_in_cents():
 
 
 if __name__ == "__main__":
+    use_every_ledger_route(0, bills=2, receipts=1000)
+    use_every_ledger_route(2000, bills=280, receipts=100)
+    use_every_ledger_route(4000, bills=280, receipts=1000)
     bill_a_household_that_paid_ahead_in_cents()
