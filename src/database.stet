@@ -371,5 +371,27 @@ pub Migrations is db.Schema {
       "validate_handover_receiver",
       "alter table handover validate constraint nobody_receives_their_own_cash",
     ),
+    // This is oldest_receipt_is_spent_first, without adding up the older receipts once for each
+    // that a bill spends. If the same transaction (xmin) goes on to spend a receipt that's no
+    // older, that payment's check covers this one.
+    db_rules.on_insert(
+      "receipts_are_spent_in_order",
+      "payment",
+      """
+        exists (select 1 from payment this, payment next, receipt spent, receipt newer
+          where this.id = new.id and next.id = new.id + 1 and next.xmin = this.xmin
+            and spent.id = new.receipt_id and newer.id = next.receipt_id
+            and newer.household_id = spent.household_id
+            and (newer.paid_on, newer.id) >= (spent.paid_on, spent.id))
+        or exists (select 1 from line where unpaid_usd > 0
+          and household_id = (select household_id from receipt where id = new.receipt_id))
+        or not exists (select 1 from receipt spent
+          join receipt older on older.household_id = spent.household_id
+          where spent.id = new.receipt_id and (older.paid_on, older.id) < (spent.paid_on, spent.id)
+            and older.credit_usd > (select coalesce(sum(part.amount_usd), 0) from payment part
+              where part.receipt_id = older.id))
+        """,
+    ),
+    db_rules.drop("oldest_receipt_is_spent_first"),
   ]
 }

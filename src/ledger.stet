@@ -38,12 +38,18 @@ pub fn settle(edit tx: Tx, household: Id<Households>) {
 
   shares =
     allocation.allocate(credits.map(credit => credit.left_usd), debts.map(debt => debt.unpaid_usd))
-  for share in shares {
-    (receipt_id, line_id) = (credits[share.receipt].id, debts[share.line].id)
-    tx.insert(rows.payments, Payment { receipt_id, line_id, amount_usd: share.amount })
-    tx.must_change(
-      "update {rows.lines} set unpaid_usd = unpaid_usd - {share.amount} where id = {line_id}"
-    )
+  payments = shares.map(share => Payment {
+    receipt_id: credits[share.receipt].id,
+    line_id: debts[share.line].id,
+    amount_usd: share.amount,
+  })
+
+  _ = tx.insert_all(rows.payments, payments)
+
+  // Each update of a row in one transaction is slower than the last, so a line gets only one.
+  for line_id, parts in payments.group_by(payment => payment.line_id) {
+    paid = parts.sum(part => part.amount_usd)
+    tx.must_change("update {rows.lines} set unpaid_usd = unpaid_usd - {paid} where id = {line_id}")
   }
 }
 

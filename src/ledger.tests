@@ -1,3 +1,4 @@
+import sql
 import tasks
 import server/scenarios
 import ./scene {
@@ -162,7 +163,7 @@ test "receipts are spent by the day they were paid, and the database refuses ano
     _ = (round.pay(3, usd: 20, on: "2027-02-01"), scene.set_tariff("2027-01"))
     for receipt in [1, 3] {
       scene.expect_refused(
-        "oldest_receipt_is_spent_first",
+        "receipts_are_spent_in_order",
         """
           with issued as (
             insert into bill (household_id, month, meter_start, meter_end)
@@ -181,5 +182,64 @@ test "receipts are spent by the day they were paid, and the database refuses ano
     _ = bill(round.home, "2027-01", 1050)
     left = [1, 2, 3].map(id => operator().get("/receipts/{id}").json_at("unapplied_usd"))
     expect left.join(" ") == "20.00 0.00 10.00"
+  })
+}
+
+// Three receipts of $4 pay a bill of $6, in three parts of $2 that are saved in every order.
+test "the database takes several payments at once exactly if they skip no older receipt" {
+  with_server(() => {
+    round = start_round()
+    _ = (round.pay(1, usd: 4), round.pay(2, usd: 4, on: "2027-02-01"))
+    _ = (round.pay(3, usd: 4, on: "2027-02-01"), scene.set_tariff("2027-01"))
+    for choice in 0..27 {
+      spent: List<Int> = [choice / 9 + 1, choice / 3 % 3 + 1, choice % 3 + 1]
+      statement: sql.Statement = """
+        with issued as (
+          insert into bill (household_id, month, meter_start, meter_end)
+          values (1, '2027-01', 1000, 1000)),
+        added as (
+          insert into line
+            (household_id, month, kind, quantity, unit_price_usd, amount_usd, unpaid_usd)
+          values (1, '2027-01', 'amperage', 3, 2, 6, 0) returning id)
+        insert into payment (receipt_id, line_id, amount_usd)
+        select unnest({spent}::bigint[]), id, 2 from added
+        """
+
+      if spent.sorted() == [2, 2, 3] {
+        scene.send_sql(statement)
+        expect operator().delete("/households/1/bills/2027-01").status() == 204
+      } else if spent.min() == spent.max() {
+        scene.expect_refused("receipt_is_not_overspent", statement)
+      } else {
+        scene.expect_refused("receipts_are_spent_in_order", statement)
+      }
+    }
+  })
+}
+
+test "a payment out of order isn't excused by one from another commit or another household" {
+  with_server(() => {
+    round = start_round()
+    _ = (bill(round.home, "2027-01", 1000), scene.set_tariff("2027-02"))
+    _ = (round.pay(1, usd: 20), round.pay(2, usd: 20, on: "2027-02-01"))
+    _ = Round { ..round, home: scene.add_household("Khoury") }.pay(3, usd: 20)
+
+    // Receipt 1 jumps ahead of 2, next to its payment for January, and then next to Khoury's.
+    for id in [0, 8] {
+      scene.expect_refused(
+        "receipts_are_spent_in_order",
+        """
+          with issued as (
+            insert into bill (household_id, month, meter_start, meter_end)
+            select id, '2027-02', 1000, 1000 from household),
+          added as (
+            insert into line
+              (id, household_id, month, kind, quantity, unit_price_usd, amount_usd, unpaid_usd)
+            select 10 + id, id, '2027-02', 'amperage', 5, 2, 10, 0 from household)
+          insert into payment (id, receipt_id, line_id, amount_usd)
+          values ({id}, 1, 11, 10), (9, 3, 12, 10)
+          """,
+      )
+    }
   })
 }

@@ -87,11 +87,16 @@ pub fn blanks(book: Int, first: Int, last: Int) -> Reply {
 
 pub fn close(book: Int) -> Reply { operator().post("/books/{book}/close", "") }
 
-// Sends a statement straight to the database, and expects that rule or constraint to refuse it.
-pub fn expect_refused(rule: Str, statement: sql.Statement) {
+// Sends a statement straight to the database.
+pub fn send_sql(statement: sql.Statement) {
   with db.Pool = db.new_pool(), db.Db = test_db.of_scene() {
-    expect db.transaction(tx => tx.execute(statement)) fails e and "{e.detail()}".contains(rule)
+    db.transaction(tx => tx.execute(statement))
   }
+}
+
+// Expects that rule or constraint to refuse the statement.
+pub fn expect_refused(rule: Str, statement: sql.Statement) {
+  expect send_sql(statement) fails e and "{e.detail()}".contains(rule)
 }
 
 // A collector, a book of theirs, and a household that they call on.
