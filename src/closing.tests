@@ -47,3 +47,16 @@ test "the database refuses a closed book with a missing stub, whoever writes it"
     scene.expect_refused("closed_book_is_whole", "update stub set number = 6 where number = 3")
   })
 }
+
+test "the database refuses to close a book by swapping it for a shorter one" {
+  with_server(() => {
+    _ = blanks(add_book(add_collector("Ali"), 1, 5), 1, 4)
+    scene.expect_refused(
+      "book_with_stubs_stays",
+      """
+        with gone as (delete from book returning *)
+        insert into book select id, collector_id, series, 1, 4, now() from gone
+        """,
+    )
+  })
+}

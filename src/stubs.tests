@@ -59,3 +59,20 @@ test "a book isn't deleted while its first stub is being entered" {
     expect outcome == (201, 409, "5.00") or outcome == (404, 204, "0.00")
   })
 }
+
+test "the database refuses to enter a number again under another book" {
+  with_server(() => {
+    ali = add_collector("Ali")
+    _ = (add_book(ali, 1, 2), add_book(ali, 3, 4))
+    _ = (blanks(1, 1, 2), blanks(2, 3, 4))
+    for number in 1..=4 {
+      scene.expect_refused(
+        "stub_is_in_its_book",
+        """
+          insert into stub (collector_id, book_id, number, state, entered_by)
+          select 2, 3 - book_id, number, 'blank', 1 from stub where number = {number}
+          """,
+      )
+    }
+  })
+}
