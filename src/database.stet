@@ -393,5 +393,21 @@ pub Migrations is db.Schema {
         """,
     ),
     db_rules.drop("oldest_receipt_is_spent_first"),
+    // A number is only unique within a book, so a stub has to be, and stay, in the book that has
+    // it.
+    db_rules.on_insert(
+      "stub_is_in_its_book",
+      "stub",
+      """
+        exists (select 1 from book
+          where id = new.book_id and new.number between first_number and last_number)
+        """,
+    ),
+    // The foreign key alone lets one statement delete a book and add another with its id.
+    db_rules.on_delete(
+      "book_with_stubs_stays",
+      "book",
+      "not exists (select 1 from stub where book_id = old.id)",
+    ),
   ]
 }
