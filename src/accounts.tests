@@ -101,3 +101,13 @@ test "no write is saved once its token has ended, and each is with a new one" {
     }
   })
 }
+
+test "while the database is down, a token is neither taken on trust nor called wrong" {
+  with_server(() => {
+    ali = add_collector("Ali").client
+    scenarios.set_peer("sql", :down)
+    expect ali.get("/books").status() == 503 and operator().get("/books").status() == 503
+    scenarios.set_peer("sql", :ok)
+    expect scenarios.becomes_true(1m, () => ali.get("/books").status() == 200)
+  })
+}

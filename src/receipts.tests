@@ -137,3 +137,14 @@ test "two collectors who choose the same idempotency key each get their own rece
     expect scene.balance(first.home).json_at("credited_usd") == "10.00"
   })
 }
+
+// NOTES.md asks the owner about this.
+test "each receipt is rounded by itself, so a line's full price in parts can leave a cent" {
+  with_server(() => {
+    round = start_round()
+    _ = (scene.bill(round.home, "2027-02", 1000), set_rate("2027-03-01", 89_500))
+    for number in 1..=3 { _ = round.pay(number, lbp: 250_000) }
+    _ = round.pay(4, lbp: 145_000)
+    expect scene.unpaid(round.home) == "0.01"
+  })
+}
