@@ -83,7 +83,7 @@ NOTES.md has the rules, and the choices that the spec left open.
 
 ## How sure it is
 **Proved,** of the functions that do the sums:
-- Pounds are converted to the nearest cent, and paying a sum's full price in pounds leaves none of it owing.
+- Pounds are converted to the nearest cent, and one receipt for a sum's full price in pounds leaves none of it owing. Several receipts are each rounded, and may leave a cent or more.
 - When receipts are applied, none pays more than is left of it, no line gets more than it asks, and no money is left over while a line is unpaid.
 - A line gets nothing until those before it are settled, and a receipt pays nothing until those before it are used up. An older receipt never pays a later line than a newer one does.
 - Given the numbers that were entered, a book's missing numbers are exactly the others, in order and with no repeats. The skipped ones are exactly those below a number that was entered.
@@ -95,7 +95,7 @@ NOTES.md has the rules, and the choices that the spec left open.
 Each proof stops at its function, and covers the calls that return. None covers a route or a statement, so reading the inputs, and saving and showing the answers, is checked or tested as below.
 
 **Checked by the database at every commit,** whichever route or program writes:
-- A number is entered once, and a closed book has a stub for each of its numbers. A book keeps its numbers and its collector.
+- A number is entered once, in the book that has it, and a closed book has a stub for each of its numbers. A book keeps its numbers and its collector, and stays while it has a stub.
 - A receipt's credit is its dollars plus its pounds at its day's rate, and that rate can't change while the receipt stands.
 - A receipt pays only its own household's lines, and no more than it's worth.
 - A household owes exactly what its receipts don't cover, so it never has spare credit beside an unpaid line.
@@ -103,15 +103,16 @@ Each proof stops at its function, and covers the calls that return. None covers 
 - A line's amount is its quantity times its price, and none of those changes. What's unpaid agrees with the payments on it.
 - A payment goes only when its receipt or its line does, a line only with its bill, and a bill only if no later one is left.
 - A stub, a receipt or a handover is never edited. It goes only with a withdrawal on record, which names an operator, has the entry's amounts, and is never changed or deleted.
-- So a settled line reopens, or a household loses credit, only by such a withdrawal. No rate or handover can do either.
+- So a settled line reopens, or a household loses credit, only by such a withdrawal. No rate or handover can do either. But the latest bill can be deleted and issued again, with new lines at a new price.
 - No handover names its own collector as the one who received it.
 
-**Checked by the compiler:** the limits in package.stet say which modules may take the rates or the handovers, apply receipts to lines, or record a withdrawal.
+**Checked by the compiler:** the limits in package.stet say which modules may take the rates or the handovers, apply receipts to lines, or record a withdrawal. They also keep a route from taking one of the library's signed-in callers, which don't check the token again in the request's transaction.
 
 **Only tested:**
 - Which amps, readings and tariff a bill is given, and which receipt pays which line when several are applied at once.
 - What the lists and reports show, including the totals that go into a cash check. A paper model follows generated histories of bills, receipts, books, handovers and their corrections, and is compared after each step, down to each line and the receipts that paid it.
 - Who may see and do what. One test also changes a collector's stubs and cash, and finds no difference in what another is sent. Any collector can still tell that a household has paid, and gaps in ids show how many entries others have made.
+- That each write is refused if its token is revoked or replaced while it's on its way.
 - The limits on dates, requests that race, and retries after a crash.
 
-test/month.py runs a month, and the largest inputs, through the built program.
+test/month.py runs a month, and the largest inputs, through the built program. test/long_history.py limits the rows that a request may read for a household with many receipts or bills, and needs psql.
