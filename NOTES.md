@@ -1,16 +1,7 @@
 # Notes
 
 ## Open questions
-SPEC.md doesn't settle these. Each has the answer that the service gives today.
-- **Which currency are bills in?** Dollars. Pounds are converted once, when their stub is entered.
-- **Which day is "that day"?** The day written on the receipt, and not the day that its stub is entered. If the operator has set no rate for that day, a stub with pounds is refused until there is one.
-- **Which lines does a part payment go to?** The oldest month first, and amperage before metered power. What's left over stays as credit, and pays the next bill. Credit is spent in the order of the days on its receipts, and within a day in the order they were entered.
-- **Is cash checked by book or by collector?** By collector, over all of their books. Money counts as short from when its stub is entered until it's handed in.
-- **May a paid bill be deleted?** Yes, if it's the household's latest, and no record is kept. So an operator can issue it again at a higher tariff, and the household then owes for a month that it had settled. The alternative is to refuse that, or to keep a copy and a reason. Deleting an unused book and reopening a closed one leave no record either.
-- **How far back may a receipt be dated?** Any day, even one before its book was issued. So a collector who picks an old day gets the household that day's rate, and no shortage shows. The alternative is a limit, past which only an operator can enter it.
-- **Who may hand out an operator's token?** Any operator, for any account, including account 1. So one who leaves may hold a token besides their own, and to be sure they're out, every operator's has to be revoked. The alternative is that only ADMIN_TOKEN may add operators and give them tokens.
-- **Is a cent from rounding forgiven?** No. Each receipt is rounded by itself, so at 89,500 three payments of 250,000 and one of 145,000 leave $0.01 on a $10 line. The alternative is to carry the fractions, or to write off a last cent.
-- **May a collector tell how busy the others are?** Yes. Ids count up, so their gaps show how many entries others have made, though nothing of what's in them. The alternative is random ids, which are harder to type.
+None.
 
 ## Rules that must always hold
 1. A receipt is credited once, at the rate of the day that it was paid.
@@ -23,19 +14,30 @@ SPEC.md doesn't settle these. Each has the answer that the service gives today.
 8. A household never has spare credit while one of its lines is unpaid. The oldest line is paid first, from the oldest receipt.
 9. A stub, a receipt or a handover is never edited. It goes only by an operator's withdrawal, which stays on record.
 10. A request is refused unless its token still stands when its transaction begins, and none can undo its own token's revocation.
+11. A bill with money paid on it never disappears without a withdrawal on record, which names the operator and the reason.
+12. No collector can enter a receipt dated more than 31 days back.
+13. Without ADMIN_TOKEN, nobody can get a token for any operator's account but their own.
 
 ## Other rules
-- One installation serves one generator. Its operators all see and do everything.
+- One installation serves one generator. Its operators all see everything, and do everything but manage other operators.
 - Every collector can read every household, its bills and its balance, and take its money.
-- ADMIN_TOKEN always signs in as account 1. Only changing that setting revokes it. A token that was handed out for account 1 is separate, and is revoked like any other.
+- Ids count up, so their gaps show a collector how many entries others have made, though nothing of what's in them.
+- Account 1 signs in by ADMIN_TOKEN alone, and only changing that setting replaces or revokes it.
+- Only ADMIN_TOKEN adds an operator, or gives or revokes another operator's token. Any operator may add collectors, and give or revoke a collector's token or their own.
+- Bills are in dollars. Pounds are converted once, when their stub is entered, at the rate of the day written on the receipt. A stub with pounds is refused until that day has a rate.
+- Each receipt is rounded by itself, and no cent is forgiven. At 89,500, three payments of 250,000 and one of 145,000 leave $0.01 on a $10 line.
+- The oldest month is paid first, and amperage before metered power. What's left over stays as credit, and pays the next bill. Credit is spent in the order of the days on its receipts, and within a day in the order they were entered.
+- Cash is checked by collector, over all of their books. Money counts as short from when its stub is entered until it's handed in.
 - Dates are Beirut's. A receipt or a handover can't be dated after today, nor a bill after this month.
+- An operator may enter a receipt of any age, at its own day's rate. A receipt that's been entered stands, however old it gets.
 - A rate is a whole number of pounds to the dollar. It can be changed only while no receipt is converted at it, so to mend a mistyped one, withdraw that day's receipts that have pounds, and enter them again.
 - While its bill stands, the only way that a settled line reopens is for an operator to withdraw a receipt that paid it. Other receipts stay on the lines that they paid, and any spare credit is applied.
 - A household is billed once a month at most, in order. A month may be left out, and its power then goes on the next bill.
 - A bill charges the household's amps as they are when it's issued, for the whole month. Changing the amps or the tariff later doesn't change it.
-- Only a household's latest bill can be deleted. No copy is kept, and what was paid on it becomes credit.
+- Only a household's latest bill can be deleted or withdrawn. Deleting keeps no copy, and is refused while anything is paid on the bill, even from earlier credit. Withdrawing keeps a copy, and what was paid becomes credit.
 - A book has up to 1,000 numbers, and no two books of one series share a number. A book can be deleted only while it has no stubs.
 - A stub that's lost has to be voided, with a reason, before its book can close.
 - An operator may enter stubs in a collector's book. That cash is still the collector's to hand in.
 - A closed book has to be reopened before one of its stubs can be withdrawn.
+- Deleting an unused book and reopening a closed one leave no record.
 - Cash that's handed in ahead of its stubs shows as `over` until they're entered. A collector who changes money, or gives change in the other currency, shows as short in one and over in the other.

@@ -138,7 +138,6 @@ test "two collectors who choose the same idempotency key each get their own rece
   })
 }
 
-// NOTES.md asks the owner about this.
 test "each receipt is rounded by itself, so a line's full price in parts can leave a cent" {
   with_server(() => {
     round = start_round()
