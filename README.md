@@ -16,6 +16,7 @@ It listens on 127.0.0.1:8080, unless you set HOST or PORT. If it's reached by a 
 ```sh
 api() { curl -s -w '\n' -H "Authorization: Bearer $1" -X "$2" "127.0.0.1:${PORT:-8080}$3" "${@:4}"; }
 operator() { api "$ADMIN_TOKEN" "$@"; }
+TODAY=$(TZ=Asia/Beirut date +%F)
 
 # Bill a household $10 for its amps and $40 for 100 kWh.
 operator POST /households --json '{"name":"Haddad","address":"Hamra, 3rd floor","amps":5,"opening_reading":1000}'
@@ -28,9 +29,9 @@ ALI=$(operator POST /accounts/2/token | cut -d'"' -f4)
 operator POST /books --json '{"collector_id":2,"first_number":101,"last_number":150}'
 
 # He enters a stub for $20 and 895,000 pounds, which is worth $30, and hands in $5 too little.
-operator PUT /rates/2026-12-03 --json '{"lbp_per_usd":89500}'
-api "$ALI" POST /books/1/receipts --json '{"number":102,"household_id":1,"paid_on":"2026-12-03","usd":20,"lbp":895000}'
-operator POST /handovers -H 'Idempotency-Key: ali-1' --json '{"collector_id":2,"handed_on":"2026-12-04","usd":15,"lbp":895000}'
+operator PUT /rates/$TODAY --json '{"lbp_per_usd":89500}'
+api "$ALI" POST /books/1/receipts --json '{"number":102,"household_id":1,"paid_on":"'$TODAY'","usd":20,"lbp":895000}'
+operator POST /handovers -H 'Idempotency-Key: ali-1' --json '{"collector_id":2,"handed_on":"'$TODAY'","usd":15,"lbp":895000}'
 
 operator GET /unpaid-lines    # $20 is left on the metered line.
 operator GET /shortages       # Ali is short $5, and no pounds.
@@ -115,4 +116,4 @@ Each proof stops at its function, and covers the calls that return. None covers 
 - That each write is refused if its token is revoked or replaced while it's on its way.
 - The limits on dates, requests that race, and retries after a crash.
 
-test/month.py runs a month, and the largest inputs, through the built program. test/long_history.py limits the rows that a request may read for a household with many receipts or bills, and needs psql.
+test/month.py runs a month, and the largest inputs, through the built program. test/long_history.py limits the rows that a request may read for a household with many receipts or bills, and needs psql. test/readme.py runs the example above.
