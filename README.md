@@ -76,6 +76,7 @@ Operators may call them all. Collectors may call those marked ✓, and reach onl
 
 - A list has up to 100 `items`. If it has a `next`, pass that as `?after=` for more.
 - In `/missing-stubs`, `missing` is every number with no stub, and `skipped` is those that come before one that was entered.
+- A collector may date a receipt at most 31 days before today in Beirut. An older one gets 400 `too_old`, and an operator can enter it in their book.
 - To mend a wrong entry, withdraw it and enter it again. A receipt has the same id as its stub.
 - A write that's repeated within a day with the same `Idempotency-Key` header is done once, except for a new token. A handover has to have that header.
 - A refusal has an `error` to read, and most have a `code`, such as `no_rate`, `already_entered` or `missing_stubs`.
@@ -89,6 +90,7 @@ NOTES.md has the rules, and the choices that the spec left open.
 - A line gets nothing until those before it are settled, and a receipt pays nothing until those before it are used up. An older receipt never pays a later line than a newer one does.
 - Given the numbers that were entered, a book's missing numbers are exactly the others, in order and with no repeats. The skipped ones are exactly those below a number that was entered.
 - A range passes its check exactly when it has 1 to 1,000 numbers, and a number exactly when its book is open and has it.
+- Given today's date, a receipt is refused as too old exactly when a collector dates it more than 31 days back.
 - A cash check shows the totals that it was given. A collector is shown as short in a currency exactly when they handed in less of it than they collected, and by the whole difference.
 - The power used is the difference of the meter's readings, or with a replaced meter, what the two counted together. It's refused exactly when one of them ran backward.
 - A bill's charges are its amps and then its power, at the tariff's prices. Amps are priced exactly, and power to the nearest cent.
@@ -114,6 +116,6 @@ Each proof stops at its function, and covers the calls that return. None covers 
 - What the lists and reports show, including the totals that go into a cash check. A paper model follows generated histories of bills, receipts, books, handovers and their corrections, and is compared after each step, down to each line and the receipts that paid it.
 - Who may see and do what. One test also changes a collector's stubs and cash, and finds no difference in what another is sent. Any collector can still tell that a household has paid, and gaps in ids show how many entries others have made.
 - That each write is refused if its token is revoked or replaced while it's on its way.
-- The limits on dates, requests that race, and retries after a crash.
+- Which day it is in Beirut, that the routes apply the limits on dates, requests that race, and retries after a crash.
 
 test/month.py runs a month, and the largest inputs, through the built program. test/long_history.py limits the rows that a request may read for a household with many receipts or bills, and needs psql. test/readme.py runs the example above.

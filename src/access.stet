@@ -5,12 +5,14 @@ import error
 import json { Json }
 import keys
 import sql { Row }
+import time { Date }
 import server/auth
 import server/db { Tx }
 import server/http { SignedIn, Staff }
 import server/row_ids { Id }
 import server/tables
 import server/verbs
+import ./calendar
 
 type Writable<T> = sql.Writable<T, sql.Everyone>
 
@@ -203,11 +205,33 @@ pub fn all_stubs(_: Operator) -> Writable<Stubs> { Stubs.rows() }
 pub type Receipts {}
 Receipts is tables.Shared { name = "receipt" }
 
-pub fn receipts(user: User) -> Writable<Receipts> {
-  narrowed(user, Receipts.rows(), "collector_id = {user.id}")
+pub fn receipts(user: User) -> sql.Rows<Receipts> {
+  narrowed(user, Receipts.rows(), "collector_id = {user.id}").read_only()
 }
 
 pub fn all_receipts(_: Operator) -> sql.Rows<Receipts> { Receipts.rows().read_only() }
+
+// This is the only way to add a receipt, and it takes none of another day.
+pub fn new_receipts(user: User, paid_on: Date) -> Writable<Receipts> {
+  check_receipt_age(user.role, paid_on, calendar.today())
+  narrowed(user, Receipts.rows(), "collector_id = {user.id}").restrict_to("paid_on = {paid_on}")
+}
+
+const max_days_back = 31
+
+// An old day's rate can credit a household far more than its pounds are worth.
+fn check_receipt_age(role: Role, paid_on: Date, today: Date) {
+  claim fails == (role == :collector and paid_on.day_number() < today.day_number() - 31)
+
+  // A collector can't reach a rate from years ago.
+  claim if succeeds and role != :operator { paid_on.year >= today.year - 1 }
+
+  error.check(
+    role == :operator or today.day_number() - paid_on.day_number() <= max_days_back,
+    "That receipt is more than {max_days_back} days old. An operator can enter it.",
+    code: "too_old",
+  )
+}
 
 // ## Payments
 // A payment is the part of a receipt that was applied to a line.

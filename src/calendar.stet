@@ -6,7 +6,8 @@ import zone { Zone }
 
 const beirut: Zone = tzdata.load("Asia/Beirut") else panic("tzdata has Beirut")
 
+pub fn today() -> Date { beirut.to_local(Clock.now()).date }
+
 pub fn check_not_future(day: Date) {
-  today = beirut.to_local(Clock.now()).date
-  error.check(day <= today, "That date is in the future.", code: "in_the_future")
+  error.check(day <= today(), "That date is in the future.", code: "in_the_future")
 }

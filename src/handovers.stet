@@ -83,7 +83,7 @@ data Standing is Json { collector_id: Id<Accounts>, name: Text, cash: CashCheck 
 
 fn list_shortages(user: User, edit tx: Tx, paging: Paging) -> Page<Standing> {
   page = tx.page<Collector>(access.collectors(user), "id", paging.page())
-  (receipts, handovers) = (access.receipts(user).read_only(), access.handovers(user))
+  (receipts, handovers) = (access.receipts(user), access.handovers(user))
   items = page.items.map(collector => Standing {
     collector_id: collector.id,
     name: collector.name,

@@ -18,9 +18,10 @@ type Amps = Int where 0 <= it <= 15
 type Month = Int where 0 <= it <= 3  // counted from the first that can be billed
 type Pick = Int where 0 <= it <= 5   // one of those there are, counting round
 
-table Day | date: Str {
-  friday  | "2027-02-26"
-  monday  | "2027-03-01"
+table Day  | date: Str    | days_back: Int {
+  friday   | "2027-02-26" | 3
+  monday   | "2027-03-01" | 0
+  long_ago | "2027-01-28" | 32
 }
 
 table Market | rate: Int {
@@ -37,7 +38,15 @@ table Plan | per_amp: Usd | per_kwh: FineUsd {
 // `on_new_meter` is set if the meter was replaced, and `kwh` is then what the old one counted.
 data Visit { home: Side, kwh: Use, on_new_meter: Use? = none, skips_a_month: Bool = false }
 
-data Slip { book: Side, leaf: Leaf, home: Side, day: Day, cents: Cents, thousands: Thousands }
+data Slip {
+  book: Side,
+  leaf: Leaf,
+  home: Side,
+  day: Day,
+  cents: Cents,
+  thousands: Thousands,
+  by_operator: Bool = false,
+}
 
 type Action =
   | set_rate(Day, Market)
@@ -84,12 +93,15 @@ fn Model.has(self, book: Side, leaf: Int) -> Bool {
 }
 
 fn Model.pay(edit self, slip: Slip) {
-  round = Round { ..copy @rounds[Int(slip.book)], home: @rounds[Int(slip.home)].home }
+  var round = Round { ..copy @rounds[Int(slip.book)], home: @rounds[Int(slip.home)].home }
+  if slip.by_operator { round = round.by_operator() }
   pounds = slip.thousands * 1000
   reply = round.pay(number(slip.book, slip.leaf), Usd.units(slip.cents), Lbp(pounds), slip.day.date)
   market = @rates.get(slip.day)
   if slip.cents == 0 and pounds == 0 {
     expect reply.status() == 400
+  } else if slip.day.days_back > 31 and not slip.by_operator {
+    expect scene.refusal(reply) == "400 too_old"
   } else if @has(slip.book, slip.leaf) or (pounds > 0 and market is none) {
     expect reply.status() == 409
   } else {

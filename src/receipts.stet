@@ -71,6 +71,7 @@ fn enter_receipt(
   household = households.find_household(user, edit tx, new.household_id)
   money.check_not_nothing(new.usd, new.lbp)
   calendar.check_not_future(new.paid_on)
+  rows = access.new_receipts(user, new.paid_on)
 
   stub = stubs.enter(user, edit tx, book, new.number, :used)
   rate = if new.lbp > 0 { some(rates.rate_on(user, edit tx, new.paid_on)) } else { none }
@@ -87,7 +88,7 @@ fn enter_receipt(
     credit_usd: new.usd + (rate.map(pounds_each => money.to_dollars(new.lbp, pounds_each)) else 0),
   }
 
-  tx.insert(access.receipts(user), receipt)
+  tx.insert(rows, receipt)
   ledger.settle(edit tx, household.id)
   Created(with_lines(edit tx, receipt))
 }
@@ -99,7 +100,7 @@ data Filter is http.Query {
 }
 
 fn list_receipts(user: User, filter: Filter, paging: Paging) -> Page<Receipt> {
-  var rows = access.receipts(user).read_only()
+  var rows = access.receipts(user)
   if filter.book_id is some(id) { rows = rows.where("book_id = {id}") }
   if filter.household_id is some(id) { rows = rows.where("household_id = {id}") }
   if filter.paid_on is some(day) { rows = rows.where("paid_on = {day}") }

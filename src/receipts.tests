@@ -61,6 +61,60 @@ test "tomorrow begins at midnight in Beirut" {
   })
 }
 
+fn go_back_to_january_8() { move_clock(-52 * 24h) }
+
+test "a collector may date a receipt 31 days back, and an older one saves nothing" {
+  with_server(() => {
+    go_back_to_january_8()
+    round = start_round()
+    expect round.pay(1, usd: 5, on: "2026-12-08").status() == 201
+    late = round.pay(2, usd: 5, on: "2026-12-07")
+    expect refusal(late) == "400 too_old"
+    expect late.text_at("error")
+      == "That receipt is more than 31 days old. An operator can enter it."
+
+    expect operator().get("/missing-stubs").int_at("items.0.missing.0") == 2
+    expect scene.balance(round.home).json_at("credited_usd") == "5.00"
+    expect operator().get("/shortages").json_at("items.0.cash.usd.collected") == "5.00"
+  })
+}
+
+test "any operator may enter an older receipt, at its own day's rate" {
+  with_server(() => {
+    go_back_to_january_8()
+    var round = start_round()
+    _ = (set_rate("2026-12-07", 89_500), set_rate("2027-01-08", 100_000))
+    expect refusal(round.pay(1, lbp: 895_000, on: "2026-12-07")) == "400 too_old"
+
+    round.collector.client = scene.with_new_token("Sami", scene.add_account("Sami", "operator"))
+    entered = round.pay(1, lbp: 895_000, on: "2026-12-07")
+    expect entered.status() == 201 and entered.json_at("credit_usd") == "10.00"
+    expect operator().get("/shortages").int_at("items.0.cash.lbp.short") == 895_000
+  })
+}
+
+test "a day grows too old at midnight in Beirut, and its receipts still stand" {
+  with_server(() => {
+    round = start_round()
+    var keyed = copy round
+    keyed.collector.client = round.collector.client.with_header("idempotency-key", "1")
+    move_clock(30 * 24h + 11h + 55m)  // It's 23:55 on 31 March there, in summer time.
+    entered = keyed.pay(1, usd: 4, on: "2027-02-28")
+    expect entered.status() == 201
+
+    move_clock(10m)
+    expect refusal(round.pay(2, usd: 1, on: "2027-02-28")) == "400 too_old"
+    expect refusal(round.pay(2, lbp: 1000, on: "2027-02-28")) == "400 too_old"  // It has no rate.
+    expect keyed.pay(1, usd: 4, on: "2027-02-28").body == entered.body
+
+    move_clock(800 * 24h)
+    _ = scene.bill(round.home, "2027-02", 1000)
+    expect scene.unpaid(round.home) == "6.00"
+    expect round.collector.client.get("/receipts/1").json_at("credit_usd") == "4.00"
+    expect round.collector.client.get("/shortages").json_at("items.0.cash.usd.short") == "4.00"
+  })
+}
+
 test "receipts are listed by book, household and day, but not to another collector" {
   with_server(() => {
     _ = start_round().pay(1, usd: 1)
@@ -120,7 +174,9 @@ test "a date at either end of the calendar is taken or refused" {
     expect set_rate("9999-12-31", 1).status() == 200
     expect refusal(round.pay(1, lbp: 1, on: "9999-12-31")) == "400 in_the_future"
     expect round.pay(1, usd: 1, on: "0000-01-01").status() == 400
-    expect round.pay(1, usd: 1, on: "0001-01-01").text_at("paid_on") == "0001-01-01"
+    expect refusal(round.pay(1, usd: 1, on: "0001-01-01")) == "400 too_old"
+    expect round.by_operator().pay(1, usd: 1, on: "0000-01-01").status() == 400
+    expect round.by_operator().pay(1, usd: 1, on: "0001-01-01").text_at("paid_on") == "0001-01-01"
   })
 }
 

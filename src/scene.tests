@@ -107,6 +107,11 @@ pub fn start_round() -> Round {
   Round { book: add_book(collector, 1, 50), collector, home: add_household("Haddad") }
 }
 
+// The same round, with an operator entering the stubs of the collector's book.
+pub fn Round.by_operator(self) -> Round {
+  Round { ..copy self, collector: Collector { id: @collector.id, client: operator() } }
+}
+
 data StubEntry is Json { number: Int, household_id: Int, paid_on: Text, usd: Usd, lbp: Lbp }
 
 pub fn Round.pay(self, number: Int, usd: Usd = 0, lbp: Lbp = 0, on: Str = "2027-03-01") -> Reply {

@@ -2,12 +2,13 @@
 """Runs a neighborhood's month through two copies of the built server on one database, with all
 the collectors working at once. Then sends the largest values that the routes allow."""
 from concurrent.futures import ThreadPoolExecutor
+from datetime import date, timedelta
 from decimal import Decimal
 
 from api import PORTS, add_book, add_collector, all_items, call, serving
 
 HOUSEHOLDS, COLLECTORS = 200, 4
-DAY = "2024-03-05"
+DAY, LOW_DAY, HIGH_DAY = [str(date.today() - timedelta(days)) for days in [1, 2, 3]]
 
 
 def add_billed_household(name, amps, month, kwh):
@@ -47,15 +48,15 @@ def run_a_month():
 
 def send_the_largest():
     call("PUT", "/tariffs/2024-01", {"usd_per_amp": 1000, "usd_per_kwh": 100})
-    call("PUT", "/rates/2024-01-01", {"lbp_per_usd": 1})
-    call("PUT", "/rates/2024-01-02", {"lbp_per_usd": 100_000_000})
+    call("PUT", f"/rates/{LOW_DAY}", {"lbp_per_usd": 1})
+    call("PUT", f"/rates/{HIGH_DAY}", {"lbp_per_usd": 100_000_000})
     home = add_billed_household("ح" * 200, 10_000, "2024-01", 99_999_999)
     collector, token = add_collector("ع" * 200)
 
     top = 999_999_999_999
     books = [add_book(collector, top - 999 - n * 1000, top - n * 1000) for n in range(100)]
     cash = {"usd": 1_000_000, "lbp": 100_000_000_000}
-    for number, day, credit in [(top, "2024-01-01", 100_001_000_000), (top - 1, "2024-01-02", 1_001_000)]:
+    for number, day, credit in [(top, LOW_DAY, 100_001_000_000), (top - 1, HIGH_DAY, 1_001_000)]:
         stub = {"number": number, "household_id": home, "paid_on": day, **cash}
         assert call("POST", f"/books/{books[0]}/receipts", stub, token)["credit_usd"] == credit
 
