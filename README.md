@@ -68,7 +68,7 @@ Operators may call them all. Collectors may call those marked ✓, and reach onl
 | `GET /receipts/:id`, which has the lines that it paid | ✓ | |
 | `POST /handovers` | | `collector_id`, `handed_on`, [`usd`], [`lbp`] |
 | `GET /handovers` | ✓ | [`collector_id`] |
-| `POST /stubs/:id/withdrawal`, `/handovers/:id/withdrawal` | | `reason` |
+| `POST /stubs/:id/withdrawal`, `/handovers/:id/withdrawal`, `/households/:id/bills/:month/withdrawal` | | `reason` |
 | `GET /withdrawals` | | |
 | **`GET /unpaid-lines`** | ✓ | [`household_id`], [`month`] |
 | **`GET /missing-stubs`** | ✓ | [`collector_id`] |
@@ -77,8 +77,8 @@ Operators may call them all. Collectors may call those marked ✓, and reach onl
 - A list has up to 100 `items`. If it has a `next`, pass that as `?after=` for more.
 - In `/missing-stubs`, `missing` is every number with no stub, and `skipped` is those that come before one that was entered.
 - A collector may date a receipt at most 31 days before today in Beirut. An older one gets 400 `too_old`, and an operator can enter it in their book.
-- To mend a wrong entry, withdraw it and enter it again. A receipt has the same id as its stub.
-- A write that's repeated within a day with the same `Idempotency-Key` header is done once, except for a new token. A handover has to have that header.
+- To mend a wrong entry, withdraw it and enter it again. A receipt has the same id as its stub. In `/withdrawals`, `entry` has the `stub` and `receipt`, the `handover` or the `bill`, as it was shown just before.
+- A write that's repeated within a day with the same `Idempotency-Key` header is done once, except for a new token. A handover and a bill's withdrawal have to have that header.
 - A refusal has an `error` to read, and most have a `code`, such as `no_rate`, `already_entered` or `missing_stubs`.
 
 NOTES.md has the rules, and the choices that the spec left open.

@@ -16,7 +16,7 @@ limits src/main.stet
 
   // Neither a rate nor a handover can reach what a household has paid.
   only src/bills, src/receipts, src/withdrawals may use src/ledger.settle
-  only src/withdrawals may use src/ledger.take_back, src/access.all_withdrawals
+  only src/withdrawals may use src/ledger.take_back, src/bills.remove, src/access.all_withdrawals
   only src/bills may use src/access.all_lines, src/access.all_bills
   only src/rates may use src/access.rates, src/access.all_rates
   only src/receipts may use src/rates.rate_on

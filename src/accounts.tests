@@ -84,6 +84,8 @@ const every_write: List<(Int, Text, Text, Text)> = [
   (3, "POST", "/books/2/close", `{ }`),
   (3, "POST", "/books/2/reopen", `{ }`),
   (3, "POST", "/handovers", `{"collector_id":2,"handed_on":"2027-03-01","usd":5}`),
+  (3, "POST", "/households/1/bills", `{"month":"2027-02","meter_end":100}`),
+  (3, "POST", "/households/1/bills/2027-02/withdrawal", `{"reason":"misread"}`),
   (3, "POST", "/stubs/1/withdrawal", `{"reason":"mistyped"}`),
   (3, "POST", "/handovers/1/withdrawal", `{"reason":"mistyped"}`),
 ]

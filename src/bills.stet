@@ -44,7 +44,7 @@ data Heading is Json, Row {
   new_meter_start: Reading?,
 }
 
-data Bill is Json { heading: format.Flat<Heading>, lines: List<Line> }
+pub data Bill is Json { heading: format.Flat<Heading>, lines: List<Line> }
 
 // ## Reading
 
@@ -107,12 +107,15 @@ fn issue_bill(operator: Operator, edit tx: Tx, id: Id<Households>, new: NewBill)
   }
 
   ledger.settle(edit tx, id)
+  Created(with_lines(operator, edit tx, heading))
+}
 
+fn with_lines(operator: Operator, edit tx: Tx, heading: Heading) -> Bill {
   lines = tx.all<Line>("""
     select * from {access.all_lines(operator)}
-    where household_id = {id} and month = {new.month} order by id
+    where household_id = {heading.household_id} and month = {heading.month} order by id
     """)
-  Created(Bill { heading: format.Flat(heading), lines })
+  Bill { heading: format.Flat(heading), lines }
 }
 
 fn latest_bill(operator: Operator, edit tx: Tx, id: Id<Households>) -> Heading? {
@@ -159,15 +162,34 @@ fn add_line(operator: Operator, edit tx: Tx, bill: Heading, charge: Charge) {
     """)
 }
 
-// Only the latest bill can go, since the next one starts from its reading. What was paid on it
-// becomes credit again.
+// ## Removing
+
 fn delete_bill(operator: Operator, edit tx: Tx, id: Id<Households>, month: YearMonth) {
-  if error.found(latest_bill(operator, edit tx, id)).month > month {
+  bill = find_removable(operator, edit tx, id, month)
+  remove(operator, edit tx, bill)
+}
+
+// Only the latest bill can go, since the next one starts from its reading.
+pub fn find_removable(
+  operator: Operator,
+  edit tx: Tx,
+  id: Id<Households>,
+  month: YearMonth,
+) -> Bill {
+  latest = error.found(latest_bill(operator, edit tx, id))
+  if latest.month < month { fail error.not_found() }
+  if latest.month > month {
     fail error.conflict("The household has a later bill.", code: "not_latest")
   }
 
-  tx.must_change(
-    "delete from {access.all_bills(operator)} where household_id = {id} and month = {month}"
-  )
-  ledger.settle(edit tx, id)
+  with_lines(operator, edit tx, latest)
+}
+
+// What was paid on the bill becomes credit again.
+pub fn remove(operator: Operator, edit tx: Tx, bill: Bill) {
+  Heading { household_id, month, .. } = bill.heading.value
+  tx.must_change("""
+    delete from {access.all_bills(operator)} where household_id = {household_id} and month = {month}
+    """)
+  ledger.settle(edit tx, household_id)
 }

@@ -17,6 +17,8 @@ fn set_up_collector(name: Str) -> Customer {
   replaced = `{"month":"2027-03","meter_end":30,`
     + `"meter_change":{"old_meter_end":1150,"new_meter_start":10}}`
   _ = (scene.set_tariff("2027-03"), operator().post("/households/{round.home}/bills", replaced))
+  _ = scene.withdraw_bill(round.home, "2027-03", "{name}-bill")
+  _ = operator().post("/households/{round.home}/bills", replaced)
   _ = (round.pay(first, usd: 5, lbp: 900_000), round.pay(first + 1, usd: 1))
   _ = (scene.void(collector, book, first + 2), scene.blanks(book, first + 8, first + 9))
   _ = scene.hand_in(collector, name, usd: 5)

@@ -54,6 +54,7 @@ type Action =
   | set_amps(Side, Amps)
   | bill(Visit)
   | delete_bill(Side)
+  | withdraw_bill(Side)
   | pay(Slip)
   | void(Side, Leaf)
   | blanks(Side, Leaf, Leaf)
@@ -153,6 +154,14 @@ fn Model.delete_bill(edit self, home: Side) {
   @accounts[Int(home)].delete_latest_bill()
 }
 
+fn Model.withdraw_bill(edit self, home: Side) {
+  latest = copy @accounts[Int(home)].bills.last()
+  reply = scene.withdraw_bill(@rounds[Int(home)].home, latest?.month else months[0], "{@steps}")
+  expect reply.status() == if latest is none { 404 } else { 204 }
+  @withdrawn.push(json.encode(latest else return))
+  @accounts[Int(home)].delete_latest_bill()
+}
+
 fn unused(id: Int, state: Str, book: Side, leaf: Leaf) -> Stub {
   Stub { id, state, slip: Slip { book, leaf, home: book, day: :friday, cents: 0, thousands: 0 } }
 }
@@ -213,6 +222,7 @@ fn Model.act(edit self, action: Action) {
     }
     :bill(visit) => @bill(visit)
     :delete_bill(home) => @delete_bill(home)
+    :withdraw_bill(home) => @withdraw_bill(home)
     :pay(slip) => @pay(slip)
     :void(book, leaf) => {
       round = @rounds[Int(book)]
@@ -308,13 +318,14 @@ fn Model.expect_same_book(self, side: Side) {
 }
 
 data Named is Json { id: Int }
-data Entry is Json { stub: Named? = none, handover: Named? = none }
+data Entry is Json { stub: Named? = none, handover: Named? = none, bill: Bill? = none }
 data Withdrawal is Json { entry: Entry }
 
 fn withdrawals_on_record() -> List<Text> {
   items<Withdrawal>(operator().get("/withdrawals")).reversed().map(record => {
     if record.entry.stub is some(stub) { return "stub {stub.id}" }
-    "handover {record.entry.handover?.id else panic("it names one or the other")}"
+    if record.entry.bill is some(bill) { return json.encode(bill) }
+    "handover {record.entry.handover?.id else panic("it names one of the three")}"
   })
 }
 

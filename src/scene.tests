@@ -131,3 +131,8 @@ pub fn hand_in(collector: Collector, key: Str, usd: Usd = 0, lbp: Lbp = 0) -> Re
 pub fn withdraw(path: Str) -> Reply {
   operator().post("{path}/withdrawal", `{"reason":"mistyped"}`)
 }
+
+pub fn withdraw_bill(household: Int, month: Str, key: Str) -> Reply {
+  client = operator().with_header("idempotency-key", key)
+  client.post("/households/{household}/bills/{month}/withdrawal", `{"reason":"misread"}`)
+}

@@ -1,14 +1,16 @@
-// An operator withdraws a stub or a handover that was entered wrongly, so that it can be entered
+// An operator withdraws a stub, a handover or a bill that was wrong, so that it can be entered
 // again. It moves out of its table and into a record of withdrawals, so no total has to skip it.
 import error
 import json { Json }
 import sql { Row }
+import time { YearMonth }
 import server/db { Page, Tx }
 import server/http
 import server/row
 import server/row_ids { Id }
 import server/verbs { Verbs }
-import ./access { Accounts, Bearer, Handovers, Operator, Stubs }
+import ./access { Accounts, Bearer, Handovers, Households, Operator, Stubs }
+import ./bills { Bill }
 import ./books { Book }
 import ./handovers { Handover }
 import ./inputs { Paging, Reason }
@@ -16,17 +18,24 @@ import ./ledger
 import ./receipts { Receipt }
 import ./stubs { Stub }
 
-// These go by id and not by a receipt's number, so a late retry can't withdraw the corrected entry.
+// A late retry mustn't withdraw the corrected entry. So a stub goes by its id and not its number,
+// and a bill, whose correction has the same path, needs an idempotency key.
 pub fn add_routes(edit router: http.Router<Bearer>) {
   router.change("POST /stubs/:id/withdrawal", withdraw_stub)
   router.change("POST /handovers/:id/withdrawal", withdraw_handover)
+  router.change("POST /households/:id/bills/:month/withdrawal", withdraw_bill, key: :required)
   router.read("GET /withdrawals", list_withdrawals)
 }
 
 data Why is Json { reason: Reason }
 
 // What was withdrawn, as the API showed it then. The database's rules read its JSON.
-data Entry is Json { stub: Stub? = none, receipt: Receipt? = none, handover: Handover? = none }
+data Entry is Json {
+  stub: Stub? = none,
+  receipt: Receipt? = none,
+  handover: Handover? = none,
+  bill: Bill? = none,
+}
 
 fn withdraw_stub(operator: Operator, edit tx: Tx, id: Id<Stubs>, why: Why) {
   stub = error.found(tx.find<Stub>(access.all_stubs(operator), id))
@@ -43,6 +52,12 @@ fn withdraw_handover(operator: Operator, edit tx: Tx, id: Id<Handovers>, why: Wh
   handover = error.found(tx.find<Handover>(access.all_handovers(operator), id))
   tx.delete(access.all_handovers(operator), handover)
   record(operator, edit tx, Entry { handover }, why)
+}
+
+fn withdraw_bill(operator: Operator, edit tx: Tx, id: Id<Households>, month: YearMonth, why: Why) {
+  bill = bills.find_removable(operator, edit tx, id, month)
+  bills.remove(operator, edit tx, bill)
+  record(operator, edit tx, Entry { bill }, why)
 }
 
 fn record(operator: Operator, edit tx: Tx, entry: Entry, why: Why) {

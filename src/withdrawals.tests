@@ -222,3 +222,78 @@ test "whatever fails, a retried withdrawal takes its receipt back once, and is o
     expect operator().get("/withdrawals").int_at("items.size") == 1
   })
 }
+
+test "a paid bill is withdrawn on record, and a retry leaves the corrected one alone" {
+  with_server(() => {
+    round = start_round()
+    _ = (bill(round.home, "2026-11", 1000), round.pay(1, usd: 10))
+    shown = operator().get("/households/1/bills").json_at("items.0")
+    sami = scene.with_new_token("Sami", scene.add_account("Sami", "operator"))
+    (path, why) = ("/households/1/bills/2026-11/withdrawal", `{"reason":"Wrong tariff"}`)
+    expect round.collector.client.with_header("idempotency-key", "k").post(path, why).status()
+      == 403
+    expect sami.with_header("idempotency-key", "k").post(path, why).status() == 204
+    expect scene.balance(round.home).json_at("unapplied_usd") == "10.00"
+
+    trail = operator().get("/withdrawals")
+    expect trail.text_at("items.0.reason") == "Wrong tariff"
+    expect trail.int_at("items.0.withdrawn_by") == 3 and trail.int_at("items.size") == 1
+    expect trail.json_at("items.0.entry.bill") == shown
+    expect trail.json_at("items.0.entry.bill.lines.0.amount_usd") == "10.00"
+    expect trail.json_at("items.0.entry.bill.lines.0.unpaid_usd") == "0.00"
+
+    _ = scene.set_tariff("2026-11", "3")
+    _ = operator().post("/households/1/bills", `{"month":"2026-11","meter_end":1000}`)
+    expect unpaid(round.home) == "5.00"
+    expect sami.with_header("idempotency-key", "k").post(path, why).status() == 204
+    expect unpaid(round.home) == "5.00" and operator().get("/withdrawals").body == trail.body
+  })
+}
+
+test "withdrawing a bill takes a key and a reason, and the latest bill, paid or not" {
+  with_server(() => {
+    home = scene.add_household("Haddad")
+    expect scene.withdraw_bill(home, "2027-02", "k").status() == 404
+    _ = (bill(home, "2027-01", 1100), bill(home, "2027-02", 1150))
+    expect refusal(scene.withdraw_bill(home, "2027-01", "k")) == "409 not_latest"
+    expect scene.withdraw_bill(home, "2027-03", "k").status() == 404
+    expect scene.withdraw_bill(99, "2027-02", "k").status() == 404
+    expect withdraw("/households/{home}/bills/2027-02").status() == 400
+    client = operator().with_header("idempotency-key", "k")
+    for body in [`{}`, `{"reason":" "}`, `{"reason":"a\u0000"}`] {
+      expect client.post("/households/{home}/bills/2027-02/withdrawal", body).status() == 400
+    }
+
+    expect scene.withdraw_bill(home, "2027-02", "k").status() == 204
+    expect unpaid(home) == "10.00 40.00"
+    expect operator().get("/withdrawals").int_at("items.size") == 1
+  })
+}
+
+test "a bill that's withdrawn twice while it's being paid is on record once, as it then was" {
+  with_server(() => {
+    round = start_round()
+    _ = bill(round.home, "2027-02", 1000)
+    replies = simulate(only: [], () => tasks.map_index(3, i => {
+      if i == 0 { round.pay(1, usd: 4) } else { scene.withdraw_bill(round.home, "2027-02", "{i}") }
+    }))
+
+    expect replies.map(reply => reply.status()).sorted() == [201, 204, 404]
+    expect scene.column(operator().get("/withdrawals"), "items", "entry.bill.lines.0.unpaid_usd")
+      == if replies[0].int_at("applied.size") == 0 { "10.00" } else { "6.00" }
+    expect scene.balance(round.home).json_at("unapplied_usd") == "4.00"
+  })
+}
+
+test "whatever fails, a bill goes together with its record" {
+  set_time_limit(5m)
+  with_server(() => {
+    round = start_round()
+    _ = (bill(round.home, "2027-02", 1000), round.pay(1, usd: 4))
+    _ = simulate(() => scene.withdraw_bill(round.home, "2027-02", "undo"))
+
+    expect scene.withdraw_bill(round.home, "2027-02", "undo").status() == 204
+    expect scene.balance(round.home).json_at("unapplied_usd") == "4.00"
+    expect operator().get("/withdrawals").int_at("items.size") == 1
+  })
+}
