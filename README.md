@@ -78,6 +78,7 @@ Operators may call them all. Collectors may call those marked ✓, and reach onl
 - In `/missing-stubs`, `missing` is every number with no stub, and `skipped` is those that come before one that was entered.
 - A collector may date a receipt at most 31 days before today in Beirut. An older one gets 400 `too_old`, and an operator can enter it in their book.
 - To mend a wrong entry, withdraw it and enter it again. A receipt has the same id as its stub. In `/withdrawals`, `entry` has the `stub` and `receipt`, the `handover` or the `bill`, as it was shown just before.
+- Only a household's latest bill can be deleted or withdrawn. If anything is paid on it, deleting gets 409 `bill_paid`, so withdraw it.
 - A write that's repeated within a day with the same `Idempotency-Key` header is done once, except for a new token. A handover and a bill's withdrawal have to have that header.
 - A refusal has an `error` to read, and most have a `code`, such as `no_rate`, `already_entered` or `missing_stubs`.
 

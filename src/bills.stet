@@ -164,8 +164,13 @@ fn add_line(operator: Operator, edit tx: Tx, bill: Heading, charge: Charge) {
 
 // ## Removing
 
+// This keeps no record, so a bill that's been paid on has to be withdrawn instead.
 fn delete_bill(operator: Operator, edit tx: Tx, id: Id<Households>, month: YearMonth) {
   bill = find_removable(operator, edit tx, id, month)
+  if bill.lines.any(line => line.unpaid_usd < line.amount_usd) {
+    fail error.conflict("That bill has been paid on. Withdraw it instead.", code: "bill_paid")
+  }
+
   remove(operator, edit tx, bill)
 }
 

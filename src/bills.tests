@@ -80,6 +80,45 @@ test "a mistyped bill is deleted and issued again, if it's the latest" {
   })
 }
 
+test "a cent keeps a bill from being deleted, though not being the latest comes first" {
+  with_server(() => {
+    round = scene.start_round()
+    _ = (bill(round.home, "2026-10", 1000), bill(round.home, "2026-11", 1000))
+    _ = round.pay(1, usd: 0.01)
+    expect refusal(operator().delete("/households/1/bills/2026-10")) == "409 not_latest"
+    expect refusal(scene.withdraw_bill(round.home, "2026-10", "k")) == "409 not_latest"
+    expect operator().delete("/households/1/bills/2026-11").status() == 204
+    expect operator().delete("/households/1/bills/2026-11").status() == 404
+    expect operator().get("/withdrawals").int_at("items.size") == 0
+    expect refusal(operator().delete("/households/1/bills/2026-10")) == "409 bill_paid"
+    expect unpaid(round.home) == "9.99"
+  })
+}
+
+test "earlier credit on the metered line alone keeps a bill, until its receipt is withdrawn" {
+  with_server(() => {
+    round = scene.start_round()
+    _ = (round.pay(1, usd: 5), operator().patch("/households/1", `{"amps":0}`))
+    _ = bill(round.home, "2027-02", 1100)
+    expect refusal(operator().delete("/households/1/bills/2027-02")) == "409 bill_paid"
+    _ = scene.withdraw("/stubs/1")
+    expect operator().delete("/households/1/bills/2027-02").status() == 204
+  })
+}
+
+test "a bill that's deleted while it's being paid goes only if the payment missed it" {
+  with_server(() => {
+    round = scene.start_round()
+    _ = bill(round.home, "2027-02", 1000)
+    replies = simulate(only: [], () => tasks.map_index(2, i => {
+      if i == 0 { round.pay(1, usd: 4) } else { operator().delete("/households/1/bills/2027-02") }
+    }))
+
+    outcome = (replies[0].int_at("applied.size"), replies[1].status(), unpaid(round.home))
+    expect outcome == (1, 409, "6.00") or outcome == (0, 204, "")
+  })
+}
+
 test "a month that's billed twice at once is billed once" {
   with_server(() => {
     home = add_household("Haddad")

@@ -40,11 +40,11 @@ test "a settled line stays settled, and spare credit keeps its worth, when the p
   })
 }
 
-test "what was paid on a deleted bill goes to the one that replaces it" {
+test "what was paid on a withdrawn bill goes to the one that replaces it" {
   with_server(() => {
     round = start_round()
     _ = (bill(round.home, "2027-01", 11_000), round.pay(1, usd: 30))
-    expect operator().delete("/households/{round.home}/bills/2027-01").status() == 204
+    expect scene.withdraw_bill(round.home, "2027-01", "k").status() == 204
     expect balance(round.home).json_at("unapplied_usd") == "30.00"
     _ = bill(round.home, "2027-01", 1100)
     expect unpaid(round.home) == "20.00"
@@ -207,7 +207,7 @@ test "the database takes several payments at once exactly if they skip no older 
 
       if spent.sorted() == [2, 2, 3] {
         scene.send_sql(statement)
-        expect operator().delete("/households/1/bills/2027-01").status() == 204
+        expect scene.withdraw_bill(round.home, "2027-01", "{choice}").status() == 204
       } else if spent.min() == spent.max() {
         scene.expect_refused("receipt_is_not_overspent", statement)
       } else {

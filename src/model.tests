@@ -150,6 +150,12 @@ fn Model.bill(edit self, visit: Visit) {
 fn Model.delete_bill(edit self, home: Side) {
   latest = @accounts[Int(home)].bills.last()?.month
   reply = operator().delete("/households/{@rounds[Int(home)].home}/bills/{latest else months[0]}")
+  parts = @accounts[Int(home)].receipts.flat_map(receipt => copy receipt.applied)
+  if parts.any(part => part.month == latest) {
+    expect scene.refusal(reply) == "409 bill_paid"
+    return
+  }
+
   expect reply.status() == if latest is none { 404 } else { 204 }
   @accounts[Int(home)].delete_latest_bill()
 }
@@ -400,13 +406,15 @@ test "the server agrees with it while an operator mends one mistake after anothe
     :set_rate(:friday, :crashed),
     :set_tariff(1, :free),
     :set_tariff(1, :dear),
+    :bill(Visit { home: :east, kwh: 52 }),
+    :delete_bill(:east),
     :bill(Visit { home: :east, kwh: 25 }),
     :bill(Visit { home: :east, kwh: 3, on_new_meter: 30 }),
     east_pays(:east, 0, :monday, 1500),
     east_pays(:east, 1, :monday, 2000),
     east_pays(:west, 2, :friday, 100, 1000),
     :withdraw_stub(0),
-    :delete_bill(:east),
+    :withdraw_bill(:east),
     :set_tariff(0, :free),
     :set_amps(:east, 10),
     :bill(Visit { home: :east, kwh: 40, skips_a_month: true }),

@@ -43,14 +43,14 @@ test "a mistyped rate can be corrected once its receipts are withdrawn" {
   })
 }
 
-test "money from a deleted bill pays an older line that a withdrawal left unpaid" {
+test "money from a withdrawn bill pays an older line that a withdrawal left unpaid" {
   with_server(() => {
     round = start_round()
     _ = (bill(round.home, "2027-01", 1100), bill(round.home, "2027-02", 1150))
     january = round.pay(1, usd: 50).int_at("id")
     _ = (round.pay(2, usd: 30), withdraw("/stubs/{january}"))
     expect unpaid(round.home) == "10.00 40.00"
-    _ = operator().delete("/households/{round.home}/bills/2027-02")
+    _ = scene.withdraw_bill(round.home, "2027-02", "k")
     expect unpaid(round.home) == "20.00"
   })
 }
@@ -194,7 +194,7 @@ test "a stub that's withdrawn twice at once is taken back once" {
   })
 }
 
-test "a withdrawal, a receipt and a deleted bill arrive at once, and the household owes the rest" {
+test "a stub and a bill are withdrawn as a receipt arrives, and the household owes the rest" {
   with_server(() => {
     round = start_round()
     _ = (bill(round.home, "2027-01", 1100), bill(round.home, "2027-02", 1150))
@@ -202,7 +202,7 @@ test "a withdrawal, a receipt and a deleted bill arrive at once, and the househo
     statuses = simulate(only: [], () => tasks.map_index(3, i => match i {
       0 => withdraw("/stubs/1").status()
       1 => round.pay(3, usd: 20).status()
-      else => operator().delete("/households/1/bills/2027-02").status()
+      else => scene.withdraw_bill(round.home, "2027-02", "k").status()
     }))
 
     expect statuses == [204, 201, 204] and unpaid(round.home) == "15.00"
@@ -227,6 +227,7 @@ test "a paid bill is withdrawn on record, and a retry leaves the corrected one a
   with_server(() => {
     round = start_round()
     _ = (bill(round.home, "2026-11", 1000), round.pay(1, usd: 10))
+    expect refusal(operator().delete("/households/1/bills/2026-11")) == "409 bill_paid"
     shown = operator().get("/households/1/bills").json_at("items.0")
     sami = scene.with_new_token("Sami", scene.add_account("Sami", "operator"))
     (path, why) = ("/households/1/bills/2026-11/withdrawal", `{"reason":"Wrong tariff"}`)

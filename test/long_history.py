@@ -66,7 +66,7 @@ def use_every_ledger_route(first_number, bills, receipts):
 
     path = f"/households/{home}"
     cheap_call("POST", f"{path}/bills", first_bill)
-    cheap_call("DELETE", f"{path}/bills/{months[0]}")
+    cheap_call("POST", f"{path}/bills/{months[0]}/withdrawal", {"reason": "misread"})
     with serving():
         for bill in [first_bill, *later_bills]:
             call("POST", f"{path}/bills", bill)
@@ -79,6 +79,7 @@ def use_every_ledger_route(first_number, bills, receipts):
         cheap_call("GET", report)
     for stub in entered:
         cheap_call("POST", f"/stubs/{stub}/withdrawal", {"reason": "mistyped"})
+    cheap_call("DELETE", f"{path}/bills/{months[-1]}")
 
 
 def bill_a_household_that_paid_ahead_in_cents():
