@@ -107,10 +107,11 @@ Each proof stops at its function, and covers the calls that return. None covers 
 - A line's amount is its quantity times its price, and none of those changes. What's unpaid agrees with the payments on it.
 - A payment goes only when its receipt or its line does, a line only with its bill, and a bill only if no later one is left.
 - A stub, a receipt or a handover is never edited. It goes only with a withdrawal on record, which names an operator, has the entry's amounts, and is never changed or deleted.
-- So a settled line reopens, or a household loses credit, only by such a withdrawal. No rate or handover can do either. But the latest bill can be deleted and issued again, with new lines at a new price.
+- A bill with money paid on it goes only with such a withdrawal, which has each paid line's amount and unpaid part.
+- So a settled line reopens or is replaced, or a household loses credit, only by a withdrawal. No rate or handover can do that.
 - No handover names its own collector as the one who received it.
 
-**Checked by the compiler:** the limits in package.stet say which modules may take the rates or the handovers, apply receipts to lines, or record a withdrawal. They also keep a route from taking one of the library's signed-in callers, which don't check the token again in the request's transaction.
+**Checked by the compiler:** the limits in package.stet say which modules may take the rates or the handovers, apply receipts to lines, remove a bill, or record a withdrawal. They also keep a route from taking one of the library's signed-in callers, which don't check the token again in the request's transaction.
 
 **Only tested:**
 - Which amps, readings and tariff a bill is given, and which receipt pays which line when several are applied at once.

@@ -409,5 +409,29 @@ pub Migrations is db.Schema {
       "book",
       "not exists (select 1 from stub where book_id = old.id)",
     ),
+    db.step(
+      "index_withdrawal_by_household",
+      """
+        create index concurrently if not exists withdrawal_by_household
+          on withdrawal (((entry::jsonb -> 'bill' ->> 'household_id')::bigint))
+        """,
+    ),
+    // A bill that's issued again has new lines, so an earlier withdrawal doesn't cover it.
+    db_rules.on_delete(
+      "paid_line_goes_by_withdrawal",
+      "line",
+      """
+        old.unpaid_usd = old.amount_usd or exists (select 1 from withdrawal
+          where (entry::jsonb -> 'bill' ->> 'household_id')::bigint = old.household_id
+            and entry::jsonb -> 'bill' -> 'lines' @> jsonb_build_array(jsonb_build_object(
+              'id', old.id, 'amount_usd', old.amount_usd, 'unpaid_usd', old.unpaid_usd)))
+        """,
+    ),
+    // Or a paid line could be marked unpaid, and deleted before line_adds_up looks at it.
+    db_rules.on_update(
+      "reopened_line_stays",
+      "line",
+      "new.unpaid_usd <= old.unpaid_usd or exists (select 1 from line where id = old.id)",
+    ),
   ]
 }

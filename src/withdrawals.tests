@@ -298,3 +298,31 @@ test "whatever fails, a bill goes together with its record" {
     expect operator().get("/withdrawals").int_at("items.size") == 1
   })
 }
+
+fn withdraw_bill_by_hand(entry: Str) -> sql.Statement {
+  """
+    with recorded as (insert into withdrawal (entry, reason, withdrawn_by) values ({entry}, 'x', 1))
+    delete from bill
+    """
+}
+
+test "the database keeps a paid bill until a withdrawal of its own states what was paid" {
+  with_server(() => {
+    round = start_round()
+    _ = (bill(round.home, "2027-02", 1000), round.pay(1, usd: 4))
+    _ = (scene.withdraw_bill(round.home, "2027-02", "k"), bill(round.home, "2027-02", 1000))
+    scene.expect_refused("paid_line_goes_by_withdrawal", "delete from bill")
+    scene.expect_refused(
+      "reopened_line_stays",
+      "do $$ begin update line set unpaid_usd = amount_usd; delete from bill; end $$",
+    )
+
+    entry = `{"bill":{"household_id":1,"lines":[{"id":3,"amount_usd":10,"unpaid_usd":6}]}}`
+    for field in ["household_id", "id", "amount_usd", "unpaid_usd"] {
+      misstated = entry.replace("\"{field}\":", "\"{field}\":1")
+      scene.expect_refused("paid_line_goes_by_withdrawal", withdraw_bill_by_hand(misstated))
+    }
+
+    scene.send_sql(withdraw_bill_by_hand(entry))
+  })
+}
