@@ -25,6 +25,17 @@ test "a revoked token stops working" {
   })
 }
 
+test "a dismissed operator keeps no way in through account 1" {
+  with_server(() => {
+    sami = scene.with_new_token("Sami", scene.add_account("Sami", "operator"))
+    spare = sami.post("/accounts/1/token", "")
+    expect operator().delete("/accounts/2/token").status() == 204
+    expect sami.get("/accounts").status() == 401
+    expect test_db.rows("select id from account where token_hash is not null").is_empty()
+    expect spare.status() == 403
+  })
+}
+
 table Ending | method: Str | status: Int {
   revoked    | "DELETE"    | 204
   replaced   | "POST"      | 201
