@@ -10,7 +10,11 @@ export ADMIN_TOKEN=$(openssl rand -hex 16)
 tmp/main &
 ```
 
-It listens on 127.0.0.1:8080, unless you set HOST or PORT. If it's reached by a domain name, list that in HOSTS. ADMIN_TOKEN is the first operator's token.
+It listens on 127.0.0.1:8080, unless you set HOST or PORT. If it's reached by a domain name, list that in HOSTS.
+
+ADMIN_TOKEN is the only token of account 1, the first operator. To replace it, change the setting and restart.
+
+**When an operator leaves,** revoke their token with ADMIN_TOKEN, and renew the collectors' tokens, since they may have kept one. If they used a release in which any operator could hand out operators' tokens, renew or revoke those too.
 
 ## A month, in short
 ```sh
@@ -43,7 +47,7 @@ operator POST /books/1/close
 ```
 
 ## Routes
-Operators may call them all. Collectors may call those marked ✓, and reach only their own books, receipts and cash. Inputs in brackets are optional.
+Operators may call them all, but only ADMIN_TOKEN may add an operator, or give or revoke another operator's token. Collectors may call those marked ✓, and reach only their own books, receipts and cash. Inputs in brackets are optional.
 
 | Route | Collector | Body, or a list's filters |
 |-|-|-|
@@ -92,6 +96,7 @@ NOTES.md has the rules, and the choices that the spec left open.
 - Given the numbers that were entered, a book's missing numbers are exactly the others, in order and with no repeats. The skipped ones are exactly those below a number that was entered.
 - A range passes its check exactly when it has 1 to 1,000 numbers, and a number exactly when its book is open and has it.
 - Given today's date, a receipt is refused as too old exactly when a collector dates it more than 31 days back.
+- Given who's calling and whose token it is, an operator without ADMIN_TOKEN may change only their own and collectors' tokens, and may add only collectors. With it, they may change any token but account 1's.
 - A cash check shows the totals that it was given. A collector is shown as short in a currency exactly when they handed in less of it than they collected, and by the whole difference.
 - The power used is the difference of the meter's readings, or with a replaced meter, what the two counted together. It's refused exactly when one of them ran backward.
 - A bill's charges are its amps and then its power, at the tariff's prices. Amps are priced exactly, and power to the nearest cent.
@@ -110,6 +115,7 @@ Each proof stops at its function, and covers the calls that return. None covers 
 - A bill with money paid on it goes only with such a withdrawal, which has each paid line's amount and unpaid part.
 - So a settled line reopens or is replaced, or a household loses credit, only by a withdrawal. No rate or handover can do that.
 - No handover names its own collector as the one who received it.
+- No token is stored for account 1.
 
 **Checked by the compiler:** the limits in package.stet say which modules may take the rates or the handovers, apply receipts to lines, remove a bill, or record a withdrawal. They also keep a route from taking one of the library's signed-in callers, which don't check the token again in the request's transaction.
 
@@ -117,6 +123,7 @@ Each proof stops at its function, and covers the calls that return. None covers 
 - Which amps, readings and tariff a bill is given, and which receipt pays which line when several are applied at once.
 - What the lists and reports show, including the totals that go into a cash check. A paper model follows generated histories of bills, receipts, books, handovers and their corrections, and is compared after each step, down to each line and the receipts that paid it.
 - Who may see and do what. One test also changes a collector's stubs and cash, and finds no difference in what another is sent. Any collector can still tell that a household has paid, and gaps in ids show how many entries others have made.
+- That a dismissed operator is left with no operator's token, after generated attempts to keep one.
 - That each write is refused if its token is revoked or replaced while it's on its way.
 - Which day it is in Beirut, that the routes apply the limits on dates, requests that race, and retries after a crash.
 

@@ -70,14 +70,14 @@ pub User is verbs.Caller<Bearer> {
   }
 }
 
-pub check Operator { pub readonly id: Int }
+pub check Operator { pub readonly id: Int, has_admin_token: Bool }
 
 pub Operator is verbs.Caller<Bearer> {
   checks = ["token"]
 
   fn admit(take by: Staff<Bearer>, _: (), edit tx: Tx) -> Operator {
     by.id.check_token(edit tx)
-    Operator { id: by.id.account }
+    Operator { id: by.id.account, has_admin_token: by.id == admin }
   }
 }
 
@@ -105,7 +105,43 @@ pub fn collectors(user: User) -> sql.Rows<Accounts> {
   narrowed(user, everyone, "id = {user.id}").read_only()
 }
 
-pub fn all_accounts(_: Operator) -> Writable<Accounts> { Accounts.rows() }
+pub fn all_accounts(_: Operator) -> sql.Rows<Accounts> { Accounts.rows().read_only() }
+
+// These take a new account with that role, and reach none that's there already.
+pub fn new_accounts(operator: Operator, role: Role) -> Writable<Accounts> {
+  operator.check_manages(role)
+  Accounts.rows().restrict_to("false", after_write: "role = {role}")
+}
+
+// Returns just that account, if the operator may give or revoke its token.
+pub fn token_owner(operator: Operator, edit tx: Tx, id: Id<Accounts>) -> Writable<Accounts> {
+  operator.check_manages_token(error.found(tx.find<TokenOwner>(Accounts.rows(), id)))
+  Accounts.rows().restrict_to("id = {id}")
+}
+
+fn Operator.check_manages(self, role: Role) {
+  claim succeeds == (@has_admin_token or role == :collector)
+
+  if role == :operator and not @has_admin_token {
+    fail error.forbidden("Only ADMIN_TOKEN may add an operator, or give or revoke another's token.")
+  }
+}
+
+fn Operator.check_manages_token(self, owner: TokenOwner) {
+  claim succeeds
+    == (owner.id != 1 and (@has_admin_token or owner.id == @id or owner.role == :collector))
+
+  // So revoking an operator's own token leaves them no other operator's.
+  claim if succeeds and not @has_admin_token and owner.role == :operator { owner.id == @id }
+
+  if owner.id != @id { @check_manages(owner.role) }
+  if owner.id == admin.account {
+    fail error.conflict(
+      "Account 1 signs in by ADMIN_TOKEN alone. Change that setting instead.",
+      code: "admin_account",
+    )
+  }
+}
 
 // ## Rates
 

@@ -29,24 +29,24 @@ fn list_accounts(operator: Operator, paging: Paging) -> Page<Account> {
 data NewAccount is Json { name: Name, role: Role }
 
 fn add_account(operator: Operator, edit tx: Tx, new: NewAccount) -> Created<Account> {
+  accounts = access.new_accounts(operator, new.role)
   Created(row.required(tx.execute_one<Account>("""
-    insert into {access.all_accounts(operator)} (name, role) values ({new.name}, {new.role})
-    returning *
+    insert into {accounts} (name, role) values ({new.name}, {new.role}) returning *
     """)))
 }
 
 // The account's last token stops working.
 fn replace_token(operator: Operator, edit tx: Tx, id: Id<Accounts>) -> http.Response {
+  owner = access.token_owner(operator, edit tx, id)
   token = auth.new_token()
-  tx.must_change(
-    "update {access.all_accounts(operator)} set token_hash = {token.hash} where id = {id}"
-  )
+  tx.must_change("update {owner} set token_hash = {token.hash} where id = {id}")
   http.json_with_token(201, "token", token)
 }
 
 // The account stays, since a collector who has left may still owe cash or stubs.
 fn revoke_token(operator: Operator, edit tx: Tx, id: Id<Accounts>) {
-  tx.must_change("update {access.all_accounts(operator)} set token_hash = null where id = {id}")
+  owner = access.token_owner(operator, edit tx, id)
+  tx.must_change("update {owner} set token_hash = null where id = {id}")
 }
 
 // Fails with 404 unless the account is a collector's.

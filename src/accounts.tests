@@ -36,6 +36,43 @@ test "a dismissed operator keeps no way in through account 1" {
   })
 }
 
+test "another operator manages collectors and their own token, and no other operator" {
+  with_server(() => {
+    sami = scene.with_new_token("Sami", scene.add_account("Sami", "operator"))
+    nour = scene.with_new_token("Nour", scene.add_account("Nour", "operator"))
+    expect sami.post("/accounts", `{"name":"Rima","role":"operator"}`).status() == 403
+    for (account, status) in [(1, 403), (3, 403), (4, 404)] {
+      expect sami.post("/accounts/{account}/token", "").status() == status
+      expect sami.delete("/accounts/{account}/token").status() == status
+    }
+
+    expect nour.get("/accounts").int_at("items.size") == 3
+    expect sami.post("/accounts", `{"name":"Ali","role":"collector"}`).status() == 201
+    expect sami.post("/accounts/4/token", "").status() == 201
+    expect sami.delete("/accounts/4/token").status() == 204
+
+    renewal = sami.post("/accounts/2/token", "")
+    expect renewal.status() == 201 and sami.get("/accounts").status() == 401
+    renewed = scene.with_token("Sami", renewal.text_at("token"))
+    expect renewed.delete("/accounts/2/token").status() == 204
+    expect renewed.get("/accounts").status() == 401
+  })
+}
+
+test "account 1 can't be given a token, or lose ADMIN_TOKEN by a request" {
+  with_server(() => {
+    for method in ["POST", "DELETE"] {
+      reply = operator().call(method, "/accounts/1/token", "")
+      expect scene.refusal(reply) == "409 admin_account"
+      expect reply.text_at("error")
+        == "Account 1 signs in by ADMIN_TOKEN alone. Change that setting instead."
+    }
+
+    expect operator().get("/accounts").status() == 200
+    scene.expect_refused("admin_has_no_stored_token", "update account set token_hash = sha256('x')")
+  })
+}
+
 table Ending | method: Str | status: Int {
   revoked    | "DELETE"    | 204
   replaced   | "POST"      | 201
@@ -77,7 +114,7 @@ test "a renewal that races a revocation leaves no token that works" {
 
 // Sent in this order, each of these works. Account 2 is a collector's, and 3 an operator's.
 const every_write: List<(Int, Text, Text, Text)> = [
-  (3, "POST", "/accounts", `{"name":"Rima","role":"operator"}`),
+  (3, "POST", "/accounts", `{"name":"Rima","role":"collector"}`),
   (3, "POST", "/accounts/4/token", `{ }`),
   (3, "DELETE", "/accounts/4/token", `{ }`),
   (3, "PUT", "/rates/2027-03-01", `{"lbp_per_usd":89500}`),

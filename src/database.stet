@@ -433,5 +433,13 @@ pub Migrations is db.Schema {
       "line",
       "new.unpaid_usd <= old.unpaid_usd or exists (select 1 from line where id = old.id)",
     ),
+    db.step(
+      "end_stored_admin_token",
+      """
+        update account set token_hash = null where id = 1;
+        alter table account add constraint admin_has_no_stored_token
+          check (id <> 1 or token_hash is null)
+        """,
+    ),
   ]
 }

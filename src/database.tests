@@ -42,3 +42,23 @@ test "the later rules can be added to rows that the first release saved" {
     },
   )
 }
+
+// Each account's token is its id, 64 times over.
+const stored_tokens: Sql = """
+  insert into account (name, role) values ('Sami', 'operator');
+  update account set token_hash = sha256(repeat(id::text, 64)::bytea)
+  """
+
+test "a token that an earlier release stored for account 1 stops working, and others go on" {
+  test_db.run(
+    main.main,
+    Migrations.steps[..48],
+    settings: ["ADMIN_TOKEN={admin_token}"],
+    inserts: [stored_tokens],
+    () => {
+      expect scene.with_token("spare", "1".repeat(64)).get("/accounts").status() == 401
+      expect scene.with_token("Sami", "2".repeat(64)).get("/accounts").status() == 200
+      expect scene.operator().get("/accounts").status() == 200
+    },
+  )
+}
