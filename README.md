@@ -10,7 +10,7 @@ export ADMIN_TOKEN=$(openssl rand -hex 16)
 tmp/main &
 ```
 
-It listens on 127.0.0.1:8080, unless you set HOST or PORT. If it's reached by a domain name, list that in HOSTS.
+It listens on 127.0.0.1:8080, unless you set HOST or PORT. If it's reached by a domain name, list that in HOSTS. `GET /healthz` needs no token, and answers 200, or 503 while the database doesn't answer within two seconds.
 
 ADMIN_TOKEN is the only token of account 1, the first operator. To replace it, change the setting and restart.
 
@@ -124,6 +124,7 @@ Each proof stops at its function, and covers the calls that return. None covers 
 - What the lists and reports show, including the totals that go into a cash check. A paper model follows generated histories of bills, receipts, books, handovers and their corrections, and is compared after each step, down to each line and the receipts that paid it.
 - Who may see and do what. One test also changes a collector's stubs and cash, and finds no difference in what another is sent. Any collector can still tell that a household has paid, and gaps in ids show how many entries others have made.
 - That a dismissed operator is left with no operator's token, after generated attempts to keep one.
+- That `/healthz` follows the database within ten seconds, whether it refuses connections, drops them or goes silent.
 - That each write is refused if its token is revoked or replaced while it's on its way.
 - Which day it is in Beirut, that the routes apply the limits on dates, requests that race, and retries after a crash.
 

@@ -14,11 +14,14 @@ test "the health check fails while the database is down" {
   })
 }
 
-// The time that a reply takes counts too.
+// The time that a reply takes counts too. Each core reuses its last answer for a moment, so they
+// may disagree at first, but not once the ten seconds are up.
 fn expect_within_ten_seconds(expected: Int) {
   began = Clock.monotonic()
   expect scenarios.becomes_true(10s, () => status() == expected)
   expect Clock.monotonic() - began <= 10s
+  wait(10s - (Clock.monotonic() - began))
+  for _ in 0..8 { expect status() == expected }
 }
 
 test "however the database is lost, and for however long, the health check follows it" {

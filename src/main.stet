@@ -15,6 +15,7 @@ import ./books
 import ./closing
 import ./database
 import ./handovers
+import ./health
 import ./households
 import ./ledger
 import ./rates
@@ -36,7 +37,7 @@ fn add_routes(edit router: http.Router<Bearer>) {
   ledger.add_routes(edit router)
   handovers.add_routes(edit router)
   withdrawals.add_routes(edit router)
-  router.health("/healthz", () => true)
+  health.add_routes(edit router)
 }
 
 // HOSTS lists the names that the server answers to, and DATABASE_URL names the database.
