@@ -9,14 +9,17 @@ None.
 3. A settled line never reopens because the exchange rate moved.
 4. A household keeps full credit for its receipt even if the collector's cash comes up short.
 5. A receipt book closes only when every number is used, voided or returned blank.
-6. A collector's shortage is counted in each currency: extra pounds never hide missing dollars.
+6. A collector's shortage is counted in each currency: without a recorded exchange, extra pounds never hide missing dollars.
 7. A collector sees and writes only their own books, and never records their own cash.
 8. A household never has spare credit while one of its lines is unpaid. The oldest line is paid first, from the oldest receipt.
-9. A stub, a receipt or a handover is never edited. It goes only by an operator's withdrawal, which stays on record.
+9. A stub, a receipt, a handover, an exchange or a write-off is never edited. It goes only by an operator's withdrawal, which stays on record.
 10. A request is refused unless its token still stands when its transaction begins, and none can undo its own token's revocation.
 11. A bill with money paid on it never disappears without a withdrawal on record, which names the operator and the reason.
 12. No collector can enter a receipt dated more than 31 days back.
 13. Without ADMIN_TOKEN, nobody can get a token for any operator's account but their own.
+14. In each currency, a collector's statement adds up to exactly what `/shortages` shows.
+15. No write-off is more than the shortage when it's recorded, even if requests arrive together.
+16. No exchange or write-off changes any household's credit or lines.
 
 ## Other rules
 - One installation serves one generator. Its operators all see everything, and do everything but manage other operators.
@@ -24,13 +27,18 @@ None.
 - Ids count up, so their gaps show a collector how many entries others have made, though nothing of what's in them.
 - Account 1 signs in by ADMIN_TOKEN alone, and only changing that setting replaces or revokes it.
 - Only ADMIN_TOKEN adds an operator, or gives or revokes another operator's token. Any operator may add collectors, and give or revoke a collector's token or their own.
-- Bills are in dollars. Pounds are converted once, when their stub is entered, at the rate of the day written on the receipt. A stub with pounds is refused until that day has a rate.
+- Bills are in dollars. Pounds are converted once, when their stub is entered, at the rate of the day written on the receipt. A stub with pounds or change is refused until that day has a rate.
+- Change is given only in pounds, for dollars, and never on a receipt that also takes pounds. The credit is the dollars less the change, rounded once, with half a cent going to the household. It has to come to a cent or more.
 - Each receipt is rounded by itself, and no cent is forgiven. At 89,500, three payments of 250,000 and one of 145,000 leave $0.01 on a $10 line.
 - The oldest month is paid first, and amperage before metered power. What's left over stays as credit, and pays the next bill. Credit is spent in the order of the days on its receipts, and within a day in the order they were entered.
-- Cash is checked by collector, over all of their books. Money counts as short from when its stub is entered until it's handed in.
-- Dates are Beirut's. A receipt or a handover can't be dated after today, nor a bill after this month.
+- Cash is checked by collector, over all of their books. Money counts as short from when its stub is entered until it's handed in, given as change, exchanged or written off.
+- An exchange moves what a collector owes by its real amounts, even if that leaves them over. Its pounds have to be 95% to 105% of its dollars at its day's rate. That's checked only on entry, and the rate can still change.
+- An exchange that lacks either amount, or has zero for it, gets 400 `no_money`.
+- A write-off is held to the shortage in each currency by itself, and is refused whole if either amount is too large.
+- A statement counts an entry on its own date, so a late entry or a withdrawal changes the rows from that day on. A voided or blank stub makes no row.
+- Dates are Beirut's. A receipt, a handover or an exchange can't be dated after today, nor a bill after this month. A write-off is dated the day that it's recorded.
 - An operator may enter a receipt of any age, at its own day's rate. A receipt that's been entered stands, however old it gets.
-- A rate is a whole number of pounds to the dollar. It can be changed only while no receipt is converted at it, so to mend a mistyped one, withdraw that day's receipts that have pounds, and enter them again.
+- A rate is a whole number of pounds to the dollar. It can be changed only while no receipt is converted at it, so to mend a mistyped one, withdraw that day's receipts that have pounds or change, and enter them again.
 - While its bill stands, the only way that a settled line reopens is for an operator to withdraw a receipt that paid it. Other receipts stay on the lines that they paid, and any spare credit is applied.
 - A household is billed once a month at most, in order. A month may be left out, and its power then goes on the next bill.
 - A bill charges the household's amps as they are when it's issued, for the whole month. Changing the amps or the tariff later doesn't change it.
@@ -40,4 +48,4 @@ None.
 - An operator may enter stubs in a collector's book. That cash is still the collector's to hand in.
 - A closed book has to be reopened before one of its stubs can be withdrawn.
 - Deleting an unused book and reopening a closed one leave no record.
-- Cash that's handed in ahead of its stubs shows as `over` until they're entered. A collector who changes money, or gives change in the other currency, shows as short in one and over in the other.
+- Cash that's handed in ahead of its stubs shows as `over` until they're entered. So does change that a collector gave from their own pounds. One who changes money shows as short in one currency and over in the other until an operator records the exchange.
