@@ -20,4 +20,5 @@ limits src/main.stet
   only src/bills may use src/access.all_lines, src/access.all_bills
   only src/rates may use src/access.rates, src/access.all_rates
   only src/receipts may use src/rates.rate_on
-  only src/handovers, src/withdrawals may use src/access.handovers, src/access.all_handovers
+  only src/handovers, src/cash may use src/access.handovers
+  only src/handovers, src/withdrawals may use src/access.all_handovers

@@ -81,6 +81,8 @@ pub Operator is verbs.Caller<Bearer> {
   }
 }
 
+pub fn Operator.as_user(self) -> User { User { id: @id, role: :operator } }
+
 // An operator reaches all of the rows, and a collector only those that meet `is_own`.
 fn narrowed<T: sql.Named>(user: User, take rows: Writable<T>, is_own: sql.Where<T>) -> Writable<T> {
   if user.role == :operator { rows } else { rows.restrict_to(is_own) }

@@ -1,5 +1,5 @@
-// The cash that collectors hand in, and how it compares with their stubs. Nothing here writes to a
-// receipt or a line, so a shortage is the collector's alone.
+// The cash that collectors hand in. Nothing here writes to a receipt or a line, so a shortage is
+// the collector's alone.
 import format
 import json { Json }
 import sql { Row }
@@ -9,18 +9,18 @@ import server/http { Created }
 import server/row
 import server/row_ids { Id }
 import server/verbs { Verbs }
-import ./access { Accounts, Bearer, Handovers, Operator, Receipts, User }
+import ./access { Accounts, Bearer, Handovers, Operator, User }
 import ./accounts
 import ./calendar
+import ./cash
 import ./inputs { Paging }
 import ./money { Dollars, Pounds }
-import ./shortage { Cash, CashCheck }
+import ./shortage { CashCheck }
 
 pub fn add_routes(edit router: http.Router<Bearer>) {
   // Unlike a stub, a handover has no number, so only the key tells a retry from more cash.
   router.change("POST /handovers", record_handover, key: :required)
   router.read("GET /handovers", list_handovers)
-  router.query("GET /shortages", list_shortages)
 }
 
 pub data Handover is Json, Row {
@@ -53,22 +53,9 @@ fn record_handover(operator: Operator, edit tx: Tx, new: NewHandover) -> Created
     values ({new.collector_id}, {new.handed_on}, {new.usd}, {new.lbp}, {operator.id})
     returning *
     """))
-  cash = check_cash(edit tx, new.collector_id, access.all_receipts(operator), handovers.read_only())
-  Created(CheckedHandover { handover: format.Flat(handover), cash })
+  after = cash.check(operator.as_user(), edit tx, new.collector_id)
+  Created(CheckedHandover { handover: format.Flat(handover), cash: after })
 }
-
-fn check_cash(
-  edit tx: Tx,
-  collector: Id<Accounts>,
-  receipts: sql.Rows<Receipts>,
-  handovers: sql.Rows<Handovers>,
-) -> CashCheck {
-  collected = tx.one<Cash>("select {totals} from {receipts} where collector_id = {collector}")
-  handed_in = tx.one<Cash>("select {totals} from {handovers} where collector_id = {collector}")
-  shortage.compare(row.required(collected), row.required(handed_in))
-}
-
-const totals: Sql = "coalesce(sum(usd), 0) as usd, coalesce(sum(lbp), 0) as lbp"
 
 data Filter is http.Query { collector_id: Id<Accounts>? = none }
 
@@ -76,19 +63,4 @@ fn list_handovers(user: User, filter: Filter, paging: Paging) -> Page<Handover> 
   var rows = access.handovers(user)
   if filter.collector_id is some(id) { rows = rows.where("collector_id = {id}") }
   db.page<Handover>(rows, "id desc", paging.page())
-}
-
-data Collector is Row { id: Id<Accounts>, name: Text }
-data Standing is Json { collector_id: Id<Accounts>, name: Text, cash: CashCheck }
-
-fn list_shortages(user: User, edit tx: Tx, paging: Paging) -> Page<Standing> {
-  page = tx.page<Collector>(access.collectors(user), "id", paging.page())
-  (receipts, handovers) = (access.receipts(user), access.handovers(user))
-  items = page.items.map(collector => Standing {
-    collector_id: collector.id,
-    name: collector.name,
-    cash: check_cash(edit tx, collector.id, receipts, handovers),
-  })
-
-  Page { items, next: page.next }
 }

@@ -14,9 +14,11 @@ test "a collector is short in dollars despite extra pounds, and the household ke
 
     handover = hand_in(round.collector, "first", usd: 25, lbp: 2_250_000)
     expect handover.json_at("cash.usd")
-      == `{"collected":40.00,"handed_in":25.00,"short":15.00,"over":0.00}`
+      == `{"collected":40.00,"handed_in":25.00,"change_given":0.00,"exchanged_in":0.00,`
+        + `"exchanged_out":0.00,"written_off":0.00,"short":15.00,"over":0.00}`
     expect handover.json_at("cash.lbp")
-      == `{"collected":900000,"handed_in":2250000,"short":0,"over":1350000}`
+      == `{"collected":900000,"handed_in":2250000,"change_given":0,"exchanged_in":0,`
+        + `"exchanged_out":0,"written_off":0,"short":0,"over":1350000}`
     expect operator().get("/shortages").json_at("items.0.cash") == handover.json_at("cash")
     expect unpaid(round.home) == "" and balance(round.home).json_at("credited_usd") == "50.00"
 

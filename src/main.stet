@@ -12,6 +12,7 @@ import ./access { Bearer, Role }
 import ./accounts
 import ./bills
 import ./books
+import ./cash
 import ./closing
 import ./database
 import ./handovers
@@ -36,6 +37,7 @@ fn add_routes(edit router: http.Router<Bearer>) {
   receipts.add_routes(edit router)
   ledger.add_routes(edit router)
   handovers.add_routes(edit router)
+  cash.add_routes(edit router)
   withdrawals.add_routes(edit router)
   health.add_routes(edit router)
 }

@@ -2,6 +2,7 @@
 // words and calls none of the server's code. Each side has a collector, a book and a household.
 import json { Json }
 import server/scenarios { Reply }
+import ./cashbook { Posting }
 import ./money { Lbp, Usd }
 import ./paper { Account, Balance, Bill, Line, Receipt }
 import ./power { FineUsd }
@@ -60,14 +61,16 @@ type Action =
   | blanks(Side, Leaf, Leaf)
   | withdraw_stub(Pick)
   | hand_in(Side, Cents, Thousands)
-  | withdraw_handover(Pick)
+  | withdraw_entry(Pick)
   | close(Side)
   | reopen(Side)
 
 type Actions = List<Action> where it.size <= 20
 
 data Stub { id: Int, state: Text, slip: Slip }
-data Handover { id: Int, side: Side, cents: Cents, thousands: Thousands }
+
+// What an operator has recorded about a collector's cash. `path` is as in /handovers/1.
+data CashEntry { path: Text, side: Side, postings: List<Posting> }
 
 data Model {
   rounds: List<Round>,
@@ -75,7 +78,7 @@ data Model {
   tariffs: Map<Int, Plan> = Map(),
   accounts: List<Account> = [Account {}, Account {}],
   stubs: List<Stub> = [],
-  handovers: List<Handover> = [],
+  entries: List<CashEntry> = [],
   withdrawn: List<Text> = [],
   steps: Int = 0,
   closed: Set<Side> = Set(),
@@ -201,14 +204,19 @@ fn Model.hand_in(edit self, side: Side, cents: Cents, thousands: Thousands) {
   reply = scene.hand_in(collector, "{@steps}", Usd.units(cents), Lbp(thousands * 1000))
   expect reply.status() == if cents + thousands == 0 { 400 } else { 201 }
   if cents + thousands == 0 { return }
-  @handovers.push(Handover { id: reply.int_at("id"), side, cents, thousands })
+  handed = Posting { day: Day.monday.date, column: :handed_in, cents, pounds: thousands * 1000 }
+  @add_entry("/handovers", side, reply, [handed])
+}
+
+fn Model.add_entry(edit self, list: Str, side: Side, reply: Reply, take postings: List<Posting>) {
+  @entries.push(CashEntry { path: "{list}/{reply.int_at("id")}", side, postings })
   expect reply.json_at("cash") == @cash(side)
 }
 
-fn Model.withdraw_handover(edit self, at: Int) {
-  id = @handovers.remove(at).id
-  expect scene.withdraw("/handovers/{id}").status() == 204
-  @withdrawn.push("handover {id}")
+fn Model.withdraw_entry(edit self, at: Int) {
+  path = @entries.remove(at).path
+  expect scene.withdraw(path).status() == 204
+  @withdrawn.push(path)
 }
 
 fn Model.act(edit self, action: Action) {
@@ -241,9 +249,7 @@ fn Model.act(edit self, action: Action) {
     :blanks(book, one, other) => @blanks(book, min(one, other), max(one, other))
     :withdraw_stub(pick) => if not @stubs.is_empty() { @withdraw_stub(pick % @stubs.size) }
     :hand_in(side, cents, thousands) => @hand_in(side, cents, thousands)
-    :withdraw_handover(pick) => if not @handovers.is_empty() {
-      @withdraw_handover(pick % @handovers.size)
-    }
+    :withdraw_entry(pick) => if not @entries.is_empty() { @withdraw_entry(pick % @entries.size) }
     :close(book) => {
       may_close = not @closed.has(book) and leaves.all(leaf => @has(book, leaf))
       expect scene.close(@rounds[Int(book)].book).status() == if may_close { 200 } else { 409 }
@@ -282,22 +288,18 @@ fn expect_nothing_reopened(before: Account, after: Account) {
   }
 }
 
-fn tally<T: Decimal>(collected: T, handed_in: T) -> Text {
-  (short, over) = (max(collected, handed_in) - handed_in, max(collected, handed_in) - collected)
-  "\{\"collected\":{collected},\"handed_in\":{handed_in},\"short\":{short},\"over\":{over}}"
+fn Model.postings(self, side: Side) -> List<Posting> {
+  var postings = List<Posting>()
+  for stub in @stubs.filter(stub => stub.slip.book == side and stub.state == "used") {
+    Slip { day, cents, thousands, .. } = stub.slip
+    postings.push(Posting { day: day.date, column: :collected, cents, pounds: thousands * 1000 })
+  }
+
+  postings + @entries.filter(entry => entry.side == side).flat_map(entry => copy entry.postings)
 }
 
 // Returns the JSON that says where a collector stands.
-fn Model.cash(self, side: Side) -> Text {
-  slips = @stubs.map(stub => stub.slip).filter(slip => slip.book == side)
-  handed = @handovers.filter(handover => handover.side == side)
-  usd = tally(slips.sum(slip => Usd.units(slip.cents)), handed.sum(cash => Usd.units(cash.cents)))
-  lbp = tally(
-    slips.sum(slip => Lbp(slip.thousands * 1000)),
-    handed.sum(cash => Lbp(cash.thousands * 1000)),
-  )
-  "\{\"usd\":{usd},\"lbp\":{lbp}}"
-}
+fn Model.cash(self, side: Side) -> Text { cashbook.cash(@postings(side)) }
 
 data ListedStub is Json { id: Int, number: Int, state: Text }
 
@@ -331,7 +333,7 @@ fn withdrawals_on_record() -> List<Text> {
   items<Withdrawal>(operator().get("/withdrawals")).reversed().map(record => {
     if record.entry.stub is some(stub) { return "stub {stub.id}" }
     if record.entry.bill is some(bill) { return json.encode(bill) }
-    "handover {record.entry.handover?.id else panic("it names one of the three")}"
+    "/handovers/{record.entry.handover?.id else panic("it names one of the three")}"
   })
 }
 
@@ -422,7 +424,7 @@ test "the server agrees with it while an operator mends one mistake after anothe
     :hand_in(:west, 50, 2000),
     :hand_in(:east, 5000, 10),
     :hand_in(:east, 500, 0),
-    :withdraw_handover(0),
+    :withdraw_entry(0),
     :blanks(:east, 2, 2),
     :void(:east, 0),
     :close(:east),

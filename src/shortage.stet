@@ -1,33 +1,66 @@
-// Compares the cash on a collector's stubs with what they've handed in. No rate comes into it: they
-// owe the very dollars and pounds that they took.
+// Works out what a collector is short or over. No rate comes into it: they owe the very dollars and
+// pounds that passed through their hands.
+import format { Flat }
 import json { Json }
-import sql { Row }
 import ./money { Lbp, Usd }
 
-pub data Cash is Row { usd: Usd, lbp: Lbp }
+// What has moved in one currency.
+pub data Amounts<T> {
+  collected: T,
+  handed_in: T,
+  change_given: T,
+  exchanged_in: T,
+  exchanged_out: T,
+  written_off: T,
+}
 
-pub data Tally<T> { collected: T, handed_in: T, short: T, over: T }
+pub Amounts<T: Json> is Json
+
+pub data Cash { usd: Amounts<Usd>, lbp: Amounts<Lbp> }
+
+pub data Tally<T> { amounts: Flat<Amounts<T>>, short: T, over: T }
 pub Tally<T: Json> is Json
 
 pub data CashCheck is Json { usd: Tally<Usd>, lbp: Tally<Lbp> }
 
-pub fn compare(collected: Cash, handed_in: Cash) -> CashCheck {
-  claim result.usd.collected == collected.usd and result.usd.handed_in == handed_in.usd
-  claim result.lbp.collected == collected.lbp and result.lbp.handed_in == handed_in.lbp
-
-  // In each currency, all of the difference is reported, as a shortage or as an excess.
-  claim result.usd.short - result.usd.over == collected.usd - handed_in.usd
-  claim result.lbp.short - result.lbp.over == collected.lbp - handed_in.lbp
-  claim min(result.usd.short, result.usd.over) == 0 and min(result.lbp.short, result.lbp.over) == 0
-
-  // Whatever they hand in of the other currency, missing cash shows, and nobody is wrongly accused.
-  claim (result.usd.short > 0) == (handed_in.usd < collected.usd)
-  claim (result.lbp.short > 0) == (handed_in.lbp < collected.lbp)
-
-  CashCheck { usd: tally(collected.usd, handed_in.usd), lbp: tally(collected.lbp, handed_in.lbp) }
+// These two count in cents or in pounds.
+spec fn came_in<T: Decimal>(amounts: Amounts<T>) -> Int {
+  amounts.collected.units + amounts.exchanged_in.units
 }
 
-fn tally<T: Decimal>(collected: T, handed_in: T) -> Tally<T> {
-  gap = collected.units - handed_in.units
-  Tally { collected, handed_in, short: T.units(max(gap, 0)), over: T.units(max(-gap, 0)) }
+spec fn accounted_for<T: Decimal>(amounts: Amounts<T>) -> Int {
+  amounts.handed_in.units
+    + amounts.change_given.units
+    + amounts.exchanged_out.units
+    + amounts.written_off.units
+}
+
+// All of the gap is reported, as a shortage or as an excess.
+spec fn reports<T: Decimal>(shown: Tally<T>, gap: Int) -> Bool {
+  shown.short.units - shown.over.units == gap and min(shown.short.units, shown.over.units) == 0
+}
+
+pub fn compare(cash: Cash) -> CashCheck {
+  claim result.usd.amounts.value == cash.usd and result.lbp.amounts.value == cash.lbp
+  claim reports(result.usd, came_in(cash.usd) - accounted_for(cash.usd))
+  claim reports(result.lbp, came_in(cash.lbp) - accounted_for(cash.lbp))
+
+  // Whatever they hand in of the other currency, missing cash shows, and nobody is wrongly accused.
+  claim (result.usd.short > 0) == (accounted_for(cash.usd) < came_in(cash.usd))
+  claim (result.lbp.short > 0) == (accounted_for(cash.lbp) < came_in(cash.lbp))
+
+  CashCheck { usd: tally(cash.usd, owed(cash.usd)), lbp: tally(cash.lbp, owed(cash.lbp)) }
+}
+
+fn owed<T: Decimal>(amounts: Amounts<T>) -> T {
+  Amounts { collected, handed_in, change_given, exchanged_in, exchanged_out, written_off } = amounts
+  collected + exchanged_in - handed_in - change_given - exchanged_out - written_off
+}
+
+fn tally<T: Decimal>(amounts: Amounts<T>, gap: T) -> Tally<T> {
+  Tally {
+    amounts: Flat(amounts),
+    short: T.units(max(gap.units, 0)),
+    over: T.units(max(-gap.units, 0)),
+  }
 }

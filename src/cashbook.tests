@@ -1,0 +1,32 @@
+// A collector's cash as a clerk would keep it on paper. It's written from the ticket's words, and
+// calls none of the server's code. Its answers are the JSON that the API should send.
+import ./money { Lbp, Usd }
+
+// `sign` is what an amount in the column does to what's owed.
+pub table Column | sign: Int {
+  collected      | 1
+  handed_in      | -1
+  change_given   | -1
+  exchanged_in   | 1
+  exchanged_out  | -1
+  written_off    | -1
+}
+
+pub data Posting { day: Text, column: Column, cents: Int = 0, pounds: Int = 0 }
+
+fn tally<T: Decimal>(postings: [Posting], amount: fn(Posting) -> T) -> Text {
+  columns = Column.all.map(column => {
+    total = postings.filter(posting => posting.column == column).sum(posting => amount(posting))
+    "\"{column.name}\":{total}"
+  })
+
+  owed = postings.sum(posting => amount(posting).units * posting.column.sign)
+  (short, over) = if owed < 0 { (0, -owed) } else { (owed, 0) }
+  "\{{columns.join(",")},\"short\":{T.units(short)},\"over\":{T.units(over)}}"
+}
+
+pub fn cash(postings: [Posting]) -> Text {
+  usd = tally(postings, posting => Usd.units(posting.cents))
+  lbp = tally(postings, posting => Lbp(posting.pounds))
+  "\{\"usd\":{usd},\"lbp\":{lbp}}"
+}
