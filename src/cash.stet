@@ -24,6 +24,9 @@ fn movements(user: User, collector: Id<Accounts>) -> sql.Rows<Movement> {
     select kind, usd, lbp from (
       select collector_id, 'collected' as kind, usd, lbp from {access.receipts(user)}
       union all
+      select collector_id, 'change_given', 0, change_lbp from {access.receipts(user)}
+      where change_lbp > 0
+      union all
       select collector_id, 'handed_in', usd, lbp from {access.handovers(user)}
     ) movement where collector_id = {collector}
     """

@@ -441,5 +441,38 @@ pub Migrations is db.Schema {
           check (id <> 1 or token_hash is null)
         """,
     ),
+    // receipt_check is the name that Postgres gave the check on lbp_per_usd.
+    db.step(
+      "add_receipt_change",
+      """
+        alter table receipt
+          add column change_lbp numeric(14, 0) not null default 0,
+          add constraint change_is_for_dollars
+            check (change_lbp = 0 or (change_lbp > 0 and lbp = 0 and credit_usd > 0)) not valid,
+          drop constraint receipt_check,
+          add constraint receipt_check
+            check ((lbp_per_usd is null) = (lbp = 0 and change_lbp = 0)) not valid,
+          drop constraint receipt_is_fully_credited,
+          add constraint receipt_is_fully_credited
+            check (credit_usd = round(usd + coalesce((lbp - change_lbp) / lbp_per_usd, 0), 2))
+            not valid
+        """,
+    ),
+    db.step(
+      "validate_receipt_change",
+      """
+        alter table receipt validate constraint change_is_for_dollars,
+          validate constraint receipt_check, validate constraint receipt_is_fully_credited
+        """,
+    ),
+    db_rules.on_delete(
+      "change_goes_by_withdrawal",
+      "receipt",
+      """
+        old.change_lbp = 0 or exists (select 1 from withdrawal
+          where (entry::jsonb -> 'stub' ->> 'id')::bigint = old.id
+            and entry::jsonb -> 'receipt' @> jsonb_build_object('change_lbp', old.change_lbp))
+        """,
+    ),
   ]
 }

@@ -36,6 +36,7 @@ test "the later rules can be added to rows that the first release saved" {
     inserts: [first_release_rows],
     () => {
       expect unpaid(1) == "10.00 0.78 6.00"
+      expect scene.operator().get("/receipts/2").int_at("change_lbp") == 0
       scene.expect_refused("withdrawal_stays", "delete from withdrawal")
       expect withdraw("/stubs/2").status() == 204
       expect unpaid(1) == "10.00 0.78 10.00"

@@ -57,6 +57,7 @@ type Action =
   | delete_bill(Side)
   | withdraw_bill(Side)
   | pay(Slip)
+  | pay_with_change(Slip)  // Its pounds are given back, and not taken.
   | void(Side, Leaf)
   | blanks(Side, Leaf, Leaf)
   | withdraw_stub(Pick)
@@ -67,7 +68,7 @@ type Action =
 
 type Actions = List<Action> where it.size <= 20
 
-data Stub { id: Int, state: Text, slip: Slip }
+data Stub { id: Int, state: Text, slip: Slip, change: Int = 0 }
 
 // What an operator has recorded about a collector's cash. `path` is as in /handovers/1.
 data CashEntry { path: Text, side: Side, postings: List<Posting> }
@@ -96,26 +97,30 @@ fn Model.has(self, book: Side, leaf: Int) -> Bool {
   @stubs.any(stub => stub.slip.book == book and stub.slip.leaf == leaf)
 }
 
-fn Model.pay(edit self, slip: Slip) {
+fn Model.pay(edit self, slip: Slip, change: Int = 0) {
   var round = Round { ..copy @rounds[Int(slip.book)], home: @rounds[Int(slip.home)].home }
   if slip.by_operator { round = round.by_operator() }
   pounds = slip.thousands * 1000
-  reply = round.pay(number(slip.book, slip.leaf), Usd.units(slip.cents), Lbp(pounds), slip.day.date)
+  usd = Usd.units(slip.cents)
+  reply = round.pay(number(slip.book, slip.leaf), usd, Lbp(pounds), slip.day.date, Lbp(change))
   market = @rates.get(slip.day)
+  var credit: Int = slip.cents
+  if market is some(known) {
+    worth = slip.cents * known.rate + (pounds - change) * 100
+    credit = worth.mul_div(1, known.rate, :half_up) else panic("it's small")
+  }
+
   if slip.cents == 0 and pounds == 0 {
-    expect reply.status() == 400
+    expect scene.refusal(reply) == "400 no_money"
   } else if slip.day.days_back > 31 and not slip.by_operator {
     expect scene.refusal(reply) == "400 too_old"
-  } else if @has(slip.book, slip.leaf) or (pounds > 0 and market is none) {
+  } else if @has(slip.book, slip.leaf) or (pounds + change > 0 and market is none) {
     expect reply.status() == 409
+  } else if change > 0 and credit <= 0 {
+    expect scene.refusal(reply) == "400 too_much_change"
   } else {
-    var credit: Int = slip.cents
-    if market is some(known) {
-      credit += pounds.mul_div(100, known.rate, :half_up) else panic("it's small")
-    }
-
     id = reply.int_at("id")
-    @stubs.push(Stub { id, state: "used", slip })
+    @stubs.push(Stub { id, state: "used", slip, change })
     @accounts[Int(slip.home)].add_receipt(id, slip.day.date, Usd.units(credit))
   }
 }
@@ -224,7 +229,7 @@ fn Model.act(edit self, action: Action) {
   match action {
     :set_rate(day, market) => {
       is_fixed = @rates.get(day) != market
-        and @stubs.any(stub => stub.slip.day == day and stub.slip.thousands > 0)
+        and @stubs.any(stub => stub.slip.day == day and stub.slip.thousands + stub.change > 0)
       expect scene.set_rate(day.date, market.rate).status() == if is_fixed { 409 } else { 200 }
       if not is_fixed { @rates[day] = market }
     }
@@ -238,6 +243,7 @@ fn Model.act(edit self, action: Action) {
     :delete_bill(home) => @delete_bill(home)
     :withdraw_bill(home) => @withdraw_bill(home)
     :pay(slip) => @pay(slip)
+    :pay_with_change(slip) => @pay(Slip { ..slip, thousands: 0 }, change: slip.thousands * 1000)
     :void(book, leaf) => {
       round = @rounds[Int(book)]
       reply = scene.void(round.collector, round.book, number(book, leaf))
@@ -293,6 +299,7 @@ fn Model.postings(self, side: Side) -> List<Posting> {
   for stub in @stubs.filter(stub => stub.slip.book == side and stub.state == "used") {
     Slip { day, cents, thousands, .. } = stub.slip
     postings.push(Posting { day: day.date, column: :collected, cents, pounds: thousands * 1000 })
+    postings.push(Posting { day: day.date, column: :change_given, pounds: stub.change })
   }
 
   postings + @entries.filter(entry => entry.side == side).flat_map(entry => copy entry.postings)
@@ -397,6 +404,25 @@ test "the server agrees with it once a book has closed" (actions: Actions) {
     :blanks(:east, 1, 2),
     :hand_in(:east, 1000, 0),
     :close(:east),
+  ]
+
+  expect_agreement(opening + actions)
+}
+
+test "the server agrees with it while collectors' cash is being squared" (actions: Actions) {
+  set_time_limit(5m)
+  opening: List<Action> = [
+    :set_rate(:friday, :crashed),
+    :set_rate(:monday, :crashed),
+    :pay_with_change(Slip {
+      book: :east,
+      leaf: 0,
+      home: :east,
+      day: :monday,
+      cents: 5000,
+      thousands: 240,
+    }),
+    east_pays(:west, 0, :friday, 5000, 3000),
   ]
 
   expect_agreement(opening + actions)

@@ -37,3 +37,23 @@ expect to_dollars(1_000_000, 89_500) == 11.17
 expect to_dollars(500, 100_000) == 0.01
 expect to_dollars(499, 100_000) == 0
 expect to_dollars(100_000_000_000, 1) == 100_000_000_000
+
+// Returns what dollars are worth once pounds are given back, or none if that's nothing or less.
+pub fn less_change(usd: Dollars, change: Pounds, rate: Rate) -> Usd? {
+  // It's the nearest cent, and half a cent goes to the household.
+  claim if result is some(credit) {
+    -rate < 2 * (credit.units * rate - (usd.units * rate - change.units * 100)) <= rate
+  }
+
+  claim (result is none) == (2 * (usd.units * rate - change.units * 100) < rate)
+
+  // A receipt never leaves a household owing more, and change never adds to its credit.
+  claim if result is some(credit) { 0 < credit <= usd }
+
+  // The change's own half cent rounds down.
+  credit = usd - Usd.units((change.units * 200 + rate - 1) / (2 * rate))
+  if credit > 0 { credit } else { none }
+}
+
+expect less_change(50, 240_000, 89_500) == 47.32
+expect less_change(1_000_000, 100_000_000_000, 1) is none

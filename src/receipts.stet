@@ -25,8 +25,8 @@ pub fn add_routes(edit router: http.Router<Bearer>) {
   router.query("GET /receipts/:id", show_receipt)
 }
 
-// `usd` and `lbp` are the cash that the collector answers for. `credit_usd` is what the household
-// gets for it, which is worked out once and never again.
+// The collector took `usd` and `lbp`, and gave back `change_lbp`. `credit_usd` is what the
+// household gets for that, which is worked out once and never again.
 pub data Receipt is Json, Row {
   id: Id<Stubs>,
   collector_id: Id<Accounts>,
@@ -36,7 +36,8 @@ pub data Receipt is Json, Row {
   paid_on: Date,
   usd: Dollars,
   lbp: Pounds,
-  lbp_per_usd: Rate?,  // A receipt with no pounds needs no rate.
+  change_lbp: Pounds,
+  lbp_per_usd: Rate?,  // A receipt with no pounds and no change needs no rate.
   credit_usd: Usd,
 }
 
@@ -59,6 +60,22 @@ data NewReceipt is Json {
   paid_on: Date,
   usd: Dollars = 0,
   lbp: Pounds = 0,
+  change_lbp: Pounds = 0,
+}
+
+fn NewReceipt.check_amounts(self) {
+  money.check_not_nothing(@usd, @lbp)
+  error.check(
+    @lbp == 0 or @change_lbp == 0,
+    "A receipt can't have both pounds and change. Enter the difference.",
+    code: "change_with_pounds",
+  )
+}
+
+fn NewReceipt.credit_at(self, rate: Rate) -> Usd {
+  if @change_lbp == 0 { return @usd + money.to_dollars(@lbp, rate) }
+  money.less_change(@usd, @change_lbp, rate)
+    else fail error.bad_request("That change leaves nothing to credit.", code: "too_much_change")
 }
 
 fn enter_receipt(
@@ -69,12 +86,13 @@ fn enter_receipt(
 ) -> Created<AppliedReceipt> {
   book = books.find_book(user, edit tx, id)
   household = households.find_household(user, edit tx, new.household_id)
-  money.check_not_nothing(new.usd, new.lbp)
+  new.check_amounts()
   calendar.check_not_future(new.paid_on)
   rows = access.new_receipts(user, new.paid_on)
 
   stub = stubs.enter(user, edit tx, book, new.number, :used)
-  rate = if new.lbp > 0 { some(rates.rate_on(user, edit tx, new.paid_on)) } else { none }
+  needs_rate = new.lbp > 0 or new.change_lbp > 0
+  rate = if needs_rate { some(rates.rate_on(user, edit tx, new.paid_on)) } else { none }
   receipt = Receipt {
     id: stub.id,
     collector_id: book.collector_id,
@@ -84,8 +102,9 @@ fn enter_receipt(
     paid_on: new.paid_on,
     usd: new.usd,
     lbp: new.lbp,
+    change_lbp: new.change_lbp,
     lbp_per_usd: rate,
-    credit_usd: new.usd + (rate.map(pounds_each => money.to_dollars(new.lbp, pounds_each)) else 0),
+    credit_usd: if rate is some(pounds_each) { new.credit_at(pounds_each) } else { new.usd },
   }
 
   tx.insert(rows, receipt)

@@ -203,3 +203,90 @@ test "each receipt is rounded by itself, so a line's full price in parts can lea
     expect scene.unpaid(round.home) == "0.01"
   })
 }
+
+test "change comes off the credit and the collector's pounds, until its stub is withdrawn" {
+  with_server(() => {
+    scene.start_on_january_8()
+    round = start_round()
+    _ = scene.set_tariff("2026-12", "9.46")
+    _ = operator().post("/households/1/bills", `{"month":"2026-12","meter_end":1000}`)
+    receipt = round.pay(1, usd: 50, on: "2027-01-05", change: 240_000)
+    expect receipt.status() == 201 and receipt.int_at("lbp_per_usd") == 89_500
+    expect receipt.json_at("credit_usd") == "47.32" and receipt.json_at("unapplied_usd") == "0.02"
+    expect operator().get("/receipts").int_at("items.0.change_lbp") == 240_000
+    expect scene.standing(round.collector)
+      == "collected 50.00, short 50.00; change_given 240000, over 240000"
+    expect refusal(set_rate("2027-01-05", 90_000)) == "409 rate_in_use"
+
+    expect scene.withdraw("/stubs/1").status() == 204
+    expect scene.standing(round.collector) == "; " and scene.unpaid(round.home) == "47.30"
+    expect operator().get("/withdrawals").int_at("items.0.entry.receipt.change_lbp") == 240_000
+  })
+}
+
+test "change leaves half a cent to the household, and a stub that's refused stays missing" {
+  with_server(() => {
+    scene.start_on_january_8()
+    (round, on) = (start_round(), "2027-01-07")
+    expect round.pay(1, 1, 0, on, change: 500).json_at("credit_usd") == "1.00"
+    expect round.pay(2, 1, 0, on, change: 501).json_at("credit_usd") == "0.99"
+    expect round.pay(9, 1, 0, on, change: 99_500).json_at("credit_usd") == "0.01"
+    expect refusal(round.pay(3, 1, 0, on, change: 99_501)) == "400 too_much_change"
+    expect refusal(round.pay(4, 1, 0, on, change: 100_000_000_000)) == "400 too_much_change"
+    expect refusal(round.pay(5, 1, 1000, on, change: 500)) == "400 change_with_pounds"
+    expect refusal(round.pay(6, 1, 0, "2027-01-04", change: 500)) == "409 no_rate"
+    expect refusal(round.pay(7, 0, 0, on, change: 500)) == "400 no_money"
+    expect round.pay(8, 1, 0, on, change: -1).status() == 400
+    expect operator().get("/missing-stubs").json_at("items.0.skipped") == "[3,4,5,6,7,8]"
+  })
+}
+
+test "a receipt with no change shows zero for it, and needs no rate" {
+  with_server(() => {
+    round = start_round()
+    expect round.pay(1, usd: 1).int_at("change_lbp") == 0
+    expect round.pay(2, usd: 1, change: 0).int_at("change_lbp") == 0
+  })
+}
+
+test "the server and the database round change alike" {
+  with_server(() => {
+    round = start_round()
+    _ = set_rate("2027-03-01", 99_999_999)
+
+    // These fall either side of $999.995, by about a millionth of a cent.
+    expect round.pay(1, usd: 1_000_000, change: 99_999_499_000).json_at("credit_usd") == "999000.01"
+    expect round.pay(2, usd: 1_000_000, change: 99_999_499_001).json_at("credit_usd") == "999000.00"
+  })
+}
+
+fn enter_a_dollar_by_hand(lbp: Int, change: Int, rate: Int?, credit: Usd) -> sql.Statement {
+  """
+    with used as (
+      insert into stub (collector_id, book_id, number, state, entered_by)
+      values (2, 1, 1, 'used', 2) returning id)
+    insert into receipt (id, collector_id, book_id, number, household_id, paid_on, usd, lbp,
+      change_lbp, lbp_per_usd, credit_usd)
+    select id, 2, 1, 1, 1, '2027-03-01', 1, {lbp}, {change}, {rate}, {credit} from used
+    """
+}
+
+test "the database holds change to its rate and its credit, and keeps it on record" {
+  with_server(() => {
+    _ = (set_rate("2027-03-01", 1000), start_round().pay(2, usd: 1, change: 5))
+    scene.expect_refused("receipt_check", enter_a_dollar_by_hand(0, 5, none, 1))
+    scene.expect_refused("receipt_is_fully_credited", enter_a_dollar_by_hand(0, 5, 1000, 0.99))
+    scene.expect_refused("change_is_for_dollars", enter_a_dollar_by_hand(5, 5, 1000, 1))
+    scene.expect_refused("change_is_for_dollars", enter_a_dollar_by_hand(0, 1000, 1000, 0))
+
+    entry = `{"stub":{"id":1},"receipt":{"household_id":1,"usd":1,"lbp":0,"credit_usd":1}}`
+    scene.expect_refused(
+      "change_goes_by_withdrawal",
+      """
+        with recorded as (
+          insert into withdrawal (entry, reason, withdrawn_by) values ({entry}, 'x', 1))
+        delete from stub
+        """,
+    )
+  })
+}

@@ -41,6 +41,13 @@ pub fn set_rate(day: Str, lbp_per_usd: Int) -> Reply {
   operator().put("/rates/{day}", json.object().put("lbp_per_usd", lbp_per_usd).finish())
 }
 
+// Makes it 2027-01-08, with rates for January 5 to 7.
+pub fn start_on_january_8() {
+  scenarios.move_clock(-52 * 24h)
+  _ = (set_rate("2027-01-05", 89_500), set_rate("2027-01-06", 89_500))
+  _ = set_rate("2027-01-07", 100_000)
+}
+
 // It has 5 amps, and its meter starts at 1000.
 pub fn add_household(name: Str) -> Int {
   body = json.object().put("name", name).put("address", "Hamra").put("amps", 5)
@@ -112,10 +119,24 @@ pub fn Round.by_operator(self) -> Round {
   Round { ..copy self, collector: Collector { id: @collector.id, client: operator() } }
 }
 
-data StubEntry is Json { number: Int, household_id: Int, paid_on: Text, usd: Usd, lbp: Lbp }
+data StubEntry is Json {
+  number: Int,
+  household_id: Int,
+  paid_on: Text,
+  usd: Usd,
+  lbp: Lbp,
+  change_lbp: Lbp?,
+}
 
-pub fn Round.pay(self, number: Int, usd: Usd = 0, lbp: Lbp = 0, on: Str = "2027-03-01") -> Reply {
-  entry = StubEntry { number, household_id: @home, paid_on: on, usd, lbp }
+pub fn Round.pay(
+  self,
+  number: Int,
+  usd: Usd = 0,
+  lbp: Lbp = 0,
+  on: Str = "2027-03-01",
+  change: Lbp? = none,
+) -> Reply {
+  entry = StubEntry { number, household_id: @home, paid_on: on, usd, lbp, change_lbp: change }
   @collector.client.post("/books/{@book}/receipts", json.encode(entry))
 }
 
@@ -126,6 +147,24 @@ data CashEntry is Json { collector_id: Int, handed_on: Text = "2027-03-01", usd:
 pub fn hand_in(collector: Collector, key: Str, usd: Usd = 0, lbp: Lbp = 0) -> Reply {
   body = json.encode(CashEntry { collector_id: collector.id, usd, lbp })
   operator().with_header("idempotency-key", key).post("/handovers", body)
+}
+
+// Returns each figure of a cash check that isn't zero, as in "short 5.00; over 1000".
+pub fn figures(reply: Reply, path: Str = "cash") -> Text {
+  names = [
+    "collected", "change_given", "exchanged_in", "exchanged_out", "handed_in", "written_off",
+    "short", "over",
+  ]
+  ["usd", "lbp"]
+    .map(currency => {
+      all = names.map(name => "{name} {reply.json_at("{path}.{currency}.{name}")}")
+      all.filter(figure => not figure.ends_with(" 0") and not figure.ends_with(" 0.00")).join(", ")
+    })
+    .join("; ")
+}
+
+pub fn standing(collector: Collector) -> Text {
+  figures(collector.client.get("/shortages"), "items.0.cash")
 }
 
 pub fn withdraw(path: Str) -> Reply {
