@@ -312,6 +312,26 @@ pub fn handovers(user: User) -> sql.Rows<Handovers> {
 
 pub fn all_handovers(_: Operator) -> Writable<Handovers> { Handovers.rows() }
 
+// ## Exchanges
+
+pub type Exchanges {}
+
+Exchanges is tables.Shared {
+  name = "exchange"
+  fixed = ["collector_id", "gave", "usd", "lbp"]
+}
+
+pub Exchanges is row_ids.Table {
+  Key = Int
+  fn column() -> row_ids.Column { Exchanges.whole().ids_in("id") }
+}
+
+pub fn exchanges(user: User) -> sql.Rows<Exchanges> {
+  narrowed(user, Exchanges.rows(), "collector_id = {user.id}").read_only()
+}
+
+pub fn all_exchanges(_: Operator) -> Writable<Exchanges> { Exchanges.rows() }
+
 // ## Withdrawals
 
 pub type Withdrawals {}

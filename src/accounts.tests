@@ -132,6 +132,12 @@ const every_write: List<(Int, Text, Text, Text)> = [
   (3, "POST", "/books/2/close", `{ }`),
   (3, "POST", "/books/2/reopen", `{ }`),
   (3, "POST", "/handovers", `{"collector_id":2,"handed_on":"2027-03-01","usd":5}`),
+  (
+    3,
+    "POST",
+    "/exchanges",
+    `{"collector_id":2,"exchanged_on":"2027-03-01","gave":"lbp","usd":1,"lbp":89500}`,
+  ),
   (3, "POST", "/households/1/bills", `{"month":"2027-02","meter_end":100}`),
   (3, "POST", "/households/1/bills/2027-02/withdrawal", `{"reason":"misread"}`),
   (3, "POST", "/stubs/1/withdrawal", `{"reason":"mistyped"}`),

@@ -28,6 +28,12 @@ fn movements(user: User, collector: Id<Accounts>) -> sql.Rows<Movement> {
       where change_lbp > 0
       union all
       select collector_id, 'handed_in', usd, lbp from {access.handovers(user)}
+      union all
+      select collector_id, case gave when 'usd' then 'exchanged_out' else 'exchanged_in' end, usd, 0
+      from {access.exchanges(user)}
+      union all
+      select collector_id, case gave when 'lbp' then 'exchanged_out' else 'exchanged_in' end, 0, lbp
+      from {access.exchanges(user)}
     ) movement where collector_id = {collector}
     """
 }

@@ -474,5 +474,21 @@ pub Migrations is db.Schema {
             and entry::jsonb -> 'receipt' @> jsonb_build_object('change_lbp', old.change_lbp))
         """,
     ),
+    db.step(
+      "create_exchange",
+      """
+        create table exchange (
+          id bigserial primary key,
+          collector_id bigint not null references account,
+          exchanged_on date not null,
+          gave text not null check (gave in ('usd', 'lbp')),
+          usd numeric(14, 2) not null check (usd > 0),
+          lbp numeric(14, 0) not null check (lbp > 0),
+          recorded_by bigint not null references account,
+          constraint nobody_records_their_own_exchange check (recorded_by <> collector_id));
+        create index exchange_by_collector on exchange (collector_id, id)
+        """,
+    ),
+    db_rules.on_update("exchange_is_final", "exchange", "false"),
   ]
 }

@@ -15,6 +15,7 @@ import ./books
 import ./cash
 import ./closing
 import ./database
+import ./exchanges
 import ./handovers
 import ./health
 import ./households
@@ -37,6 +38,7 @@ fn add_routes(edit router: http.Router<Bearer>) {
   receipts.add_routes(edit router)
   ledger.add_routes(edit router)
   handovers.add_routes(edit router)
+  exchanges.add_routes(edit router)
   cash.add_routes(edit router)
   withdrawals.add_routes(edit router)
   health.add_routes(edit router)

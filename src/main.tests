@@ -23,6 +23,8 @@ fn set_up_collector(name: Str) -> Customer {
   _ = (scene.void(collector, book, first + 2), scene.blanks(book, first + 8, first + 9))
   _ = scene.hand_in(collector, name, usd: 5)
   _ = scene.hand_in(collector, "{name}-again", lbp: 1000)
+  _ = scene.exchange(collector, "{name}-buys", "lbp", 2, 180_000)
+  _ = scene.exchange(collector, "{name}-sells", "usd", 1, 90_000)
 
   (spare, finished) = (
     scene.add_book(collector, first + 10, first + 10),
@@ -34,7 +36,15 @@ fn set_up_collector(name: Str) -> Customer {
     scene.close(finished),
   )
   _ = scene.add_book(collector, first + 12, first + 12)
-  for list in ["/books", "/books/{book}/stubs", "/missing-stubs", "/receipts", "/handovers"] {
+  lists = [
+    "/books",
+    "/books/{book}/stubs",
+    "/missing-stubs",
+    "/receipts",
+    "/handovers",
+    "/exchanges",
+  ]
+  for list in lists {
     next = collector.client.get("{list}?limit=1").text_at("next")
     expect collector.client.get("{list}?after={next}").int_at("items.size") > 0
   }
@@ -49,11 +59,13 @@ fn set_up_collector(name: Str) -> Customer {
       "POST PATCH DELETE /households/*",
       "POST DELETE /books/* except /books/:id/receipts /books/:id/voids",
       "POST /handovers/*",
+      "POST /exchanges/*",
       "/stubs/*",
       "/withdrawals",
     ],
     never_changes: [
       ([collector.client], "select * from handover"),
+      ([collector.client], "select * from exchange"),
       ([collector.client], "select * from rate"),
       ([collector.client], "select * from book"),
       ([collector.client], "select id, amount_usd from line"),
@@ -107,10 +119,12 @@ test "no reply tells a collector about another's stubs or cash" {
           scene.void(round.collector, round.book, 2),
           scene.hand_in(round.collector, "k", usd: 10),
         )
-        round.pay(1, usd: 10)
+        _ = scene.exchange(round.collector, "x", "usd", 1, 90_000)
+        round.pay(1, usd: 11, change: 90_000)
       },
       () => {
         _ = (scene.blanks(round.book, 9, 9), scene.hand_in(round.collector, "k", lbp: 5000))
+        _ = scene.exchange(round.collector, "x", "lbp", 2, 180_000)
         round.pay(3, lbp: 900_000)
       },
     )

@@ -2,7 +2,7 @@
 // words and calls none of the server's code. Each side has a collector, a book and a household.
 import json { Json }
 import server/scenarios { Reply }
-import ./cashbook { Posting }
+import ./cashbook { Column, Posting }
 import ./money { Lbp, Usd }
 import ./paper { Account, Balance, Bill, Line, Receipt }
 import ./power { FineUsd }
@@ -14,6 +14,7 @@ type Side = east | west
 type Leaf = Int where 0 <= it <= 2  // A book has three receipts.
 type Cents = Int where 0 <= it <= 5000
 type Thousands = Int where 0 <= it <= 3000  // of pounds
+type Percent = Int where 94 <= it <= 106    // of the day's rate
 type Use = Int where 0 <= it <= 100         // kWh
 type Amps = Int where 0 <= it <= 15
 type Month = Int where 0 <= it <= 3  // counted from the first that can be billed
@@ -49,6 +50,8 @@ data Slip {
   by_operator: Bool = false,
 }
 
+data Trade { side: Side, day: Day, gave_dollars: Bool, cents: Cents, percent: Percent = 100 }
+
 type Action =
   | set_rate(Day, Market)
   | set_tariff(Month, Plan)
@@ -62,6 +65,7 @@ type Action =
   | blanks(Side, Leaf, Leaf)
   | withdraw_stub(Pick)
   | hand_in(Side, Cents, Thousands)
+  | exchange(Trade)
   | withdraw_entry(Pick)
   | close(Side)
   | reopen(Side)
@@ -213,6 +217,27 @@ fn Model.hand_in(edit self, side: Side, cents: Cents, thousands: Thousands) {
   @add_entry("/handovers", side, reply, [handed])
 }
 
+fn Model.exchange(edit self, trade: Trade) {
+  Trade { side, day, gave_dollars, cents, percent } = trade
+  rate = (@rates.get(day) else Market.calm).rate
+  pounds = cents * rate * percent / 10_000
+  (collector, gave) = (@rounds[Int(side)].collector, if gave_dollars { "usd" } else { "lbp" })
+  reply = scene.exchange(collector, "{@steps}", gave, Usd.units(cents), Lbp(pounds), day.date)
+  if cents == 0 {
+    expect scene.refusal(reply) == "400 no_money"
+  } else if not @rates.has(day) {
+    expect scene.refusal(reply) == "409 no_rate"
+  } else if not (cents * rate * 95 <= pounds * 10_000 <= cents * rate * 105) {
+    expect scene.refusal(reply) == "409 far_from_rate"
+  } else {
+    (given, got) = (Column.exchanged_out, Column.exchanged_in)
+    @add_entry("/exchanges", side, reply, [
+      Posting { day: day.date, column: if gave_dollars { given } else { got }, cents },
+      Posting { day: day.date, column: if gave_dollars { got } else { given }, pounds },
+    ])
+  }
+}
+
 fn Model.add_entry(edit self, list: Str, side: Side, reply: Reply, take postings: List<Posting>) {
   @entries.push(CashEntry { path: "{list}/{reply.int_at("id")}", side, postings })
   expect reply.json_at("cash") == @cash(side)
@@ -255,6 +280,7 @@ fn Model.act(edit self, action: Action) {
     :blanks(book, one, other) => @blanks(book, min(one, other), max(one, other))
     :withdraw_stub(pick) => if not @stubs.is_empty() { @withdraw_stub(pick % @stubs.size) }
     :hand_in(side, cents, thousands) => @hand_in(side, cents, thousands)
+    :exchange(trade) => @exchange(trade)
     :withdraw_entry(pick) => if not @entries.is_empty() { @withdraw_entry(pick % @entries.size) }
     :close(book) => {
       may_close = not @closed.has(book) and leaves.all(leaf => @has(book, leaf))
@@ -423,6 +449,7 @@ test "the server agrees with it while collectors' cash is being squared" (action
       thousands: 240,
     }),
     east_pays(:west, 0, :friday, 5000, 3000),
+    :exchange(Trade { side: :east, day: :friday, gave_dollars: true, cents: 2000 }),
   ]
 
   expect_agreement(opening + actions)

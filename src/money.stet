@@ -5,7 +5,7 @@ import error
 pub type Usd = Decimal(2)
 pub type Lbp = Decimal(0)
 
-// What one receipt or one handover may hold. These are far above any real payment.
+// What one entry, such as a receipt, may hold. These are far above any real payment.
 pub type Dollars = Usd where 0 <= it <= 1_000_000
 pub type Pounds = Lbp where 0 <= it <= 100_000_000_000
 
@@ -57,3 +57,17 @@ pub fn less_change(usd: Dollars, change: Pounds, rate: Rate) -> Usd? {
 
 expect less_change(50, 240_000, 89_500) == 47.32
 expect less_change(1_000_000, 100_000_000_000, 1) is none
+
+// A money changer's rate is seldom the day's own, so this allows 5% either way.
+pub fn is_near_rate(usd: Dollars, lbp: Pounds, rate: Rate) -> Bool {
+  claim result == (95 * usd.units * rate <= 100 * lbp.units * 100 <= 105 * usd.units * rate)
+
+  // An amount with a zero dropped or added never passes, even if the real deal was at double or
+  // half the day's rate.
+  claim if result and usd > 0 {
+    usd.units * rate < 5 * lbp.units * 100 and lbp.units * 100 < 5 * usd.units * rate
+  }
+
+  fair = usd.units * rate  // in hundredths of a pound
+  20 * (lbp.units * 100 - fair).abs() <= fair
+}

@@ -142,11 +142,31 @@ pub fn Round.pay(
 
 pub fn balance(household: Int) -> Reply { operator().get("/households/{household}/balance") }
 
-data CashEntry is Json { collector_id: Int, handed_on: Text = "2027-03-01", usd: Usd, lbp: Lbp }
+data CashEntry is Json { collector_id: Int, handed_on: Text, usd: Usd, lbp: Lbp }
 
-pub fn hand_in(collector: Collector, key: Str, usd: Usd = 0, lbp: Lbp = 0) -> Reply {
-  body = json.encode(CashEntry { collector_id: collector.id, usd, lbp })
+pub fn hand_in(
+  collector: Collector,
+  key: Str,
+  usd: Usd = 0,
+  lbp: Lbp = 0,
+  on: Str = "2027-03-01",
+) -> Reply {
+  body = json.encode(CashEntry { collector_id: collector.id, handed_on: on, usd, lbp })
   operator().with_header("idempotency-key", key).post("/handovers", body)
+}
+
+data ExchangeEntry is Json { collector_id: Int, exchanged_on: Text, gave: Text, usd: Usd, lbp: Lbp }
+
+pub fn exchange(
+  collector: Collector,
+  key: Str,
+  gave: Str,
+  usd: Usd,
+  lbp: Lbp,
+  on: Str = "2027-03-01",
+) -> Reply {
+  body = json.encode(ExchangeEntry { collector_id: collector.id, exchanged_on: on, gave, usd, lbp })
+  operator().with_header("idempotency-key", key).post("/exchanges", body)
 }
 
 // Returns each figure of a cash check that isn't zero, as in "short 5.00; over 1000".
