@@ -490,5 +490,21 @@ pub Migrations is db.Schema {
         """,
     ),
     db_rules.on_update("exchange_is_final", "exchange", "false"),
+    db.step(
+      "index_withdrawal_by_exchange",
+      """
+        create index concurrently if not exists withdrawal_by_exchange
+          on withdrawal (((entry::jsonb -> 'exchange' ->> 'id')::bigint))
+        """,
+    ),
+    db_rules.on_delete(
+      "exchange_goes_by_withdrawal",
+      "exchange",
+      """
+        exists (select 1 from withdrawal where (entry::jsonb -> 'exchange' ->> 'id')::bigint = old.id
+          and entry::jsonb -> 'exchange' @> jsonb_build_object('collector_id', old.collector_id,
+            'gave', old.gave, 'usd', old.usd, 'lbp', old.lbp))
+        """,
+    ),
   ]
 }

@@ -81,3 +81,53 @@ test "whatever fails, a retried exchange counts once" {
     expect standing(ali) == "exchanged_out 1.00, over 1.00; exchanged_in 90000, short 90000"
   })
 }
+
+test "an exchange moves what's owed until it's withdrawn, and never a household's credit" {
+  with_server(() => {
+    start_on_january_8()
+    round = scene.start_round()
+    ali = round.collector
+    _ = round.pay(1, lbp: 8_950_000, on: "2027-01-05")
+    balance = scene.balance(round.home)
+    expect balance.json_at("credited_usd") == "100.00"
+
+    pounds = "collected 8950000, exchanged_out 8950000"
+    expect scene.figures(exchange(ali, "x", "lbp", 99, 8_950_000, "2027-01-06"))
+      == "exchanged_in 99.00, short 99.00; {pounds}"
+    expect scene.figures(scene.hand_in(ali, "h", usd: 99, on: "2027-01-06"))
+      == "exchanged_in 99.00, handed_in 99.00; {pounds}"
+    expect scene.balance(round.home).body == balance.body
+
+    shown = operator().get("/exchanges").json_at("items.0")
+    expect ali.client.post("/exchanges/1/withdrawal", `{"reason":"x"}`).status() == 403
+    expect scene.withdraw("/exchanges/1").status() == 204
+    expect scene.withdraw("/exchanges/1").status() == 404
+    expect scene.column(operator().get("/withdrawals"), "items", "entry.exchange") == shown
+    expect standing(ali) == "handed_in 99.00, over 99.00; collected 8950000, short 8950000"
+    expect scene.balance(round.home).body == balance.body
+
+    // A late retry doesn't bring it back.
+    expect exchange(ali, "x", "lbp", 99, 8_950_000, "2027-01-06").status() == 409
+  })
+}
+
+fn withdraw_by_hand(entry: Str) -> sql.Statement {
+  """
+    with recorded as (insert into withdrawal (entry, reason, withdrawn_by) values ({entry}, 'x', 1))
+    delete from exchange
+    """
+}
+
+test "the database keeps an exchange until a withdrawal states it" {
+  with_server(() => {
+    _ = (set_rate("2027-03-01", 900), exchange(add_collector("Ali"), "k", "usd", 1, 900))
+    entry = `{"exchange":{"id":1,"collector_id":2,"gave":"usd","usd":1,"lbp":900}}`
+    rule = "exchange_goes_by_withdrawal"
+    scene.expect_refused(rule, withdraw_by_hand(entry.replace(`:"usd"`, `:"lbp"`)))
+    for field in ["id", "collector_id", "usd", "lbp"] {
+      scene.expect_refused(rule, withdraw_by_hand(entry.replace("\"{field}\":", "\"{field}\":1")))
+    }
+
+    scene.send_sql(withdraw_by_hand(entry))
+  })
+}

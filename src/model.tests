@@ -359,14 +359,22 @@ fn Model.expect_same_book(self, side: Side) {
 }
 
 data Named is Json { id: Int }
-data Entry is Json { stub: Named? = none, handover: Named? = none, bill: Bill? = none }
+
+data Entry is Json {
+  stub: Named? = none,
+  handover: Named? = none,
+  exchange: Named? = none,
+  bill: Bill? = none,
+}
+
 data Withdrawal is Json { entry: Entry }
 
 fn withdrawals_on_record() -> List<Text> {
   items<Withdrawal>(operator().get("/withdrawals")).reversed().map(record => {
     if record.entry.stub is some(stub) { return "stub {stub.id}" }
     if record.entry.bill is some(bill) { return json.encode(bill) }
-    "/handovers/{record.entry.handover?.id else panic("it names one of the three")}"
+    if record.entry.exchange is some(exchange) { return "/exchanges/{exchange.id}" }
+    "/handovers/{record.entry.handover?.id else panic("it names an entry")}"
   })
 }
 
@@ -477,6 +485,8 @@ test "the server agrees with it while an operator mends one mistake after anothe
     :hand_in(:west, 50, 2000),
     :hand_in(:east, 5000, 10),
     :hand_in(:east, 500, 0),
+    :exchange(Trade { side: :west, day: :friday, gave_dollars: false, cents: 500, percent: 105 }),
+    :withdraw_entry(3),
     :withdraw_entry(0),
     :blanks(:east, 2, 2),
     :void(:east, 0),

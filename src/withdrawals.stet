@@ -1,5 +1,5 @@
-// An operator withdraws a stub, a handover or a bill that was wrong, so that it can be entered
-// again. It moves out of its table and into a record of withdrawals, so no total has to skip it.
+// An operator withdraws an entry that was wrong, so that it can be entered again. It moves out of
+// its table and into a record of withdrawals, so no total has to skip it.
 import error
 import json { Json }
 import sql { Row }
@@ -9,9 +9,10 @@ import server/http
 import server/row
 import server/row_ids { Id }
 import server/verbs { Verbs }
-import ./access { Accounts, Bearer, Handovers, Households, Operator, Stubs }
+import ./access { Accounts, Bearer, Exchanges, Handovers, Households, Operator, Stubs }
 import ./bills { Bill }
 import ./books { Book }
+import ./exchanges { Exchange }
 import ./handovers { Handover }
 import ./inputs { Paging, Reason }
 import ./ledger
@@ -23,6 +24,7 @@ import ./stubs { Stub }
 pub fn add_routes(edit router: http.Router<Bearer>) {
   router.change("POST /stubs/:id/withdrawal", withdraw_stub)
   router.change("POST /handovers/:id/withdrawal", withdraw_handover)
+  router.change("POST /exchanges/:id/withdrawal", withdraw_exchange)
   router.change("POST /households/:id/bills/:month/withdrawal", withdraw_bill, key: :required)
   router.read("GET /withdrawals", list_withdrawals)
 }
@@ -34,6 +36,7 @@ data Entry is Json {
   stub: Stub? = none,
   receipt: Receipt? = none,
   handover: Handover? = none,
+  exchange: Exchange? = none,
   bill: Bill? = none,
 }
 
@@ -52,6 +55,12 @@ fn withdraw_handover(operator: Operator, edit tx: Tx, id: Id<Handovers>, why: Wh
   handover = error.found(tx.find<Handover>(access.all_handovers(operator), id))
   tx.delete(access.all_handovers(operator), handover)
   record(operator, edit tx, Entry { handover }, why)
+}
+
+fn withdraw_exchange(operator: Operator, edit tx: Tx, id: Id<Exchanges>, why: Why) {
+  exchange = error.found(tx.find<Exchange>(access.all_exchanges(operator), id))
+  tx.delete(access.all_exchanges(operator), exchange)
+  record(operator, edit tx, Entry { exchange }, why)
 }
 
 fn withdraw_bill(operator: Operator, edit tx: Tx, id: Id<Households>, month: YearMonth, why: Why) {
