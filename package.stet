@@ -24,3 +24,5 @@ limits src/main.stet
   only src/handovers, src/withdrawals may use src/access.all_handovers
   only src/exchanges, src/cash may use src/access.exchanges
   only src/exchanges, src/withdrawals may use src/access.all_exchanges
+  only src/write_offs, src/cash may use src/access.write_offs
+  only src/write_offs, src/withdrawals may use src/access.all_write_offs

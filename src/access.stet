@@ -332,6 +332,26 @@ pub fn exchanges(user: User) -> sql.Rows<Exchanges> {
 
 pub fn all_exchanges(_: Operator) -> Writable<Exchanges> { Exchanges.rows() }
 
+// ## Write-offs
+
+pub type WriteOffs {}
+
+WriteOffs is tables.Shared {
+  name = "write_off"
+  fixed = ["collector_id", "usd", "lbp"]
+}
+
+pub WriteOffs is row_ids.Table {
+  Key = Int
+  fn column() -> row_ids.Column { WriteOffs.whole().ids_in("id") }
+}
+
+pub fn write_offs(user: User) -> sql.Rows<WriteOffs> {
+  narrowed(user, WriteOffs.rows(), "collector_id = {user.id}").read_only()
+}
+
+pub fn all_write_offs(_: Operator) -> Writable<WriteOffs> { WriteOffs.rows() }
+
 // ## Withdrawals
 
 pub type Withdrawals {}

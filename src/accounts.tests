@@ -138,6 +138,7 @@ const every_write: List<(Int, Text, Text, Text)> = [
     "/exchanges",
     `{"collector_id":2,"exchanged_on":"2027-03-01","gave":"lbp","usd":1,"lbp":89500}`,
   ),
+  (3, "POST", "/write-offs", `{"collector_id":2,"reason":"stolen","usd":1}`),
   (3, "POST", "/households/1/bills", `{"month":"2027-02","meter_end":100}`),
   (3, "POST", "/households/1/bills/2027-02/withdrawal", `{"reason":"misread"}`),
   (3, "POST", "/stubs/1/withdrawal", `{"reason":"mistyped"}`),

@@ -34,6 +34,8 @@ fn movements(user: User, collector: Id<Accounts>) -> sql.Rows<Movement> {
       union all
       select collector_id, case gave when 'lbp' then 'exchanged_out' else 'exchanged_in' end, 0, lbp
       from {access.exchanges(user)}
+      union all
+      select collector_id, 'written_off', usd, lbp from {access.write_offs(user)}
     ) movement where collector_id = {collector}
     """
 }
@@ -62,9 +64,13 @@ fn amounts<T: Decimal>(total: fn(Kind) -> T) -> Amounts<T> {
   }
 }
 
+pub fn totals(user: User, edit tx: Tx, collector: Id<Accounts>) -> Cash {
+  add_up(edit tx, movements(user, collector))
+}
+
 // Returns where the collector stands now.
 pub fn check(user: User, edit tx: Tx, collector: Id<Accounts>) -> CashCheck {
-  shortage.compare(add_up(edit tx, movements(user, collector)))
+  shortage.compare(totals(user, edit tx, collector))
 }
 
 data Collector is Row { id: Id<Accounts>, name: Text }

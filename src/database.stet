@@ -506,5 +506,41 @@ pub Migrations is db.Schema {
             'gave', old.gave, 'usd', old.usd, 'lbp', old.lbp))
         """,
     ),
+    db.step(
+      "create_write_off",
+      """
+        create table write_off (
+          id bigserial primary key,
+          collector_id bigint not null references account,
+          written_off_on date not null,
+          usd numeric(14, 2) not null check (usd >= 0),
+          lbp numeric(14, 0) not null check (lbp >= 0),
+          reason text not null,
+          recorded_by bigint not null references account,
+          constraint nobody_forgives_themselves check (recorded_by <> collector_id));
+        create index write_off_by_collector on write_off (collector_id, id)
+        """,
+    ),
+    db_rules.on_update("write_off_is_final", "write_off", "false"),
+    // This is about a new write-off only, since a later correction may leave its collector over.
+    db_rules.on_insert(
+      "write_off_is_within_shortage",
+      "write_off",
+      """
+        (new.usd = 0 or 0 <=
+          (select coalesce(sum(usd), 0) from receipt where collector_id = new.collector_id)
+          + (select coalesce(sum(case gave when 'usd' then -usd else usd end), 0) from exchange
+            where collector_id = new.collector_id)
+          - (select coalesce(sum(usd), 0) from handover where collector_id = new.collector_id)
+          - (select coalesce(sum(usd), 0) from write_off where collector_id = new.collector_id))
+        and (new.lbp = 0 or 0 <=
+          (select coalesce(sum(lbp - change_lbp), 0) from receipt
+            where collector_id = new.collector_id)
+          + (select coalesce(sum(case gave when 'lbp' then -lbp else lbp end), 0) from exchange
+            where collector_id = new.collector_id)
+          - (select coalesce(sum(lbp), 0) from handover where collector_id = new.collector_id)
+          - (select coalesce(sum(lbp), 0) from write_off where collector_id = new.collector_id))
+        """,
+    ),
   ]
 }

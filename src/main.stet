@@ -25,6 +25,7 @@ import ./receipts
 import ./stubs
 import ./tariffs
 import ./withdrawals
+import ./write_offs
 
 fn add_routes(edit router: http.Router<Bearer>) {
   accounts.add_routes(edit router)
@@ -39,6 +40,7 @@ fn add_routes(edit router: http.Router<Bearer>) {
   ledger.add_routes(edit router)
   handovers.add_routes(edit router)
   exchanges.add_routes(edit router)
+  write_offs.add_routes(edit router)
   cash.add_routes(edit router)
   withdrawals.add_routes(edit router)
   health.add_routes(edit router)

@@ -25,6 +25,8 @@ fn set_up_collector(name: Str) -> Customer {
   _ = scene.hand_in(collector, "{name}-again", lbp: 1000)
   _ = scene.exchange(collector, "{name}-buys", "lbp", 2, 180_000)
   _ = scene.exchange(collector, "{name}-sells", "usd", 1, 90_000)
+  _ = scene.write_off(collector, "{name}-lost", usd: 0.01)
+  _ = scene.write_off(collector, "{name}-lost-again", lbp: 1000)
 
   (spare, finished) = (
     scene.add_book(collector, first + 10, first + 10),
@@ -43,6 +45,7 @@ fn set_up_collector(name: Str) -> Customer {
     "/receipts",
     "/handovers",
     "/exchanges",
+    "/write-offs",
   ]
   for list in lists {
     next = collector.client.get("{list}?limit=1").text_at("next")
@@ -60,12 +63,14 @@ fn set_up_collector(name: Str) -> Customer {
       "POST DELETE /books/* except /books/:id/receipts /books/:id/voids",
       "POST /handovers/*",
       "POST /exchanges/*",
+      "POST /write-offs/*",
       "/stubs/*",
       "/withdrawals",
     ],
     never_changes: [
       ([collector.client], "select * from handover"),
       ([collector.client], "select * from exchange"),
+      ([collector.client], "select * from write_off"),
       ([collector.client], "select * from rate"),
       ([collector.client], "select * from book"),
       ([collector.client], "select id, amount_usd from line"),
@@ -120,11 +125,13 @@ test "no reply tells a collector about another's stubs or cash" {
           scene.hand_in(round.collector, "k", usd: 10),
         )
         _ = scene.exchange(round.collector, "x", "usd", 1, 90_000)
+        expect scene.write_off(round.collector, "w", lbp: 1000).status() == 201
         round.pay(1, usd: 11, change: 90_000)
       },
       () => {
         _ = (scene.blanks(round.book, 9, 9), scene.hand_in(round.collector, "k", lbp: 5000))
         _ = scene.exchange(round.collector, "x", "lbp", 2, 180_000)
+        expect scene.write_off(round.collector, "w", usd: 1).status() == 201
         round.pay(3, lbp: 900_000)
       },
     )

@@ -66,6 +66,7 @@ type Action =
   | withdraw_stub(Pick)
   | hand_in(Side, Cents, Thousands)
   | exchange(Trade)
+  | write_off(Side, Cents, Thousands)
   | withdraw_entry(Pick)
   | close(Side)
   | reopen(Side)
@@ -238,6 +239,20 @@ fn Model.exchange(edit self, trade: Trade) {
   }
 }
 
+fn Model.write_off(edit self, side: Side, cents: Cents, pounds: Int) {
+  reply = scene.write_off(@rounds[Int(side)].collector, "{@steps}", Usd.units(cents), Lbp(pounds))
+  cents_owed = @postings(side).sum(posting => posting.cents * posting.column.sign)
+  pounds_owed = @postings(side).sum(posting => posting.pounds * posting.column.sign)
+  if cents + pounds == 0 {
+    expect scene.refusal(reply) == "400 no_money"
+  } else if cents > max(cents_owed, 0) or pounds > max(pounds_owed, 0) {
+    expect scene.refusal(reply) == "409 more_than_short"
+  } else {
+    forgiven = Posting { day: Day.monday.date, column: :written_off, cents, pounds }
+    @add_entry("/write-offs", side, reply, [forgiven])
+  }
+}
+
 fn Model.add_entry(edit self, list: Str, side: Side, reply: Reply, take postings: List<Posting>) {
   @entries.push(CashEntry { path: "{list}/{reply.int_at("id")}", side, postings })
   expect reply.json_at("cash") == @cash(side)
@@ -281,6 +296,7 @@ fn Model.act(edit self, action: Action) {
     :withdraw_stub(pick) => if not @stubs.is_empty() { @withdraw_stub(pick % @stubs.size) }
     :hand_in(side, cents, thousands) => @hand_in(side, cents, thousands)
     :exchange(trade) => @exchange(trade)
+    :write_off(side, cents, thousands) => @write_off(side, cents, thousands * 1000)
     :withdraw_entry(pick) => if not @entries.is_empty() { @withdraw_entry(pick % @entries.size) }
     :close(book) => {
       may_close = not @closed.has(book) and leaves.all(leaf => @has(book, leaf))
@@ -458,6 +474,7 @@ test "the server agrees with it while collectors' cash is being squared" (action
     }),
     east_pays(:west, 0, :friday, 5000, 3000),
     :exchange(Trade { side: :east, day: :friday, gave_dollars: true, cents: 2000 }),
+    :write_off(:west, 100, 50),
   ]
 
   expect_agreement(opening + actions)

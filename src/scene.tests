@@ -169,6 +169,13 @@ pub fn exchange(
   operator().with_header("idempotency-key", key).post("/exchanges", body)
 }
 
+data WriteOffEntry is Json { collector_id: Int, reason: Text = "stolen", usd: Usd, lbp: Lbp }
+
+pub fn write_off(collector: Collector, key: Str, usd: Usd = 0, lbp: Lbp = 0) -> Reply {
+  body = json.encode(WriteOffEntry { collector_id: collector.id, usd, lbp })
+  operator().with_header("idempotency-key", key).post("/write-offs", body)
+}
+
 // Returns each figure of a cash check that isn't zero, as in "short 5.00; over 1000".
 pub fn figures(reply: Reply, path: Str = "cash") -> Text {
   names = [

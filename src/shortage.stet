@@ -2,7 +2,7 @@
 // pounds that passed through their hands.
 import format { Flat }
 import json { Json }
-import ./money { Lbp, Usd }
+import ./money { Dollars, Lbp, Pounds, Usd }
 
 // What has moved in one currency.
 pub data Amounts<T> {
@@ -50,6 +50,17 @@ pub fn compare(cash: Cash) -> CashCheck {
   claim (result.lbp.short > 0) == (accounted_for(cash.lbp) < came_in(cash.lbp))
 
   CashCheck { usd: tally(cash.usd, owed(cash.usd)), lbp: tally(cash.lbp, owed(cash.lbp)) }
+}
+
+pub fn may_write_off(cash: Cash, usd: Dollars, lbp: Pounds) -> Bool {
+  claim result == (usd <= compare(cash).usd.short and lbp <= compare(cash).lbp.short)
+
+  // Nothing is forgiven that never came in, or that has been accounted for already.
+  claim if result and usd > 0 { accounted_for(cash.usd) + usd.units <= came_in(cash.usd) }
+  claim if result and lbp > 0 { accounted_for(cash.lbp) + lbp.units <= came_in(cash.lbp) }
+
+  now = compare(cash)
+  usd <= now.usd.short and lbp <= now.lbp.short
 }
 
 fn owed<T: Decimal>(amounts: Amounts<T>) -> T {

@@ -1,0 +1,70 @@
+// Shortages that an operator has forgiven. The loss is the operator's, and never a household's.
+import error
+import format { Flat }
+import json { Json }
+import sql { Row }
+import time { Date }
+import server/db { Page, Tx }
+import server/http { Created }
+import server/row
+import server/row_ids { Id }
+import server/verbs { Verbs }
+import ./access { Accounts, Bearer, Operator, User, WriteOffs }
+import ./accounts
+import ./calendar
+import ./cash
+import ./inputs { Paging, Reason }
+import ./money { Dollars, Pounds }
+import ./shortage { CashCheck }
+
+pub fn add_routes(edit router: http.Router<Bearer>) {
+  router.change("POST /write-offs", record_write_off, key: :required)
+  router.read("GET /write-offs", list_write_offs)
+}
+
+pub data WriteOff is Json, Row {
+  id: Id<WriteOffs>,
+  collector_id: Id<Accounts>,
+  written_off_on: Date,
+  usd: Dollars,
+  lbp: Pounds,
+  reason: Text,
+  recorded_by: Id<Accounts>,
+}
+
+data NewWriteOff is Json {
+  collector_id: Id<Accounts>,
+  reason: Reason,
+  usd: Dollars = 0,
+  lbp: Pounds = 0,
+}
+
+// `cash` is where the collector stands after this write-off.
+data CheckedWriteOff is Json { write_off: Flat<WriteOff>, cash: CashCheck }
+
+fn record_write_off(operator: Operator, edit tx: Tx, new: NewWriteOff) -> Created<CheckedWriteOff> {
+  accounts.check_collector(operator, edit tx, new.collector_id)
+  money.check_not_nothing(new.usd, new.lbp)
+  before = cash.totals(operator.as_user(), edit tx, new.collector_id)
+  if not shortage.may_write_off(before, new.usd, new.lbp) {
+    fail error.conflict("That's more than the collector is short.", code: "more_than_short")
+  }
+
+  write_off = row.required(tx.execute_one<WriteOff>("""
+    insert into {access.all_write_offs(operator)}
+      (collector_id, written_off_on, usd, lbp, reason, recorded_by)
+    values ({new.collector_id}, {calendar.today()}, {new.usd}, {new.lbp}, {new.reason},
+      {operator.id})
+    returning *
+    """))
+  after = cash.check(operator.as_user(), edit tx, new.collector_id)
+  Created(CheckedWriteOff { write_off: Flat(write_off), cash: after })
+}
+
+data Filter is http.Query { collector_id: Id<Accounts>? = none }
+
+fn list_write_offs(user: User, filter: Filter, paging: Paging) -> Page<WriteOff> {
+  var rows = access.write_offs(user)
+  if filter.collector_id is some(id) { rows = rows.where("collector_id = {id}") }
+  db.page<WriteOff>(rows, "id desc", paging.page())
+}
