@@ -144,6 +144,7 @@ const every_write: List<(Int, Text, Text, Text)> = [
   (3, "POST", "/stubs/1/withdrawal", `{"reason":"mistyped"}`),
   (3, "POST", "/handovers/1/withdrawal", `{"reason":"mistyped"}`),
   (3, "POST", "/exchanges/1/withdrawal", `{"reason":"mistyped"}`),
+  (3, "POST", "/write-offs/1/withdrawal", `{"reason":"mistyped"}`),
 ]
 
 test "no write is saved once its token has ended, and each is with a new one" {

@@ -542,5 +542,22 @@ pub Migrations is db.Schema {
           - (select coalesce(sum(lbp), 0) from write_off where collector_id = new.collector_id))
         """,
     ),
+    db.step(
+      "index_withdrawal_by_write_off",
+      """
+        create index concurrently if not exists withdrawal_by_write_off
+          on withdrawal (((entry::jsonb -> 'write_off' ->> 'id')::bigint))
+        """,
+    ),
+    db_rules.on_delete(
+      "write_off_goes_by_withdrawal",
+      "write_off",
+      """
+        exists (select 1 from withdrawal
+          where (entry::jsonb -> 'write_off' ->> 'id')::bigint = old.id
+            and entry::jsonb -> 'write_off' @> jsonb_build_object('collector_id', old.collector_id,
+              'usd', old.usd, 'lbp', old.lbp))
+        """,
+    ),
   ]
 }

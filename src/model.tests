@@ -380,6 +380,7 @@ data Entry is Json {
   stub: Named? = none,
   handover: Named? = none,
   exchange: Named? = none,
+  write_off: Named? = none,
   bill: Bill? = none,
 }
 
@@ -390,6 +391,7 @@ fn withdrawals_on_record() -> List<Text> {
     if record.entry.stub is some(stub) { return "stub {stub.id}" }
     if record.entry.bill is some(bill) { return json.encode(bill) }
     if record.entry.exchange is some(exchange) { return "/exchanges/{exchange.id}" }
+    if record.entry.write_off is some(write_off) { return "/write-offs/{write_off.id}" }
     "/handovers/{record.entry.handover?.id else panic("it names an entry")}"
   })
 }
@@ -503,6 +505,8 @@ test "the server agrees with it while an operator mends one mistake after anothe
     :hand_in(:east, 5000, 10),
     :hand_in(:east, 500, 0),
     :exchange(Trade { side: :west, day: :friday, gave_dollars: false, cents: 500, percent: 105 }),
+    :write_off(:west, 450, 0),
+    :withdraw_entry(3),
     :withdraw_entry(3),
     :withdraw_entry(0),
     :blanks(:east, 2, 2),

@@ -9,7 +9,7 @@ import server/http
 import server/row
 import server/row_ids { Id }
 import server/verbs { Verbs }
-import ./access { Accounts, Bearer, Exchanges, Handovers, Households, Operator, Stubs }
+import ./access { Accounts, Bearer, Exchanges, Handovers, Households, Operator, Stubs, WriteOffs }
 import ./bills { Bill }
 import ./books { Book }
 import ./exchanges { Exchange }
@@ -18,6 +18,7 @@ import ./inputs { Paging, Reason }
 import ./ledger
 import ./receipts { Receipt }
 import ./stubs { Stub }
+import ./write_offs { WriteOff }
 
 // A late retry mustn't withdraw the corrected entry. So a stub goes by its id and not its number,
 // and a bill, whose correction has the same path, needs an idempotency key.
@@ -25,6 +26,7 @@ pub fn add_routes(edit router: http.Router<Bearer>) {
   router.change("POST /stubs/:id/withdrawal", withdraw_stub)
   router.change("POST /handovers/:id/withdrawal", withdraw_handover)
   router.change("POST /exchanges/:id/withdrawal", withdraw_exchange)
+  router.change("POST /write-offs/:id/withdrawal", withdraw_write_off)
   router.change("POST /households/:id/bills/:month/withdrawal", withdraw_bill, key: :required)
   router.read("GET /withdrawals", list_withdrawals)
 }
@@ -37,6 +39,7 @@ data Entry is Json {
   receipt: Receipt? = none,
   handover: Handover? = none,
   exchange: Exchange? = none,
+  write_off: WriteOff? = none,
   bill: Bill? = none,
 }
 
@@ -61,6 +64,12 @@ fn withdraw_exchange(operator: Operator, edit tx: Tx, id: Id<Exchanges>, why: Wh
   exchange = error.found(tx.find<Exchange>(access.all_exchanges(operator), id))
   tx.delete(access.all_exchanges(operator), exchange)
   record(operator, edit tx, Entry { exchange }, why)
+}
+
+fn withdraw_write_off(operator: Operator, edit tx: Tx, id: Id<WriteOffs>, why: Why) {
+  write_off = error.found(tx.find<WriteOff>(access.all_write_offs(operator), id))
+  tx.delete(access.all_write_offs(operator), write_off)
+  record(operator, edit tx, Entry { write_off }, why)
 }
 
 fn withdraw_bill(operator: Operator, edit tx: Tx, id: Id<Households>, month: YearMonth, why: Why) {

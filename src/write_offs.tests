@@ -124,3 +124,44 @@ test "whatever fails, a retried write-off counts once" {
     expect standing(round.collector) == "collected 5.00, written_off 2.00, short 3.00; "
   })
 }
+
+test "a correction leaves a write-off standing, so it shows as over until it's withdrawn" {
+  with_server(() => {
+    round = start_round()
+    ali = round.collector
+    _ = (round.pay(1, usd: 50), hand_in(ali, "h", usd: 45), write_off(ali, "w", usd: 5))
+    _ = (scene.withdraw("/stubs/1"), round.pay(1, usd: 45))
+    expect standing(ali) == "collected 45.00, handed_in 45.00, written_off 5.00, over 5.00; "
+
+    expect ali.client.post("/write-offs/1/withdrawal", `{"reason":"x"}`).status() == 403
+    expect scene.withdraw("/write-offs/1").status() == 204
+    expect scene.withdraw("/write-offs/1").status() == 404
+    expect standing(ali) == "collected 45.00, handed_in 45.00; "
+
+    trail = operator().get("/withdrawals")
+    expect trail.json_at("items.0.entry.write_off.usd") == "5.00"
+    expect trail.text_at("items.0.entry.write_off.reason") == "stolen"
+    expect trail.text_at("items.0.reason") == "mistyped"
+  })
+}
+
+fn withdraw_by_hand(entry: Str) -> sql.Statement {
+  """
+    with recorded as (insert into withdrawal (entry, reason, withdrawn_by) values ({entry}, 'x', 1))
+    delete from write_off
+    """
+}
+
+test "the database keeps a write-off until a withdrawal states it" {
+  with_server(() => {
+    round = start_round()
+    _ = (round.pay(1, usd: 5), write_off(round.collector, "k", usd: 5))
+    entry = `{"write_off":{"id":1,"collector_id":2,"usd":5,"lbp":0}}`
+    for field in ["id", "collector_id", "usd", "lbp"] {
+      misstated = entry.replace("\"{field}\":", "\"{field}\":1")
+      scene.expect_refused("write_off_goes_by_withdrawal", withdraw_by_hand(misstated))
+    }
+
+    scene.send_sql(withdraw_by_hand(entry))
+  })
+}
