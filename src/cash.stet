@@ -1,6 +1,8 @@
 // Adds up a collector's cash from their entries. No total is stored, so none can go stale.
+import error
 import json { Json }
 import sql { Row }
+import time { Date }
 import server/db { Page, Tx }
 import server/http
 import server/row_ids { Id }
@@ -12,35 +14,41 @@ import ./shortage { Amounts, Cash, CashCheck }
 
 pub fn add_routes(edit router: http.Router<Bearer>) {
   router.query("GET /shortages", list_shortages)
+  router.query("GET /accounts/:id/statement", show_statement)
 }
 
 type Kind = collected | handed_in | change_given | exchanged_in | exchanged_out | written_off
 Kind is Row
 
 data Movement is Row { kind: Kind, usd: Usd, lbp: Lbp }
+data Dated is Row { day: Date, movement: Movement }
 
-fn movements(user: User, collector: Id<Accounts>) -> sql.Rows<Movement> {
+// Both a cash check and a statement add up these rows, so the two can't count different entries.
+fn movements(user: User, collector: Id<Accounts>) -> sql.Rows<Dated> {
   """
-    select kind, usd, lbp from (
-      select collector_id, 'collected' as kind, usd, lbp from {access.receipts(user)}
+    select day, kind, usd, lbp from (
+      select collector_id, paid_on as day, 'collected' as kind, usd, lbp
+      from {access.receipts(user)}
       union all
-      select collector_id, 'change_given', 0, change_lbp from {access.receipts(user)}
+      select collector_id, paid_on, 'change_given', 0, change_lbp from {access.receipts(user)}
       where change_lbp > 0
       union all
-      select collector_id, 'handed_in', usd, lbp from {access.handovers(user)}
+      select collector_id, handed_on, 'handed_in', usd, lbp from {access.handovers(user)}
       union all
-      select collector_id, case gave when 'usd' then 'exchanged_out' else 'exchanged_in' end, usd, 0
+      select collector_id, exchanged_on,
+        case gave when 'usd' then 'exchanged_out' else 'exchanged_in' end, usd, 0
       from {access.exchanges(user)}
       union all
-      select collector_id, case gave when 'lbp' then 'exchanged_out' else 'exchanged_in' end, 0, lbp
+      select collector_id, exchanged_on,
+        case gave when 'lbp' then 'exchanged_out' else 'exchanged_in' end, 0, lbp
       from {access.exchanges(user)}
       union all
-      select collector_id, 'written_off', usd, lbp from {access.write_offs(user)}
+      select collector_id, written_off_on, 'written_off', usd, lbp from {access.write_offs(user)}
     ) movement where collector_id = {collector}
     """
 }
 
-fn add_up(edit tx: Tx, rows: sql.Rows<Movement>) -> Cash {
+fn add_up(edit tx: Tx, rows: sql.Rows<Dated>) -> Cash {
   to_cash(
     tx.all<Movement>("select kind, sum(usd) as usd, sum(lbp) as lbp from {rows} group by kind")
   )
@@ -85,4 +93,38 @@ fn list_shortages(user: User, edit tx: Tx, paging: Paging) -> Page<Standing> {
   })
 
   Page { items, next: page.next }
+}
+
+data Since is http.Query { from: Date? = none }
+data ActiveDay is Row { day: Date }
+data StatementRow is Json { day: Date, cash: CashCheck }
+
+fn show_statement(
+  user: User,
+  edit tx: Tx,
+  id: Id<Accounts>,
+  since: Since,
+  paging: Paging,
+) -> Page<StatementRow> {
+  collector = error.found(tx.find<Collector>(access.collectors(user), id))
+  rows = movements(user, collector.id)
+  var active: sql.Rows<ActiveDay> = "select day from {rows} group by day"
+  if since.from is some(from) { active = active.where("day >= {from}") }
+  page = tx.page<ActiveDay>(active, "day", paging.page())
+  Page { items: check_days(edit tx, rows, page.items.map(item => item.day)), next: page.next }
+}
+
+// The days are in order, and none that has a movement is left out between them.
+fn check_days(edit tx: Tx, rows: sql.Rows<Dated>, days: [Date]) -> List<StatementRow> {
+  if days.is_empty() { return [] }
+  (first, last) = (days[0], days[days.size - 1])
+  before = add_up(edit tx, rows.where("day < {first}"))
+  sums = tx.all<Dated>("""
+    select day, kind, sum(usd) as usd, sum(lbp) as lbp from {rows}
+    where day between {first} and {last} group by day, kind
+    """)
+
+  daily = days.map(day => to_cash(sums.filter(sum => sum.day == day).map(sum => sum.movement)))
+  checks = shortage.day_by_day(before, daily)
+  List.filled_by(days.size, i => StatementRow { day: days[i], cash: checks[i] })
 }

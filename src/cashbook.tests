@@ -14,19 +14,32 @@ pub table Column | sign: Int {
 
 pub data Posting { day: Text, column: Column, cents: Int = 0, pounds: Int = 0 }
 
-fn tally<T: Decimal>(postings: [Posting], amount: fn(Posting) -> T) -> Text {
+fn tally<T: Decimal>(shown: [Posting], so_far: [Posting], amount: fn(Posting) -> T) -> Text {
   columns = Column.all.map(column => {
-    total = postings.filter(posting => posting.column == column).sum(posting => amount(posting))
+    total = shown.filter(posting => posting.column == column).sum(posting => amount(posting))
     "\"{column.name}\":{total}"
   })
 
-  owed = postings.sum(posting => amount(posting).units * posting.column.sign)
+  owed = so_far.sum(posting => amount(posting).units * posting.column.sign)
   (short, over) = if owed < 0 { (0, -owed) } else { (owed, 0) }
   "\{{columns.join(",")},\"short\":{T.units(short)},\"over\":{T.units(over)}}"
 }
 
-pub fn cash(postings: [Posting]) -> Text {
-  usd = tally(postings, posting => Usd.units(posting.cents))
-  lbp = tally(postings, posting => Lbp(posting.pounds))
+fn check(shown: [Posting], so_far: [Posting]) -> Text {
+  usd = tally(shown, so_far, posting => Usd.units(posting.cents))
+  lbp = tally(shown, so_far, posting => Lbp(posting.pounds))
   "\{\"usd\":{usd},\"lbp\":{lbp}}"
+}
+
+pub fn cash(postings: [Posting]) -> Text { check(postings, postings) }
+
+pub fn statement(postings: [Posting], from: Str) -> Text {
+  days = Set.of(postings.map(posting => copy posting.day)).keys().sorted()
+  rows = days.filter(day => day >= from).map(day => {
+    shown = postings.filter(posting => posting.day == day)
+    so_far = postings.filter(posting => posting.day <= day)
+    "\{\"day\":\"{day}\",\"cash\":{check(shown, so_far)}}"
+  })
+
+  "[{rows.join(",")}]"
 }

@@ -22,7 +22,7 @@ fn set_up_collector(name: Str) -> Customer {
   _ = (round.pay(first, usd: 5, lbp: 900_000), round.pay(first + 1, usd: 1))
   _ = (scene.void(collector, book, first + 2), scene.blanks(book, first + 8, first + 9))
   _ = scene.hand_in(collector, name, usd: 5)
-  _ = scene.hand_in(collector, "{name}-again", lbp: 1000)
+  _ = scene.hand_in(collector, "{name}-again", lbp: 1000, on: "2027-02-28")
   _ = scene.exchange(collector, "{name}-buys", "lbp", 2, 180_000)
   _ = scene.exchange(collector, "{name}-sells", "usd", 1, 90_000)
   _ = scene.write_off(collector, "{name}-lost", usd: 0.01)
@@ -46,6 +46,7 @@ fn set_up_collector(name: Str) -> Customer {
     "/handovers",
     "/exchanges",
     "/write-offs",
+    "/accounts/{collector.id}/statement",
   ]
   for list in lists {
     next = collector.client.get("{list}?limit=1").text_at("next")
@@ -56,7 +57,7 @@ fn set_up_collector(name: Str) -> Customer {
     people: [collector.client],
     staff: [operator()],
     staff_only: [
-      "/accounts/*",
+      "/accounts/* except /accounts/:id/statement",
       "PUT /rates/*",
       "PUT /tariffs/*",
       "POST PATCH DELETE /households/*",
@@ -95,12 +96,13 @@ test "each route keeps collectors apart, and away from the operator's work" {
 }
 
 // These only work once, so the test above can't repeat them as a collector.
-test "a collector can't issue, finish or close a book, even their own" {
+test "a collector can't issue, delete, finish or close a book, even their own" {
   with_server(() => {
     Round { collector, book, .. } = scene.start_round()
     books = operator().get("/books").body
     new_book = `{"collector_id":2,"first_number":51,"last_number":60}`
     expect collector.client.post("/books", new_book).status() == 403
+    expect collector.client.delete("/books/{book}").status() == 403
     range = `{"first_number":1,"last_number":50}`
     expect collector.client.post("/books/{book}/blanks", range).status() == 403
     expect scene.blanks(book, 1, 50).status() == 204

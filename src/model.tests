@@ -372,6 +372,9 @@ fn Model.expect_same_book(self, side: Side) {
   }
 
   expect scene.column(collector.client.get("/shortages"), "items", "cash") == @cash(side)
+  from = if @steps % 2 == 0 { "" } else { Day.monday.date }
+  expect collector.client.get("/accounts/{collector.id}/statement?from={from}").json_at("items")
+    == cashbook.statement(@postings(side), from)
 }
 
 data Named is Json { id: Int }

@@ -63,6 +63,50 @@ pub fn may_write_off(cash: Cash, usd: Dollars, lbp: Pounds) -> Bool {
   usd <= now.usd.short and lbp <= now.lbp.short
 }
 
+spec fn unaccounted<T: Decimal>(amounts: Amounts<T>) -> Int {
+  came_in(amounts) - accounted_for(amounts)
+}
+
+// Returns a check for each of the days. `before` is the total of all earlier ones.
+pub fn day_by_day(before: Cash, days: [Cash]) -> List<CashCheck> {
+  claim result.size == days.size
+  claim every i in 0..days.size { is_row(result[i], before, days, i) }
+
+  // The last row never disagrees with the check of all the cash.
+  claim every all: Cash {
+    if result.last() is some(last)
+        and unaccounted(all.usd) == unaccounted(before.usd) + days.sum(day => unaccounted(day.usd))
+        and unaccounted(all.lbp)
+          == unaccounted(before.lbp) + days.sum(day => unaccounted(day.lbp)) {
+      last.usd.short == compare(all).usd.short
+        and last.usd.over == compare(all).usd.over
+        and last.lbp.short == compare(all).lbp.short
+        and last.lbp.over == compare(all).lbp.over
+    }
+  }
+
+  var checks = List<CashCheck>(), usd = owed(before.usd), lbp = owed(before.lbp)
+  for at, day in days {
+    invariant usd.units == unaccounted(before.usd) + days[..at].sum(past => unaccounted(past.usd))
+    invariant lbp.units == unaccounted(before.lbp) + days[..at].sum(past => unaccounted(past.lbp))
+    invariant checks.size == at and every i in 0..at { is_row(checks[i], before, days, i) }
+
+    usd += owed(day.usd)
+    lbp += owed(day.lbp)
+    checks.push(CashCheck { usd: tally(day.usd, usd), lbp: tally(day.lbp, lbp) })
+  }
+
+  checks
+}
+
+// It has that day's amounts alone, and what's owed by the end of that day.
+spec fn is_row(row: CashCheck, before: Cash, days: [Cash], at: Int) -> Bool {
+  row.usd.amounts.value == days[at].usd
+    and row.lbp.amounts.value == days[at].lbp
+    and reports(row.usd, unaccounted(before.usd) + days[..at + 1].sum(day => unaccounted(day.usd)))
+    and reports(row.lbp, unaccounted(before.lbp) + days[..at + 1].sum(day => unaccounted(day.lbp)))
+}
+
 fn owed<T: Decimal>(amounts: Amounts<T>) -> T {
   Amounts { collected, handed_in, change_given, exchanged_in, exchanged_out, written_off } = amounts
   collected + exchanged_in - handed_in - change_given - exchanged_out - written_off
