@@ -46,6 +46,14 @@ operator POST /books/1/blanks --json '{"first_number":103,"last_number":150}'
 operator POST /books/1/close
 ```
 
+## Squaring a collector's cash
+In each currency, `cash` has six amounts. What's owed is `collected` plus `exchanged_in`, less `handed_in`, `change_given`, `exchanged_out` and `written_off`. It shows as `short`, or as `over` if it's below zero.
+
+- **Change.** A receipt's `change_lbp` is the pounds given back for its dollars. The household is credited the rest, at that day's rate. It's refused beside `lbp` (`change_with_pounds`), or if it leaves no credit (`too_much_change`). A stub that was entered without its change has to be withdrawn and entered again.
+- **An exchange** records the real amounts that a collector gave and got. Its pounds have to be 95% to 105% of its dollars at that day's rate (`far_from_rate`).
+- **A write-off** forgives up to what the collector is short now (`more_than_short`), and is dated today. Later entries and corrections leave it standing, so **it can show as `over` until it's withdrawn.**
+- **The statement** has a row for each `day` with an entry, oldest first. Its six amounts are that day's alone, while `short` and `over` count everything up to the end of that day. `from` leaves out earlier rows, and changes no figure.
+
 ## Routes
 Operators may call them all, but only ADMIN_TOKEN may add an operator, or give or revoke another operator's token. Collectors may call those marked ✓, and reach only their own books, receipts and cash. Inputs in brackets are optional.
 
@@ -53,6 +61,7 @@ Operators may call them all, but only ADMIN_TOKEN may add an operator, or give o
 |-|-|-|
 | `GET`, `POST /accounts` | | `name`, `role` (`operator` or `collector`) |
 | `POST`, `DELETE /accounts/:id/token` | | |
+| `GET /accounts/:id/statement` | ✓ | [`from`] |
 | `PUT /rates/:day` | | `lbp_per_usd` |
 | `PUT /tariffs/:month` | | `usd_per_amp`, `usd_per_kwh` |
 | `GET /rates`, `/tariffs` | ✓ | |
@@ -64,15 +73,17 @@ Operators may call them all, but only ADMIN_TOKEN may add an operator, or give o
 | `POST /books` | | `collector_id`, `first_number`, `last_number`, [`series`] |
 | `GET /books` | ✓ | [`collector_id`] |
 | `GET /books/:id`, and its `/stubs` | ✓ | |
-| `POST /books/:id/receipts` | ✓ | `number`, `household_id`, `paid_on`, [`usd`], [`lbp`] |
+| `POST /books/:id/receipts` | ✓ | `number`, `household_id`, `paid_on`, [`usd`], [`lbp`], [`change_lbp`] |
 | `POST /books/:id/voids` | ✓ | `number`, `reason` |
 | `POST /books/:id/blanks` | | `first_number`, `last_number` |
 | `POST /books/:id/close`, `/books/:id/reopen`, `DELETE /books/:id` | | |
 | `GET /receipts` | ✓ | [`book_id`], [`household_id`], [`paid_on`] |
 | `GET /receipts/:id`, which has the lines that it paid | ✓ | |
 | `POST /handovers` | | `collector_id`, `handed_on`, [`usd`], [`lbp`] |
-| `GET /handovers` | ✓ | [`collector_id`] |
-| `POST /stubs/:id/withdrawal`, `/handovers/:id/withdrawal`, `/households/:id/bills/:month/withdrawal` | | `reason` |
+| `POST /exchanges` | | `collector_id`, `exchanged_on`, `gave` (`usd` or `lbp`), `usd`, `lbp` |
+| `POST /write-offs` | | `collector_id`, `reason`, [`usd`], [`lbp`] |
+| `GET /handovers`, `/exchanges`, `/write-offs` | ✓ | [`collector_id`] |
+| `POST /stubs/:id/withdrawal`, `/handovers/:id/withdrawal`, `/exchanges/:id/withdrawal`, `/write-offs/:id/withdrawal`, `/households/:id/bills/:month/withdrawal` | | `reason` |
 | `GET /withdrawals` | | |
 | **`GET /unpaid-lines`** | ✓ | [`household_id`], [`month`] |
 | **`GET /missing-stubs`** | ✓ | [`collector_id`] |
@@ -81,9 +92,9 @@ Operators may call them all, but only ADMIN_TOKEN may add an operator, or give o
 - A list has up to 100 `items`. If it has a `next`, pass that as `?after=` for more.
 - In `/missing-stubs`, `missing` is every number with no stub, and `skipped` is those that come before one that was entered.
 - A collector may date a receipt at most 31 days before today in Beirut. An older one gets 400 `too_old`, and an operator can enter it in their book.
-- To mend a wrong entry, withdraw it and enter it again. A receipt has the same id as its stub. In `/withdrawals`, `entry` has the `stub` and `receipt`, the `handover` or the `bill`, as it was shown just before.
+- To mend a wrong entry, withdraw it and enter it again. A receipt has the same id as its stub. In `/withdrawals`, `entry` has the `stub` and `receipt`, the `handover`, the `exchange`, the `write_off` or the `bill`, as it was shown just before.
 - Only a household's latest bill can be deleted or withdrawn. If anything is paid on it, deleting gets 409 `bill_paid`, so withdraw it.
-- A write that's repeated within a day with the same `Idempotency-Key` header is done once, except for a new token. A handover and a bill's withdrawal have to have that header.
+- A write that's repeated within a day with the same `Idempotency-Key` header is done once, except for a new token. A handover, an exchange, a write-off and a bill's withdrawal have to have that header.
 - A refusal has an `error` to read, and most have a `code`, such as `no_rate`, `already_entered` or `missing_stubs`.
 
 NOTES.md has the rules, and the choices that the spec left open.
@@ -91,13 +102,17 @@ NOTES.md has the rules, and the choices that the spec left open.
 ## How sure it is
 **Proved,** of the functions that do the sums:
 - Pounds are converted to the nearest cent, and one receipt for a sum's full price in pounds leaves none of it owing. Several receipts are each rounded, and may leave a cent or more.
+- Dollars less their change come to the nearest cent, with half a cent going to the household, and are refused exactly when that's zero or less.
+- Given a rate, an exchange's amounts pass exactly when its pounds are 95% to 105% of its dollars.
 - When receipts are applied, none pays more than is left of it, no line gets more than it asks, and no money is left over while a line is unpaid.
 - A line gets nothing until those before it are settled, and a receipt pays nothing until those before it are used up. An older receipt never pays a later line than a newer one does.
 - Given the numbers that were entered, a book's missing numbers are exactly the others, in order and with no repeats. The skipped ones are exactly those below a number that was entered.
 - A range passes its check exactly when it has 1 to 1,000 numbers, and a number exactly when its book is open and has it.
 - Given today's date, a receipt is refused as too old exactly when a collector dates it more than 31 days back.
 - Given who's calling and whose token it is, an operator without ADMIN_TOKEN may change only their own and collectors' tokens, and may add only collectors. With it, they may change any token but account 1's.
-- A cash check shows the totals that it was given. A collector is shown as short in a currency exactly when they handed in less of it than they collected, and by the whole difference.
+- A cash check shows the totals that it was given. A collector is shown as short in a currency exactly when they collected and exchanged in more of it than the other four amounts account for, and by the whole difference.
+- Given those totals, a write-off passes exactly when neither amount is above the shortage in its currency.
+- Given each day's totals and those from before, a statement's row has its day's amounts, and what's owed by the end of that day. Its last row is short or over by just what a cash check of them all shows.
 - The power used is the difference of the meter's readings, or with a replaced meter, what the two counted together. It's refused exactly when one of them ran backward.
 - A bill's charges are its amps and then its power, at the tariff's prices. Amps are priced exactly, and power to the nearest cent.
 
@@ -105,27 +120,28 @@ Each proof stops at its function, and covers the calls that return. None covers 
 
 **Checked by the database at every commit,** whichever route or program writes:
 - A number is entered once, in the book that has it, and a closed book has a stub for each of its numbers. A book keeps its numbers and its collector, and stays while it has a stub.
-- A receipt's credit is its dollars plus its pounds at its day's rate, and that rate can't change while the receipt stands.
+- A receipt's credit is its dollars plus its pounds, or less its change, at its day's rate, and that rate can't change while the receipt stands. One with change has no pounds, and some credit.
 - A receipt pays only its own household's lines, and no more than it's worth.
 - A household owes exactly what its receipts don't cover, so it never has spare credit beside an unpaid line.
 - A new payment leaves no older line of the household unpaid, and no older receipt with money on it.
 - A line's amount is its quantity times its price, and none of those changes. What's unpaid agrees with the payments on it.
 - A payment goes only when its receipt or its line does, a line only with its bill, and a bill only if no later one is left.
-- A stub, a receipt or a handover is never edited. It goes only with a withdrawal on record, which names an operator, has the entry's amounts, and is never changed or deleted.
+- A stub, a receipt, a handover, an exchange or a write-off is never edited. It goes only with a withdrawal on record, which names an operator, has the entry's amounts, and is never changed or deleted.
 - A bill with money paid on it goes only with such a withdrawal, which has each paid line's amount and unpaid part.
-- So a settled line reopens or is replaced, or a household loses credit, only by a withdrawal. No rate or handover can do that.
-- No handover names its own collector as the one who received it.
+- So a settled line reopens or is replaced, or a household loses credit, only by a withdrawal. No rate, handover, exchange or write-off can do that.
+- No handover, exchange or write-off names its own collector as the one who recorded it.
+- A new write-off is no more than its collector's shortage in either currency.
 - No token is stored for account 1.
 
-**Checked by the compiler:** the limits in package.stet say which modules may take the rates or the handovers, apply receipts to lines, remove a bill, or record a withdrawal. They also keep a route from taking one of the library's signed-in callers, which don't check the token again in the request's transaction.
+**Checked by the compiler:** the limits in package.stet say which modules may take the rates, handovers, exchanges or write-offs, apply receipts to lines, remove a bill, or record a withdrawal. They also keep a route from taking one of the library's signed-in callers, which don't check the token again in the request's transaction.
 
 **Only tested:**
 - Which amps, readings and tariff a bill is given, and which receipt pays which line when several are applied at once.
-- What the lists and reports show, including the totals that go into a cash check. A paper model follows generated histories of bills, receipts, books, handovers and their corrections, and is compared after each step, down to each line and the receipts that paid it.
+- What the lists and reports show, including the totals that go into a cash check or a statement. A paper model follows generated histories of bills, receipts, books, handovers, exchanges, write-offs and their corrections, and is compared after each step, down to each line and the receipts that paid it. That also shows that no exchange or write-off changes a household's credit or lines.
 - Who may see and do what. One test also changes a collector's stubs and cash, and finds no difference in what another is sent. Any collector can still tell that a household has paid, and gaps in ids show how many entries others have made.
 - That a dismissed operator is left with no operator's token, after generated attempts to keep one.
 - That `/healthz` follows the database within ten seconds, whether it refuses connections, drops them or goes silent.
 - That each write is refused if its token is revoked or replaced while it's on its way.
 - Which day it is in Beirut, that the routes apply the limits on dates, requests that race, and retries after a crash.
 
-test/month.py runs a month, and the largest inputs, through the built program. test/long_history.py limits the rows that a request may read for a household with many receipts or bills, and needs psql. test/readme.py runs the example above.
+test/month.py runs a month, and the largest inputs, through the built program. test/cash.py races write-offs on two copies of it, and adds up two years' statement. test/long_history.py limits the rows that a request may read for a household with many receipts or bills, and needs psql. test/readme.py runs the example above.
