@@ -1,7 +1,7 @@
 # Notes
 
 ## Open questions
-None.
+**May a rate's correction reopen a settled line?** The ticket says that lines follow the new credits, and SPEC.md that a settled line never reopens because the exchange rate moved. They clash when, say, 8,950 was typed for 89,500 and the inflated credit has settled a bill. The service can't tell a slip from a move, so it keeps the spec's rule, and refuses that correction with 409 `line_settled`. The operator then has to withdraw each such stub by hand, which may be most of the day's.
 
 ## Rules that must always hold
 1. A receipt is credited once, at the rate of the day that it was paid.
@@ -20,6 +20,8 @@ None.
 14. In each currency, a collector's statement adds up to exactly what `/shortages` shows.
 15. No write-off is more than the shortage when it's recorded, even if requests arrive together.
 16. No exchange or write-off changes any household's credit or lines.
+17. Every receipt with pounds or change is credited at the rate that `/rates` shows for its day, even if it's entered during a correction.
+18. A rate's correction changes no collector's cash or statement, and no book's missing numbers.
 
 ## Other rules
 - One installation serves one generator. Its operators all see everything, and do everything but manage other operators.
@@ -27,7 +29,7 @@ None.
 - Ids count up, so their gaps show a collector how many entries others have made, though nothing of what's in them.
 - Account 1 signs in by ADMIN_TOKEN alone, and only changing that setting replaces or revokes it.
 - Only ADMIN_TOKEN adds an operator, or gives or revokes another operator's token. Any operator may add collectors, and give or revoke a collector's token or their own.
-- Bills are in dollars. Pounds are converted once, when their stub is entered, at the rate of the day written on the receipt. A stub with pounds or change is refused until that day has a rate.
+- Bills are in dollars. Pounds are converted when their stub is entered, at the rate of the day written on the receipt. A stub with pounds or change is refused until that day has a rate.
 - Change is given only in pounds, for dollars, and never on a receipt that also takes pounds. The credit is the dollars less the change, rounded once, with half a cent going to the household. It has to come to a cent or more.
 - Each receipt is rounded by itself, and no cent is forgiven. At 89,500, three payments of 250,000 and one of 145,000 leave $0.01 on a $10 line.
 - The oldest month is paid first, and amperage before metered power. What's left over stays as credit, and pays the next bill. Credit is spent in the order of the days on its receipts, and within a day in the order they were entered.
@@ -38,8 +40,10 @@ None.
 - A statement counts an entry on its own date, so a late entry or a withdrawal changes the rows from that day on. A voided or blank stub makes no row.
 - Dates are Beirut's. A receipt, a handover or an exchange can't be dated after today, nor a bill after this month. A write-off is dated the day that it's recorded.
 - An operator may enter a receipt of any age, at its own day's rate. A receipt that's been entered stands, however old it gets.
-- A rate is a whole number of pounds to the dollar. It can be changed only while no receipt is converted at it, so to mend a mistyped one, withdraw that day's receipts that have pounds or change, and enter them again.
-- While its bill stands, the only way that a settled line reopens is for an operator to withdraw a receipt that paid it. Other receipts stay on the lines that they paid, and any spare credit is applied.
+- A rate is a whole number of pounds to the dollar. Once a receipt is converted at it, it changes only by a correction, which withdraws that day's receipts that have pounds or change, and enters them again as the operator's, in their old order.
+- A correction is made whole or not at all. It's refused if a receipt to be replaced is in a closed book, if its change would leave no credit, or if a line that was settled would be left unpaid.
+- A correction's receipts are applied together, once all of them are in, to the oldest unpaid lines. So if a withdrawal has left an older line unpaid, even a higher credit can be refused for leaving a later, settled one.
+- While its bill stands, the only way that a settled line reopens is for an operator to withdraw a receipt that paid it, by itself and not in a rate's correction. Other receipts stay on the lines that they paid, and any spare credit is applied.
 - A household is billed once a month at most, in order. A month may be left out, and its power then goes on the next bill.
 - A bill charges the household's amps as they are when it's issued, for the whole month. Changing the amps or the tariff later doesn't change it.
 - Only a household's latest bill can be deleted or withdrawn. Deleting keeps no copy, and is refused while anything is paid on the bill, even from earlier credit. Withdrawing keeps a copy, and what was paid becomes credit.
