@@ -20,7 +20,7 @@ pub fn check_not_nothing(usd: Dollars, lbp: Pounds) {
   )
 }
 
-pub fn to_dollars(pounds: Pounds, rate: Rate) -> Usd {
+fn to_dollars(pounds: Pounds, rate: Rate) -> Usd {
   // It's the nearest cent, and half a cent goes to the household.
   claim -rate < 2 * (result.units * rate - pounds.units * 100) <= rate
 
@@ -39,7 +39,7 @@ expect to_dollars(499, 100_000) == 0
 expect to_dollars(100_000_000_000, 1) == 100_000_000_000
 
 // Returns what dollars are worth once pounds are given back, or none if that's nothing or less.
-pub fn less_change(usd: Dollars, change: Pounds, rate: Rate) -> Usd? {
+fn less_change(usd: Dollars, change: Pounds, rate: Rate) -> Usd? {
   // It's the nearest cent, and half a cent goes to the household.
   claim if result is some(credit) {
     -rate < 2 * (credit.units * rate - (usd.units * rate - change.units * 100)) <= rate
@@ -57,6 +57,25 @@ pub fn less_change(usd: Dollars, change: Pounds, rate: Rate) -> Usd? {
 
 expect less_change(50, 240_000, 89_500) == 47.32
 expect less_change(1_000_000, 100_000_000_000, 1) is none
+
+// Returns what a receipt is worth to its household, or none if its change leaves nothing.
+pub fn credit_for(usd: Dollars, lbp: Pounds, change: Pounds, rate: Rate) -> Usd? {
+  require lbp == 0 or change == 0
+
+  // It's the nearest cent to all that was paid, less all that was given back.
+  claim if result is some(credit) {
+    -rate < 2 * ((credit.units - usd.units) * rate - (lbp.units - change.units) * 100) <= rate
+  }
+
+  claim (result is none) == (change > 0 and 2 * (usd.units * rate - change.units * 100) < rate)
+
+  if change == 0 { usd + to_dollars(lbp, rate) } else { less_change(usd, change, rate) }
+}
+
+expect credit_for(5, 895_000, 0, 98_500) == 14.09
+expect credit_for(50, 0, 240_000, 98_500) == 47.56
+expect credit_for(0, 499, 0, 100_000) == 0
+expect credit_for(1, 0, 100_000, 89_500) is none
 
 // A money changer's rate is seldom the day's own, so this allows 5% either way.
 pub fn is_near_rate(usd: Dollars, lbp: Pounds, rate: Rate) -> Bool {

@@ -73,8 +73,7 @@ fn NewReceipt.check_amounts(self) {
 }
 
 fn NewReceipt.credit_at(self, rate: Rate) -> Usd {
-  if @change_lbp == 0 { return @usd + money.to_dollars(@lbp, rate) }
-  money.less_change(@usd, @change_lbp, rate)
+  money.credit_for(@usd, @lbp, @change_lbp, rate)
     else fail error.bad_request("That change leaves nothing to credit.", code: "too_much_change")
 }
 
