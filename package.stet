@@ -14,12 +14,14 @@ limits src/main.stet
   nobody may use http.SignedIn.admit, http.Staff.admit, http.MaybeStaff.admit
   nobody may use http.IfSignedIn.admit, verbs.HasRole.admit
 
-  // Neither a rate nor a collector's cash can reach what a household has paid.
-  only src/bills, src/receipts, src/withdrawals may use src/ledger.settle
-  only src/withdrawals may use src/ledger.take_back, src/bills.remove, src/access.all_withdrawals
+  // A collector's cash can't reach what a household has paid, and a rate can only by a correction.
+  only src/bills, src/receipts, src/withdrawals, src/corrections may use src/ledger.settle
+  only src/withdrawals, src/corrections may use src/ledger.take_back, src/withdrawals.remove_stub
+  only src/withdrawals may use src/bills.remove, src/access.all_withdrawals
   only src/bills may use src/access.all_lines, src/access.all_bills
   only src/rates may use src/access.rates, src/access.all_rates
-  only src/receipts, src/exchanges may use src/rates.rate_on
+  only src/rates, src/corrections may use src/rates.set
+  only src/receipts, src/exchanges, src/corrections may use src/rates.rate_on
   only src/handovers, src/cash may use src/access.handovers
   only src/handovers, src/withdrawals may use src/access.all_handovers
   only src/exchanges, src/cash may use src/access.exchanges

@@ -141,6 +141,7 @@ const every_write: List<(Int, Text, Text, Text)> = [
   (3, "POST", "/write-offs", `{"collector_id":2,"reason":"stolen","usd":1}`),
   (3, "POST", "/households/1/bills", `{"month":"2027-02","meter_end":100}`),
   (3, "POST", "/households/1/bills/2027-02/withdrawal", `{"reason":"misread"}`),
+  (3, "POST", "/rates/2027-03-01/correction", `{"lbp_per_usd":90000,"reason":"mistyped"}`),
   (3, "POST", "/stubs/1/withdrawal", `{"reason":"mistyped"}`),
   (3, "POST", "/handovers/1/withdrawal", `{"reason":"mistyped"}`),
   (3, "POST", "/exchanges/1/withdrawal", `{"reason":"mistyped"}`),

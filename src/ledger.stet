@@ -8,7 +8,7 @@ import server/http
 import server/row
 import server/row_ids { Id }
 import server/verbs { Verbs }
-import ./access { Bearer, Households, Lines, Stubs, User }
+import ./access { Bearer, Households, Ledger, Lines, Stubs, User }
 import ./allocation { Amount }
 import ./households
 import ./money { Usd }
@@ -53,15 +53,31 @@ pub fn settle(edit tx: Tx, household: Id<Households>) {
   }
 }
 
-// Takes a receipt's money off the lines that it paid. The same transaction has to delete the
-// receipt, or the database refuses this.
-pub fn take_back(edit tx: Tx, household: Id<Households>, receipt: Id<Stubs>) {
-  lines = access.ledger_of(household).lines
-  for part in applied(edit tx, household, receipt) {
+// What was taken off one line, and the newest of the receipts that it had come from.
+pub data Taken is Row {
+  line_id: Id<Lines>,
+  amount_usd: Usd,
+  was_settled: Bool,
+  last_receipt_id: Id<Stubs>,
+}
+
+// Takes receipts' money off the lines that they paid. The same transaction has to delete those
+// receipts, or the database refuses this.
+pub fn take_back(edit tx: Tx, household: Id<Households>, receipts: [Id<Stubs>]) -> List<Taken> {
+  Ledger { lines, payments, .. } = access.ledger_of(household)
+  taken = tx.all<Taken>("""
+    select line_id, sum(payment.amount_usd) as amount_usd, unpaid_usd = 0 as was_settled,
+      max(receipt_id) as last_receipt_id
+    from {payments} join {lines} on line.id = payment.line_id
+    where receipt_id = any({receipts}) group by line_id, unpaid_usd order by line_id
+    """)
+  for part in taken {
     tx.must_change(
       "update {lines} set unpaid_usd = unpaid_usd + {part.amount_usd} where id = {part.line_id}"
     )
   }
+
+  taken
 }
 
 // The part of a receipt that went to one line.

@@ -14,6 +14,7 @@ import ./bills
 import ./books
 import ./cash
 import ./closing
+import ./corrections
 import ./database
 import ./exchanges
 import ./handovers
@@ -43,6 +44,7 @@ fn add_routes(edit router: http.Router<Bearer>) {
   write_offs.add_routes(edit router)
   cash.add_routes(edit router)
   withdrawals.add_routes(edit router)
+  corrections.add_routes(edit router)
   health.add_routes(edit router)
 }
 

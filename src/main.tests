@@ -58,7 +58,7 @@ fn set_up_collector(name: Str) -> Customer {
     staff: [operator()],
     staff_only: [
       "/accounts/* except /accounts/:id/statement",
-      "PUT /rates/*",
+      "PUT POST /rates/*",
       "PUT /tariffs/*",
       "POST PATCH DELETE /households/*",
       "POST DELETE /books/* except /books/:id/receipts /books/:id/voids",

@@ -30,17 +30,21 @@ pub fn rate_on(user: User, edit tx: Tx, day: Date) -> Rate {
 data NewRate is Json { lbp_per_usd: Rate }
 
 fn set_rate(operator: Operator, edit tx: Tx, day: Date, new: NewRate) -> DailyRate {
+  set(operator, edit tx, day, new.lbp_per_usd)
+  DailyRate { day, lbp_per_usd: new.lbp_per_usd }
+}
+
+pub fn set(operator: Operator, edit tx: Tx, day: Date, rate: Rate) {
   converted = tx.one<Int>("""
     select id from {access.all_receipts(operator)}
-    where paid_on = {day} and lbp_per_usd <> {new.lbp_per_usd} limit 1
+    where paid_on = {day} and lbp_per_usd <> {rate} limit 1
     """)
   if converted is not none {
     fail error.conflict("Receipts have been converted at that day's rate.", code: "rate_in_use")
   }
 
   tx.execute("""
-    insert into {access.all_rates(operator)} (day, lbp_per_usd) values ({day}, {new.lbp_per_usd})
+    insert into {access.all_rates(operator)} (day, lbp_per_usd) values ({day}, {rate})
     on conflict (day) do update set lbp_per_usd = excluded.lbp_per_usd
     """)
-  DailyRate { day, lbp_per_usd: new.lbp_per_usd }
 }

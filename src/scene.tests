@@ -41,6 +41,11 @@ pub fn set_rate(day: Str, lbp_per_usd: Int) -> Reply {
   operator().put("/rates/{day}", json.object().put("lbp_per_usd", lbp_per_usd).finish())
 }
 
+pub fn correct_rate(day: Str, lbp_per_usd: Int, key: Str) -> Reply {
+  body = json.object().put("lbp_per_usd", lbp_per_usd).put("reason", "mistyped").finish()
+  operator().with_header("idempotency-key", key).post("/rates/{day}/correction", body)
+}
+
 // Makes it 2027-01-08, with rates for January 5 to 7.
 pub fn start_on_january_8() {
   scenarios.move_clock(-52 * 24h)

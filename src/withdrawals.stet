@@ -48,10 +48,15 @@ fn withdraw_stub(operator: Operator, edit tx: Tx, id: Id<Stubs>, why: Why) {
   row.required(tx.find<Book>(access.all_books(operator), stub.book_id)).check_open()
   receipt = tx.find<Receipt>(access.all_receipts(operator), id)
 
-  if receipt is some(wrong) { ledger.take_back(edit tx, wrong.household_id, id) }
-  tx.delete(access.all_stubs(operator), stub)  // Its receipt and payments go with it.
+  if receipt is some(wrong) { _ = ledger.take_back(edit tx, wrong.household_id, [id]) }
+  remove_stub(operator, edit tx, stub, receipt, why.reason)
   if receipt is some(wrong) { ledger.settle(edit tx, wrong.household_id) }
-  record(operator, edit tx, Entry { stub, receipt }, why)
+}
+
+// The caller takes back what its receipt paid first, and settles the household afterward.
+pub fn remove_stub(operator: Operator, edit tx: Tx, stub: Stub, receipt: Receipt?, reason: Reason) {
+  tx.delete(access.all_stubs(operator), stub)  // Its receipt and payments go with it.
+  record(operator, edit tx, Entry { stub, receipt }, Why { reason })
 }
 
 fn withdraw_handover(operator: Operator, edit tx: Tx, id: Id<Handovers>, why: Why) {

@@ -1,0 +1,123 @@
+// An operator corrects a day's rate after receipts have been converted at it. A receipt is never
+// edited, so each of those is withdrawn and entered again, all in one transaction.
+import error
+import json { Json }
+import time { Date }
+import server/db { Tx }
+import server/http
+import server/row_ids { Id }
+import server/verbs { Verbs }
+import ./access { Bearer, Books, Lines, Operator }
+import ./books { Book }
+import ./inputs { Reason }
+import ./ledger { Taken }
+import ./money { Rate }
+import ./rates
+import ./receipts { Receipt }
+import ./stubs { Stub }
+import ./withdrawals
+
+// It needs a key, so that a late retry can't undo a later correction.
+pub fn add_routes(edit router: http.Router<Bearer>) {
+  router.change("POST /rates/:day/correction", correct_rate, key: :required)
+}
+
+data Correction is Json { lbp_per_usd: Rate, reason: Reason }
+data Corrected is Json { day: Date, lbp_per_usd: Rate, corrected: Int }
+
+fn correct_rate(operator: Operator, edit tx: Tx, day: Date, correction: Correction) -> Corrected {
+  Correction { lbp_per_usd, reason } = correction
+  if rates.rate_on(operator.as_user(), edit tx, day) == lbp_per_usd {
+    return Corrected { day, lbp_per_usd, corrected: 0 }
+  }
+
+  wrong = tx.all<Receipt>("""
+    select * from {access.all_receipts(operator)}
+    where paid_on = {day} and lbp_per_usd is not null order by id
+    """)
+  books = find_books(operator, edit tx, wrong)
+  right = wrong.map(receipt => at_rate(receipt, book_of(receipt, books), lbp_per_usd))
+  by_household = wrong.group_by(receipt => receipt.household_id)
+
+  var taken = List<Taken>()
+  for household, own in by_household {
+    taken.append(ledger.take_back(edit tx, household, own.map(receipt => receipt.id)))
+  }
+
+  withdraw(operator, edit tx, wrong, reason)
+  rates.set(operator, edit tx, day, lbp_per_usd)
+  enter(operator, edit tx, day, right, books)
+
+  // This waits until they're all in, or newer credit would be spent ahead of theirs.
+  for household, _ in by_household { ledger.settle(edit tx, household) }
+  check_still_settled(operator, edit tx, taken, wrong)
+  Corrected { day, lbp_per_usd, corrected: wrong.size }
+}
+
+fn find_books(operator: Operator, edit tx: Tx, receipts: [Receipt]) -> Map<Id<Books>, Book> {
+  ids = receipts.map(receipt => receipt.book_id)
+  found = tx.all<Book>("select * from {access.all_books(operator)} where id = any({ids})")
+  Map.of(found, book => (book.id, book))
+}
+
+fn book_of(receipt: Receipt, books: Map<Id<Books>, Book>) -> read Book {
+  books.get(receipt.book_id) else panic("a book stays while it has a stub")
+}
+
+fn in_the_way(receipt: Receipt, why: error.Sentence, code: error.Sentence) -> error.Error {
+  error.conflict("Number {receipt.number} of book {receipt.book_id} {why}", code)
+}
+
+// Returns the receipt as it should have been credited. It gets a new id when it's entered.
+fn at_rate(receipt: Receipt, book: Book, rate: Rate) -> Receipt {
+  if book.closed_at is not none {
+    fail in_the_way(receipt, "can't be replaced until that book is reopened.", "book_closed")
+  }
+
+  credit_usd = money.credit_for(receipt.usd, receipt.lbp, receipt.change_lbp, rate)
+    else fail in_the_way(receipt, "would have no credit after its change.", "too_much_change")
+  Receipt { ..receipt, lbp_per_usd: rate, credit_usd }
+}
+
+fn withdraw(operator: Operator, edit tx: Tx, receipts: [Receipt], reason: Reason) {
+  ids = receipts.map(receipt => receipt.id)
+  used =
+    tx.all<Stub>("select * from {access.all_stubs(operator)} where id = any({ids}) order by id")
+  for i, stub in used {
+    withdrawals.remove_stub(operator, edit tx, stub, receipts[i], reason)
+  }
+}
+
+fn enter(
+  operator: Operator,
+  edit tx: Tx,
+  day: Date,
+  receipts: [Receipt],
+  books: Map<Id<Books>, Book>,
+) {
+  user = operator.as_user()
+  entered = receipts.map(receipt => {
+    stub = stubs.enter(user, edit tx, book_of(receipt, books), receipt.number, :used)
+    Receipt { ..receipt, id: stub.id }
+  })
+
+  _ = tx.insert_all(access.new_receipts(user, day), entered)
+}
+
+// A settled line never reopens because a rate moved, and nothing here can tell a slip from a move.
+fn check_still_settled(operator: Operator, edit tx: Tx, taken: [Taken], receipts: [Receipt]) {
+  settled = taken.filter(part => part.was_settled)
+  reopened = tx.one<Id<Lines>>("""
+    select id from {access.lines(operator.as_user())}
+    where id = any({settled.map(part => part.line_id)}) and unpaid_usd > 0 order by id limit 1
+    """)
+    else return
+  part = settled.first_where(part => part.line_id == reopened) else panic("it's one of those")
+  payer = receipts.first_where(receipt => receipt.id == part.last_receipt_id)
+    else panic("only these were taken back")
+  fail in_the_way(
+    payer,
+    "paid a settled line that would reopen. Withdraw it first.",
+    "line_settled",
+  )
+}
