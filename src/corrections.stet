@@ -17,9 +17,12 @@ import ./receipts { Receipt }
 import ./stubs { Stub }
 import ./withdrawals
 
-// It needs a key, so that a late retry can't undo a later correction.
+// It needs a key, so that a late retry can't undo a later correction. A day may have thousands of
+// receipts, which can take longer than the usual 30 seconds.
 pub fn add_routes(edit router: http.Router<Bearer>) {
-  router.change("POST /rates/:day/correction", correct_rate, key: :required)
+  router.with(http.Options { time_limit: 5m }, group => {
+    group.change("POST /rates/:day/correction", correct_rate, key: :required)
+  })
 }
 
 data Correction is Json { lbp_per_usd: Rate, reason: Reason }
@@ -31,12 +34,12 @@ fn correct_rate(operator: Operator, edit tx: Tx, day: Date, correction: Correcti
     return Corrected { day, lbp_per_usd, corrected: 0 }
   }
 
+  books = hold_open_books(operator, edit tx)
   wrong = tx.all<Receipt>("""
     select * from {access.all_receipts(operator)}
     where paid_on = {day} and lbp_per_usd is not null order by id
     """)
-  books = find_books(operator, edit tx, wrong)
-  right = wrong.map(receipt => at_rate(receipt, book_of(receipt, books), lbp_per_usd))
+  right = wrong.map(receipt => at_rate(receipt, books, lbp_per_usd))
   by_household = wrong.group_by(receipt => receipt.household_id)
 
   var taken = List<Taken>()
@@ -54,14 +57,15 @@ fn correct_rate(operator: Operator, edit tx: Tx, day: Date, correction: Correcti
   Corrected { day, lbp_per_usd, corrected: wrong.size }
 }
 
-fn find_books(operator: Operator, edit tx: Tx, receipts: [Receipt]) -> Map<Id<Books>, Book> {
-  ids = receipts.map(receipt => receipt.book_id)
-  found = tx.all<Book>("select * from {access.all_books(operator)} where id = any({ids})")
-  Map.of(found, book => (book.id, book))
-}
+type OpenBooks = Map<Id<Books>, Book>
 
-fn book_of(receipt: Receipt, books: Map<Id<Books>, Book>) -> read Book {
-  books.get(receipt.book_id) else panic("a book stays while it has a stub")
+// New stubs wait for this lock. Without it, each that was entered meanwhile, even for another day,
+// could make a long correction start again, until it gave up.
+fn hold_open_books(operator: Operator, edit tx: Tx) -> OpenBooks {
+  open = tx.all<Book>(
+    "select * from {access.all_books(operator)} where closed_at is null order by id for update"
+  )
+  Map.of(open, book => (book.id, book))
 }
 
 fn in_the_way(receipt: Receipt, why: error.Sentence, code: error.Sentence) -> error.Error {
@@ -69,8 +73,8 @@ fn in_the_way(receipt: Receipt, why: error.Sentence, code: error.Sentence) -> er
 }
 
 // Returns the receipt as it should have been credited. It gets a new id when it's entered.
-fn at_rate(receipt: Receipt, book: Book, rate: Rate) -> Receipt {
-  if book.closed_at is not none {
+fn at_rate(receipt: Receipt, books: OpenBooks, rate: Rate) -> Receipt {
+  if not books.has(receipt.book_id) {
     fail in_the_way(receipt, "can't be replaced until that book is reopened.", "book_closed")
   }
 
@@ -88,16 +92,11 @@ fn withdraw(operator: Operator, edit tx: Tx, receipts: [Receipt], reason: Reason
   }
 }
 
-fn enter(
-  operator: Operator,
-  edit tx: Tx,
-  day: Date,
-  receipts: [Receipt],
-  books: Map<Id<Books>, Book>,
-) {
+fn enter(operator: Operator, edit tx: Tx, day: Date, receipts: [Receipt], books: OpenBooks) {
   user = operator.as_user()
   entered = receipts.map(receipt => {
-    stub = stubs.enter(user, edit tx, book_of(receipt, books), receipt.number, :used)
+    book = books.get(receipt.book_id) else panic("at_rate refuses a closed book's receipt")
+    stub = stubs.enter(user, edit tx, book, receipt.number, :used)
     Receipt { ..receipt, id: stub.id }
   })
 

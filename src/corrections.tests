@@ -1,3 +1,4 @@
+import tasks
 import server/scenarios { Reply }
 import ./scene { Round, balance, bill, column, operator, refusal, set_rate, unpaid, with_server }
 
@@ -216,5 +217,68 @@ test "a late retry doesn't undo a later correction, however old the day" {
     first = correct("first", to: 8950)
     expect first.int_at("corrected") == 1 and correct("second").int_at("corrected") == 1
     expect correct("first", to: 8950).body == first.body and receipts("credit_usd") == "10.00"
+  })
+}
+
+test "a receipt that's entered during a correction ends up at the corrected rate" {
+  with_server(() => {
+    round = start_at(98_500)
+    _ = (bill(round.home, "2026-12", 1100), round.pay(1, lbp: 895_000, on: day))
+    replies = simulate(only: [], () => tasks.map_index(2, i => {
+      if i == 0 { correct() } else { round.pay(2, lbp: 895_000, on: day) }
+    }))
+
+    came_first = replies[1].int_at("lbp_per_usd") == 98_500
+    expect replies[0].int_at("corrected") == if came_first { 2 } else { 1 }
+    expect receipts("lbp_per_usd") == "89500 89500" and unpaid(round.home) == "30.00"
+  })
+}
+
+test "two corrections at once replace a receipt once" {
+  with_server(() => {
+    _ = start_at(98_500).pay(1, lbp: 895_000, on: day)
+    replies = simulate(only: [], () => tasks.map_index(2, i => correct("{i}")))
+    expect replies.map(reply => reply.int_at("corrected")).sorted() == [0, 1]
+    expect operator().get("/withdrawals").int_at("items.size") == 1
+  })
+}
+
+test "a line that's settled as a correction arrives stays settled" {
+  with_server(() => {
+    round = start_at(8950)
+    _ = (round.pay(1, lbp: 895_000, on: day), scene.set_tariff("2026-12"))
+    replies = simulate(only: [], () => tasks.map_index(2, i => {
+      if i == 0 { return correct() }
+      operator().post("/households/1/bills", `{"month":"2026-12","meter_end":1100}`)
+    }))
+
+    outcome = (replies[0].status(), column(replies[1], "lines", "unpaid_usd"), unpaid(round.home))
+    expect outcome == (409, "0.00 0.00", "") or outcome == (200, "0.00 40.00", "40.00")
+  })
+}
+
+test "a book that closes as a correction arrives is whole, and at the rate that's shown" {
+  with_server(() => {
+    round = start_at(98_500)
+    _ = (round.pay(1, lbp: 895_000, on: day), scene.blanks(round.book, 2, 50))
+    statuses = simulate(only: [], () => tasks.map_index(2, i => {
+      if i == 0 { correct().status() } else { scene.close(round.book).status() }
+    }))
+
+    rate = operator().get("/rates").json_at("items.0.lbp_per_usd")
+    expect (statuses, rate) == ([200, 200], "89500") or (statuses, rate) == ([409, 200], "98500")
+    expect receipts("lbp_per_usd") == rate
+  })
+}
+
+test "whatever fails, a correction is made whole or not at all, and a retry makes it once" {
+  set_time_limit(5m)
+  with_server(() => {
+    round = start_at(98_500)
+    _ = (bill(round.home, "2026-12", 1000), round.pay(1, lbp: 447_500, on: day))
+    _ = simulate(() => correct())
+
+    expect correct().int_at("corrected") == 1 and unpaid(round.home) == "5.00"
+    expect operator().get("/withdrawals").int_at("items.size") == 1
   })
 }

@@ -66,6 +66,10 @@ fn main() {
   // Transactions behave as if they ran one at a time, across all copies of the server. So what a
   // handler has checked is still true when it commits.
   var opened = db.open_from_settings(db.all_serializable())
+
+  // A transaction that keeps conflicting gets to run alone, but only if it fits in this time. A
+  // rate's correction takes seconds, and other writes will wait for half of their 30.
+  opened.max_write_pause = 15s
   opened.migrate<database.Migrations>()
 
   // Up to four cores serve requests. They share what's created above, and the database's
