@@ -16,16 +16,18 @@ def sql(statement):
     return subprocess.run(command, check=True, stdout=subprocess.PIPE, text=True).stdout.strip()
 
 
-def fill_with_cents(book, home):
-    """Uses each of the book's numbers for a receipt of one cent, much faster than its route can."""
+def fill_with_cents(book, home, rate=None):
+    """Uses each of the book's numbers for a receipt of one cent, much faster than its route can.
+    Given the day's rate, they're in pounds."""
+    cash = f"0, {rate // 100}, {rate}" if rate else "0.01, 0, null"
     sql(f"""
         with used as (
           insert into stub (collector_id, book_id, number, state, entered_by)
           select collector_id, id, generate_series(first_number, last_number), 'used', collector_id
           from book where id = {book} returning *)
         insert into receipt
-          (id, collector_id, book_id, number, household_id, paid_on, usd, lbp, credit_usd)
-        select id, collector_id, book_id, number, {home}, '{DAY}', 0.01, 0, 0.01 from used""")
+          (id, collector_id, book_id, number, household_id, paid_on, usd, lbp, lbp_per_usd, credit_usd)
+        select id, collector_id, book_id, number, {home}, '{DAY}', {cash}, 0.01 from used""")
 
 
 def add_household():
@@ -82,6 +84,19 @@ def use_every_ledger_route(first_number, bills, receipts):
     cheap_call("DELETE", f"{path}/bills/{months[-1]}")
 
 
+def correct_a_day_of_cents():
+    """One line has all of the receipts on it, before and after."""
+    with serving():
+        call("PUT", f"/rates/{DAY}", {"lbp_per_usd": 100_000})
+        call("PUT", "/tariffs/2024-01", {"usd_per_amp": 1000, "usd_per_kwh": 0.01})
+        home = add_household()
+        fill_with_cents(add_book(add_collector("Nour")[0], 6000, 6999), home, rate=100_000)
+        call("POST", f"/households/{home}/bills", {"month": "2024-01", "meter_end": 0})
+
+    correction = {"lbp_per_usd": 50_000, "reason": "mistyped"}
+    assert cheap_call("POST", f"/rates/{DAY}/correction", correction)["corrected"] == 1000
+
+
 def bill_a_household_that_paid_ahead_in_cents():
     with serving():
         call("PUT", "/tariffs/2024-01", {"usd_per_amp": 1, "usd_per_kwh": 0.01})
@@ -96,6 +111,7 @@ def bill_a_household_that_paid_ahead_in_cents():
 
 
 if __name__ == "__main__":
+    correct_a_day_of_cents()
     use_every_ledger_route(0, bills=2, receipts=1000)
     use_every_ledger_route(2000, bills=280, receipts=100)
     use_every_ledger_route(4000, bills=280, receipts=1000)
