@@ -4,7 +4,7 @@ import json { Json }
 import server/scenarios { Reply }
 import ./cashbook { Column, Posting }
 import ./money { Lbp, Usd }
-import ./paper { Account, Balance, Bill, Line, Receipt }
+import ./paper { Account, Balance, Bill, Line, Receipt, Replacement }
 import ./power { FineUsd }
 import ./scene { Round, operator, with_server }
 
@@ -29,6 +29,7 @@ table Day  | date: Str    | days_back: Int {
 table Market | rate: Int {
   calm       | 15_000
   crashed    | 89_500
+  mistyped   | 98_500
 }
 
 table Plan | per_amp: Usd | per_kwh: FineUsd {
@@ -54,6 +55,7 @@ data Trade { side: Side, day: Day, gave_dollars: Bool, cents: Cents, percent: Pe
 
 type Action =
   | set_rate(Day, Market)
+  | correct_rate(Day, Market)
   | set_tariff(Month, Plan)
   | set_amps(Side, Amps)
   | bill(Visit)
@@ -102,6 +104,11 @@ fn Model.has(self, book: Side, leaf: Int) -> Bool {
   @stubs.any(stub => stub.slip.book == book and stub.slip.leaf == leaf)
 }
 
+fn cents_for(slip: Slip, change: Int, market: Market) -> Int {
+  worth = slip.cents * market.rate + (slip.thousands * 1000 - change) * 100
+  worth.mul_div(1, market.rate, :half_up) else panic("it's small")
+}
+
 fn Model.pay(edit self, slip: Slip, change: Int = 0) {
   var round = Round { ..copy @rounds[Int(slip.book)], home: @rounds[Int(slip.home)].home }
   if slip.by_operator { round = round.by_operator() }
@@ -109,11 +116,7 @@ fn Model.pay(edit self, slip: Slip, change: Int = 0) {
   usd = Usd.units(slip.cents)
   reply = round.pay(number(slip.book, slip.leaf), usd, Lbp(pounds), slip.day.date, Lbp(change))
   market = @rates.get(slip.day)
-  var credit: Int = slip.cents
-  if market is some(known) {
-    worth = slip.cents * known.rate + (pounds - change) * 100
-    credit = worth.mul_div(1, known.rate, :half_up) else panic("it's small")
-  }
+  credit = if market is some(known) { cents_for(slip, change, known) } else { Int(slip.cents) }
 
   if slip.cents == 0 and pounds == 0 {
     expect scene.refusal(reply) == "400 no_money"
@@ -127,6 +130,66 @@ fn Model.pay(edit self, slip: Slip, change: Int = 0) {
     id = reply.int_at("id")
     @stubs.push(Stub { id, state: "used", slip, change })
     @accounts[Int(slip.home)].add_receipt(id, slip.day.date, Usd.units(credit))
+  }
+}
+
+fn Stub.at(self, market: Market, new_id: Int) -> Replacement {
+  Replacement { old_id: @id, id: new_id, credit_usd: Usd.units(cents_for(@slip, @change, market)) }
+}
+
+// Returns each stub that's in the way of a correction, with the code for why.
+fn Model.obstacles(self, wrong: [Stub], market: Market) -> List<(Text, Slip)> {
+  var found = List<(Text, Slip)>()
+  for stub in wrong {
+    if @closed.has(stub.slip.book) { found.push(("book_closed", stub.slip)) }
+    if stub.change > 0 and cents_for(stub.slip, stub.change, market) <= 0 {
+      found.push(("too_much_change", stub.slip))
+    }
+  }
+
+  if not found.is_empty() { return found }
+  for account in @accounts {
+    var tried = copy account
+    tried.replace(wrong.map(stub => stub.at(market, stub.id + 1_000_000)))
+    payers = account.payers_of_reopened(tried)
+    for stub in wrong.filter(stub => payers.has(stub.id)) {
+      found.push(("line_settled", stub.slip))
+    }
+  }
+
+  found
+}
+
+fn Model.correct_rate(edit self, day: Day, market: Market) {
+  reply = scene.correct_rate(day.date, market.rate, "{@steps}")
+  if not @rates.has(day) {
+    expect scene.refusal(reply) == "409 no_rate"
+    return
+  }
+
+  wrong = @stubs.filter(stub => {
+    @rates.get(day) != market and stub.slip.day == day and stub.slip.thousands + stub.change > 0
+  })
+
+  obstacles = @obstacles(wrong, market)
+  if not obstacles.is_empty() {
+    expect obstacles.any(((code, slip)) => {
+      named = "Number {number(slip.book, slip.leaf)} of book {@rounds[Int(slip.book)].book} "
+      scene.refusal(reply) == "409 {code}" and reply.text_at("error").starts_with(named)
+    })
+
+    return
+  }
+
+  expect reply.int_at("corrected") == wrong.size
+  @rates[day] = market
+  newest = items<Named>(operator().get("/receipts")).first_items(wrong.size).reversed()
+  replacements = List.filled_by(wrong.size, i => wrong[i].at(market, newest[i].id))
+  for edit account in @accounts { account.replace(replacements) }
+  for i, stub in wrong {
+    @stubs.retain(other => other.id != stub.id)
+    @stubs.push(Stub { ..copy stub, id: newest[i].id })
+    @withdrawn.push("stub {stub.id}")
   }
 }
 
@@ -273,6 +336,7 @@ fn Model.act(edit self, action: Action) {
       expect scene.set_rate(day.date, market.rate).status() == if is_fixed { 409 } else { 200 }
       if not is_fixed { @rates[day] = market }
     }
+    :correct_rate(day, market) => @correct_rate(day, market)
     :set_tariff(month, plan) => @set_tariff(month, plan)
     :set_amps(home, amps) => {
       body = json.object().put("amps", amps).finish()
@@ -399,6 +463,17 @@ fn withdrawals_on_record() -> List<Text> {
   })
 }
 
+data DailyRate is Json { day: Text, lbp_per_usd: Int }
+data Converted is Json { paid_on: Text, lbp_per_usd: Int? = none }
+
+fn expect_days_rates() {
+  rates = items<DailyRate>(operator().get("/rates"))
+  for receipt in items<Converted>(operator().get("/receipts")) {
+    lbp_per_usd = receipt.lbp_per_usd else continue
+    expect rates.has(DailyRate { day: receipt.paid_on, lbp_per_usd })
+  }
+}
+
 fn start_side(side: Side) -> Round {
   collector = scene.add_collector(side.name)
   book = scene.add_book(collector, number(side, 0), number(side, 2))
@@ -417,6 +492,7 @@ fn expect_agreement(actions: [Action]) {
         model.expect_same_book(side)
       }
 
+      if action is :correct_rate(_, _) { expect_days_rates() }
       expect scene.column(operator().get("/shortages"), "items", "cash")
         == Side.all.map(side => model.cash(side)).join(" ")
     }
@@ -483,6 +559,48 @@ test "the server agrees with it while collectors' cash is being squared" (action
   ]
 
   expect_agreement(opening + actions)
+}
+
+// One household has settled a line with pounds from two books, and the other has been given change.
+const mistyped_friday: List<Action> = [
+  :set_rate(:friday, :mistyped),
+  :bill(Visit { home: :east, kwh: 10 }),
+  east_pays(:west, 1, :friday, 0, 600),
+  east_pays(:east, 0, :friday, 100, 300),
+  :pay_with_change(Slip {
+    book: :west,
+    leaf: 0,
+    home: :west,
+    day: :friday,
+    cents: 2000,
+    thousands: 400,
+  }),
+]
+
+test "the server agrees with it around a rate's correction" (actions: Actions, market: Market) {
+  set_time_limit(5m)
+  correction: List<Action> = [:correct_rate(:friday, market)]
+  expect_agreement(mistyped_friday + actions + correction)
+}
+
+test "the server agrees with it as a correction meets each thing that can be in its way" {
+  expect_agreement(
+    mistyped_friday + [
+      :correct_rate(:monday, :calm),
+      :correct_rate(:friday, :calm),  // The change is worth more than the dollars.
+      :correct_rate(:friday, :crashed),
+      :correct_rate(:friday, :mistyped),
+      :withdraw_stub(2),
+      :correct_rate(:friday, :calm),
+      :correct_rate(:friday, :crashed),  // The metered line would reopen.
+      east_pays(:east, 1, :monday, 500),
+      :void(:east, 2),
+      :close(:east),
+      :correct_rate(:friday, :crashed),
+      :reopen(:east),
+      :correct_rate(:friday, :crashed),
+    ]
+  )
 }
 
 // Each step here has an effect, which a generated one may not.

@@ -72,14 +72,43 @@ pub fn Account.add_receipt(edit self, id: Int, paid_on: Str, credit_usd: Usd) {
 }
 
 pub fn Account.withdraw(edit self, id: Int) {
+  @strike_out(id)
+  @pay_what_it_can()
+}
+
+pub data Replacement { old_id: Int, id: Int, credit_usd: Usd }
+
+// Leaves out any that are another household's.
+pub fn Account.replace(edit self, replacements: [Replacement]) {
+  for Replacement { old_id, id, credit_usd } in replacements {
+    paid_on = copy (@receipts.first_where(receipt => receipt.id == old_id) else continue).paid_on
+    @strike_out(old_id)
+    @receipts.push(Receipt { id, paid_on, credit_usd, applied: [], unapplied_usd: credit_usd })
+  }
+
+  @pay_what_it_can()
+}
+
+// Returns the receipts that had paid a settled line which is unpaid in `later`.
+pub fn Account.payers_of_reopened(self, later: Account) -> List<Int> {
+  owing = later.lines().filter(line => line.unpaid_usd > 0)
+  reopened = @lines().filter(line => {
+    line.unpaid_usd == 0
+      and owing.any(other => other.month == line.month and other.kind == line.kind)
+  })
+
+  @receipts
+    .filter(receipt => receipt.applied.any(part => reopened.any(line => part.is_on(line))))
+    .map(receipt => receipt.id)
+}
+
+fn Account.strike_out(edit self, id: Int) {
   gone = @receipts.remove(@receipts.find_where(receipt => receipt.id == id) else return)
   for edit bill in @bills {
     for edit line in bill.lines {
       line.unpaid_usd += gone.applied.filter(part => part.is_on(line)).sum(part => part.amount_usd)
     }
   }
-
-  @pay_what_it_can()
 }
 
 // Each line in turn takes from the oldest receipt that has anything left.
