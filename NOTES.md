@@ -42,6 +42,7 @@
 - An operator may enter a receipt of any age, at its own day's rate. A receipt that's been entered stands, however old it gets.
 - A rate is a whole number of pounds to the dollar. Once a receipt is converted at it, it changes only by a correction, which withdraws that day's receipts that have pounds or change, and enters them again as the operator's, in their old order.
 - A correction is made whole or not at all. It's refused if a receipt to be replaced is in a closed book, if its change would leave no credit, or if a line that was settled would be left unpaid.
+- A correction to a new rate sets it even if there's no receipt to replace. While one runs, new stubs wait, whatever their day.
 - A correction's receipts are applied together, once all of them are in, to the oldest unpaid lines. So if a withdrawal has left an older line unpaid, even a higher credit can be refused for leaving a later, settled one.
 - While its bill stands, the only way that a settled line reopens is for an operator to withdraw a receipt that paid it, by itself and not in a rate's correction. Other receipts stay on the lines that they paid, and any spare credit is applied.
 - A household is billed once a month at most, in order. A month may be left out, and its power then goes on the next bill.

@@ -54,6 +54,26 @@ In each currency, `cash` has six amounts. What's owed is `collected` plus `excha
 - **A write-off** forgives up to what the collector is short now (`more_than_short`), and is dated today. Later entries and corrections leave it standing, so **it can show as `over` until it's withdrawn.**
 - **The statement** has a row for each `day` with an entry, oldest first. Its six amounts are that day's alone, while `short` and `over` count everything up to the end of that day. `from` leaves out earlier rows, and changes no figure.
 
+## Correcting a rate
+`PUT /rates/:day` changes a rate until a receipt has used it, and then gets 409 `rate_in_use`. From then on, send a correction:
+
+```sh
+operator POST /rates/$TODAY/correction -H 'Idempotency-Key: rate-1' --json '{"lbp_per_usd":89000,"reason":"Mistyped"}'
+```
+
+It sets the rate, and replaces each of that day's receipts that has pounds or change with one that's credited at the new rate. The reply's `corrected` says how many. Each has the same book, number, household, date and cash, but a new id, and counts as entered by the operator. The old ones are in `/withdrawals`. Households' lines and balances follow the new credits, and no collector's cash changes.
+
+If it can't be made whole, it gets 409 and changes nothing. The `error` names one stub that's in the way, as in "Number 102 of book 1".
+
+| `code` | What to do |
+|-|-|
+| `no_rate` | The day has no rate to correct, so use `PUT`. |
+| `book_closed` | Reopen that book, correct the rate, and close it again. |
+| `too_much_change` | At the new rate, that stub's change leaves no credit. Check the rate, or withdraw the stub. |
+| `line_settled` | **A correction never reopens a settled line.** If that line should reopen, withdraw the stub, correct the rate, and enter the stub again. |
+
+It takes about two seconds for 300 receipts, and new stubs wait until it's done. It has five minutes at most, and one that takes over 15 seconds can get 503 while other writes keep arriving.
+
 ## Routes
 Operators may call them all, but only ADMIN_TOKEN may add an operator, or give or revoke another operator's token. Collectors may call those marked ✓, and reach only their own books, receipts and cash. Inputs in brackets are optional.
 
@@ -63,6 +83,7 @@ Operators may call them all, but only ADMIN_TOKEN may add an operator, or give o
 | `POST`, `DELETE /accounts/:id/token` | | |
 | `GET /accounts/:id/statement` | ✓ | [`from`] |
 | `PUT /rates/:day` | | `lbp_per_usd` |
+| `POST /rates/:day/correction` | | `lbp_per_usd`, `reason` |
 | `PUT /tariffs/:month` | | `usd_per_amp`, `usd_per_kwh` |
 | `GET /rates`, `/tariffs` | ✓ | |
 | `POST /households`, `PATCH /households/:id` | | `name`, `address`, `amps`, `opening_reading` |
@@ -94,7 +115,7 @@ Operators may call them all, but only ADMIN_TOKEN may add an operator, or give o
 - A collector may date a receipt at most 31 days before today in Beirut. An older one gets 400 `too_old`, and an operator can enter it in their book.
 - To mend a wrong entry, withdraw it and enter it again. A receipt has the same id as its stub. In `/withdrawals`, `entry` has the `stub` and `receipt`, the `handover`, the `exchange`, the `write_off` or the `bill`, as it was shown just before.
 - Only a household's latest bill can be deleted or withdrawn. If anything is paid on it, deleting gets 409 `bill_paid`, so withdraw it.
-- A write that's repeated within a day with the same `Idempotency-Key` header is done once, except for a new token. A handover, an exchange, a write-off and a bill's withdrawal have to have that header.
+- A write that's repeated within a day with the same `Idempotency-Key` header is done once, except for a new token. A handover, an exchange, a write-off, a rate's correction and a bill's withdrawal have to have that header.
 - A refusal has an `error` to read, and most have a `code`, such as `no_rate`, `already_entered` or `missing_stubs`.
 
 NOTES.md has the rules, and the choices that the spec left open.
@@ -103,6 +124,7 @@ NOTES.md has the rules, and the choices that the spec left open.
 **Proved,** of the functions that do the sums:
 - Pounds are converted to the nearest cent, and one receipt for a sum's full price in pounds leaves none of it owing. Several receipts are each rounded, and may leave a cent or more.
 - Dollars less their change come to the nearest cent, with half a cent going to the household, and are refused exactly when that's zero or less.
+- Given a rate, a receipt's credit is the nearest cent to its dollars plus its pounds, or less its change. Entering a stub and correcting a rate both use that function.
 - Given a rate, an exchange's amounts pass exactly when its pounds are 95% to 105% of its dollars.
 - When receipts are applied, none pays more than is left of it, no line gets more than it asks, and no money is left over while a line is unpaid.
 - A line gets nothing until those before it are settled, and a receipt pays nothing until those before it are used up. An older receipt never pays a later line than a newer one does.
@@ -128,7 +150,7 @@ Each proof stops at its function, and covers the calls that return. None covers 
 - A payment goes only when its receipt or its line does, a line only with its bill, and a bill only if no later one is left.
 - A stub, a receipt, a handover, an exchange or a write-off is never edited. It goes only with a withdrawal on record, which names an operator, has the entry's amounts, and is never changed or deleted.
 - A bill with money paid on it goes only with such a withdrawal, which has each paid line's amount and unpaid part.
-- So a settled line reopens or is replaced, or a household loses credit, only by a withdrawal. No rate, handover, exchange or write-off can do that.
+- So a settled line reopens or is replaced, or a household loses credit, only by a withdrawal. No handover, exchange or write-off can do that, and a rate changes a credit only once its receipt is withdrawn, as in a correction.
 - No handover, exchange or write-off names its own collector as the one who recorded it.
 - A new write-off is no more than its collector's shortage in either currency.
 - No token is stored for account 1.
@@ -138,10 +160,11 @@ Each proof stops at its function, and covers the calls that return. None covers 
 **Only tested:**
 - Which amps, readings and tariff a bill is given, and which receipt pays which line when several are applied at once.
 - What the lists and reports show, including the totals that go into a cash check or a statement. A paper model follows generated histories of bills, receipts, books, handovers, exchanges, write-offs and their corrections, and is compared after each step, down to each line and the receipts that paid it. That also shows that no exchange or write-off changes a household's credit or lines.
+- That a rate's correction replaces the right receipts in their order, reopens no settled line, and changes no collector's cash or missing numbers. Its route checks for reopened lines on every call, and the database doesn't. The paper model follows corrections too.
 - Who may see and do what. One test also changes a collector's stubs and cash, and finds no difference in what another is sent. Any collector can still tell that a household has paid, and gaps in ids show how many entries others have made.
 - That a dismissed operator is left with no operator's token, after generated attempts to keep one.
 - That `/healthz` follows the database within ten seconds, whether it refuses connections, drops them or goes silent.
 - That each write is refused if its token is revoked or replaced while it's on its way.
 - Which day it is in Beirut, that the routes apply the limits on dates, requests that race, and retries after a crash.
 
-test/month.py runs a month, and the largest inputs, through the built program. test/cash.py races write-offs on two copies of it, and adds up two years' statement. test/long_history.py limits the rows that a request may read for a household with many receipts or bills, and needs psql. test/readme.py runs the example above.
+test/month.py runs a month, and the largest inputs, through the built program. test/cash.py races write-offs on two copies of it, and adds up two years' statement. test/corrections.py corrects 300 receipts, and does so again while two copies take more stubs. test/long_history.py limits the rows that a request may read for a household with many receipts or bills, and needs psql. test/readme.py runs the month's example above.
