@@ -122,19 +122,18 @@ NOTES.md has the rules, and the choices that the spec left open.
 
 ## How sure it is
 **Proved,** of the functions that do the sums:
-- Pounds are converted to the nearest cent, and one receipt for a sum's full price in pounds leaves none of it owing. Several receipts are each rounded, and may leave a cent or more.
-- Dollars less their change come to the nearest cent, with half a cent going to the household, and are refused exactly when that's zero or less.
-- Given a rate, a receipt's credit is the nearest cent to its dollars plus its pounds, or less its change. Entering a stub and correcting a rate both use that function.
+- Given a rate, a receipt's credit is its dollars plus its pounds, or less its change, to the nearest cent. Half a cent goes to the household. Change is too much exactly when it leaves no credit. Entering a stub and correcting a rate both use this sum.
+- One receipt for a sum's full price in pounds leaves none of it owing. Several receipts are each rounded, and may leave a cent or more.
 - Given a rate, an exchange's amounts pass exactly when its pounds are 95% to 105% of its dollars.
 - When receipts are applied, none pays more than is left of it, no line gets more than it asks, and no money is left over while a line is unpaid.
-- A line gets nothing until those before it are settled, and a receipt pays nothing until those before it are used up. An older receipt never pays a later line than a newer one does.
+- Each time they're applied, unpaid lines are paid in order, and receipts with money left are spent in order. That the order is oldest first is checked by the database. Earlier payments stay where they are, so a stub that's entered late can pay a later line than a newer receipt did.
 - Given the numbers that were entered, a book's missing numbers are exactly the others, in order and with no repeats. The skipped ones are exactly those below a number that was entered.
-- A range passes its check exactly when it has 1 to 1,000 numbers, and a number exactly when its book is open and has it.
+- A book's size passes exactly when it's 1 to 1,000 numbers. A stub's number passes exactly when its book is open and has that number. Refusing one that's been entered already is left to the database.
 - Given today's date, a receipt is refused as too old exactly when a collector dates it more than 31 days back.
 - Given who's calling and whose token it is, an operator without ADMIN_TOKEN may change only their own and collectors' tokens, and may add only collectors. With it, they may change any token but account 1's.
-- A cash check shows the totals that it was given. A collector is shown as short in a currency exactly when they collected and exchanged in more of it than the other four amounts account for, and by the whole difference.
+- Given a collector's six totals in each currency, their cash check shows those totals, and is short or over by exactly the sum under "Squaring a collector's cash".
 - Given those totals, a write-off passes exactly when neither amount is above the shortage in its currency.
-- Given each day's totals and those from before, a statement's row has its day's amounts, and what's owed by the end of that day. Its last row is short or over by just what a cash check of them all shows.
+- Given each day's totals and those from before, a statement's row has its day's amounts, and what's owed by the end of that day. The last row's `short` and `over` match the cash check of the same totals.
 - The power used is the difference of the meter's readings, or with a replaced meter, what the two counted together. It's refused exactly when one of them ran backward.
 - A bill's charges are its amps and then its power, at the tariff's prices. Amps are priced exactly, and power to the nearest cent.
 
