@@ -136,6 +136,28 @@ test "change that would leave no credit holds up a correction" {
   })
 }
 
+test "a dropped zero in a correction settles nothing unless it's confirmed" {
+  with_server(() => {
+    round = start_at(98_000)
+    _ = (set_rate("2027-01-04", 89_500), bill(round.home, "2026-12", 1100))
+    expect round.pay(1, lbp: 895_000, on: day).json_at("credit_usd") == "9.13"
+    before = everything()
+    for confirm in [none, some(true)] {
+      expect refusal(set_rate(day, 8950, confirm)) == "409 rate_in_use"
+    }
+
+    expect refusal(correct("slip", to: 8950)) == "409 rate_jump"
+    expect unpaid(round.home) == "0.87 40.00" and everything() == before
+
+    expect correct("right").status() == 200 and unpaid(round.home) == "40.00"
+    expect scene.correct_rate(day, 8950, "sure", confirm: true).status() == 200
+    expect unpaid(round.home) == ""
+    for confirm in [none, some(true)] {
+      expect refusal(scene.correct_rate(day, 89_500, "back", confirm)) == "409 line_settled"
+    }
+  })
+}
+
 test "a correction takes an operator, a key, a reason, a rate and a day that has one" {
   with_server(() => {
     round = start_at(895_000)

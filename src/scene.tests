@@ -37,12 +37,14 @@ pub fn add_collector(name: Str) -> Collector {
   Collector { id, client: with_new_token(name, id) }
 }
 
-pub fn set_rate(day: Str, lbp_per_usd: Int) -> Reply {
-  operator().put("/rates/{day}", json.object().put("lbp_per_usd", lbp_per_usd).finish())
+data RateEntry is Json { lbp_per_usd: Int, confirm: Bool?, reason: Text? = none }
+
+pub fn set_rate(day: Str, lbp_per_usd: Int, confirm: Bool? = none) -> Reply {
+  operator().put("/rates/{day}", json.encode(RateEntry { lbp_per_usd, confirm }))
 }
 
-pub fn correct_rate(day: Str, lbp_per_usd: Int, key: Str) -> Reply {
-  body = json.object().put("lbp_per_usd", lbp_per_usd).put("reason", "mistyped").finish()
+pub fn correct_rate(day: Str, lbp_per_usd: Int, key: Str, confirm: Bool? = none) -> Reply {
+  body = json.encode(RateEntry { lbp_per_usd, confirm, reason: "mistyped" })
   operator().with_header("idempotency-key", key).post("/rates/{day}/correction", body)
 }
 
