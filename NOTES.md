@@ -22,6 +22,7 @@
 16. No exchange or write-off changes any household's credit or lines.
 17. Every receipt with pounds or change is credited at the rate that `/rates` shows for its day, even if it's entered during a correction.
 18. A rate's correction changes no collector's cash or statement, and no book's missing numbers.
+19. Without `confirm`, a day never gets a new rate that's more than 10% from the nearest other day's.
 
 ## Other rules
 - One installation serves one generator. Its operators all see everything, and do everything but manage other operators.
@@ -41,6 +42,7 @@
 - Dates are Beirut's. A receipt, a handover or an exchange can't be dated after today, nor a bill after this month. A write-off is dated the day that it's recorded.
 - An operator may enter a receipt of any age, at its own day's rate. A receipt that's been entered stands, however old it gets.
 - A rate is a whole number of pounds to the dollar. Once a receipt is converted at it, it changes only by a correction, which withdraws that day's receipts that have pounds or change, and enters them again as the operator's, in their old order.
+- The 10% is of the nearest other day's rate, however far off that day is, and even if it's in the future. `rate_in_use` comes before `rate_jump`, with or without `confirm`.
 - A correction is made whole or not at all. It's refused if a receipt to be replaced is in a closed book, if its change would leave no credit, or if a line that was settled would be left unpaid.
 - A correction to a new rate sets it even if there's no receipt to replace. While one runs, new stubs wait, whatever their day.
 - A correction's receipts are applied together, once all of them are in, to the oldest unpaid lines. So if a withdrawal has left an older line unpaid, even a higher credit can be refused for leaving a later, settled one.

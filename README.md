@@ -54,6 +54,17 @@ In each currency, `cash` has six amounts. What's owed is `collected` plus `excha
 - **A write-off** forgives up to what the collector is short now (`more_than_short`), and is dated today. Later entries and corrections leave it standing, so **it can show as `over` until it's withdrawn.**
 - **The statement** has a row for each `day` with an entry, oldest first. Its six amounts are that day's alone, while `short` and `over` count everything up to the end of that day. `from` leaves out earlier rows, and changes no figure.
 
+## Catching a mistyped rate
+Setting or correcting a rate gets 409 `rate_jump`, and changes nothing, if it's more than 10% above or below the rate of the nearest other day that has one. On a tie, that's the earlier day. The `error` names that day and its rate. If the pound really moved that much, send it again with `"confirm": true`, which skips no other check. A day's own unchanged rate always passes.
+
+**This can't catch:**
+- A slip of 10% or less, such as 85,900 or 98,000 for 89,500, or a right rate on the wrong day.
+- Any slip while no other day has a rate, as on the first day.
+- A slip that's sent with `confirm`.
+- A slip that's close to a wrong rate on the nearest day, as when the same zero is dropped again. It's then the right rate that gets `rate_jump`, so check the day that the error names.
+
+Rates that are already stored aren't checked again, even when the day beside them changes.
+
 ## Correcting a rate
 `PUT /rates/:day` changes a rate until a receipt has used it, and then gets 409 `rate_in_use`. From then on, send a correction:
 
@@ -63,11 +74,12 @@ operator POST /rates/$TODAY/correction -H 'Idempotency-Key: rate-1' --json '{"lb
 
 It sets the rate, and replaces each of that day's receipts that has pounds or change with one that's credited at the new rate. The reply's `corrected` says how many. Each has the same book, number, household, date and cash, but a new id, and counts as entered by the operator. The old ones are in `/withdrawals`. Households' lines and balances follow the new credits, and no collector's cash changes.
 
-If it can't be made whole, it gets 409 and changes nothing. The `error` names one stub that's in the way, as in "Number 102 of book 1".
+If it can't be made whole, it gets 409 and changes nothing. The first two below are checked first. For the others, the `error` names one stub that's in the way, as in "Number 102 of book 1".
 
 | `code` | What to do |
 |-|-|
 | `no_rate` | The day has no rate to correct, so use `PUT`. |
+| `rate_jump` | Check the rate, and confirm it if it's right. |
 | `book_closed` | Reopen that book, correct the rate, and close it again. |
 | `too_much_change` | At the new rate, that stub's change leaves no credit. Check the rate, or withdraw the stub. |
 | `line_settled` | **A correction never reopens a settled line.** If that line should reopen, withdraw the stub, correct the rate, and enter the stub again. |
@@ -82,8 +94,8 @@ Operators may call them all, but only ADMIN_TOKEN may add an operator, or give o
 | `GET`, `POST /accounts` | | `name`, `role` (`operator` or `collector`) |
 | `POST`, `DELETE /accounts/:id/token` | | |
 | `GET /accounts/:id/statement` | ✓ | [`from`] |
-| `PUT /rates/:day` | | `lbp_per_usd` |
-| `POST /rates/:day/correction` | | `lbp_per_usd`, `reason` |
+| `PUT /rates/:day` | | `lbp_per_usd`, [`confirm`] |
+| `POST /rates/:day/correction` | | `lbp_per_usd`, `reason`, [`confirm`] |
 | `PUT /tariffs/:month` | | `usd_per_amp`, `usd_per_kwh` |
 | `GET /rates`, `/tariffs` | ✓ | |
 | `POST /households`, `PATCH /households/:id` | | `name`, `address`, `amps`, `opening_reading` |
@@ -125,6 +137,7 @@ NOTES.md has the rules, and the choices that the spec left open.
 - Given a rate, a receipt's credit is its dollars plus its pounds, or less its change, to the nearest cent. Half a cent goes to the household. Change is too much exactly when it leaves no credit. Entering a stub and correcting a rate both use this sum.
 - One receipt for a sum's full price in pounds leaves none of it owing. Several receipts are each rounded, and may leave a cent or more.
 - Given a rate, an exchange's amounts pass exactly when its pounds are 95% to 105% of its dollars.
+- Given the nearest day's rate, a new one counts as a jump exactly when it's more than 10% above or below that.
 - When receipts are applied, none pays more than is left of it, no line gets more than it asks, and no money is left over while a line is unpaid.
 - Each time they're applied, unpaid lines are paid in order, and receipts with money left are spent in order. That the order is oldest first is checked by the database. Earlier payments stay where they are, so a stub that's entered late can pay a later line than a newer receipt did.
 - Given the numbers that were entered, a book's missing numbers are exactly the others, in order and with no repeats. The skipped ones are exactly those below a number that was entered.
@@ -154,12 +167,13 @@ Each proof stops at its function, and covers the calls that return. None covers 
 - A new write-off is no more than its collector's shortage in either currency.
 - No token is stored for account 1.
 
-**Checked by the compiler:** the limits in package.stet say which modules may take the rates, handovers, exchanges or write-offs, apply receipts to lines, remove a bill, or record a withdrawal. They also keep a route from taking one of the library's signed-in callers, which don't check the token again in the request's transaction.
+**Checked by the compiler:** the limits in package.stet say which modules may take the rates, handovers, exchanges or write-offs, apply receipts to lines, remove a bill, or record a withdrawal. They also keep a route from taking one of the library's signed-in callers, which don't check the token again in the request's transaction. Another module can only set a rate that has been through the check for a jump.
 
 **Only tested:**
 - Which amps, readings and tariff a bill is given, and which receipt pays which line when several are applied at once.
 - What the lists and reports show, including the totals that go into a cash check or a statement. A paper model follows generated histories of bills, receipts, books, handovers, exchanges, write-offs and their corrections, and is compared after each step, down to each line and the receipts that paid it. That also shows that no exchange or write-off changes a household's credit or lines.
 - That a rate's correction replaces the right receipts in their order, reopens no settled line, and changes no collector's cash or missing numbers. Its route checks for reopened lines on every call, and the database doesn't. The paper model follows corrections too.
+- Which day's rate a new one is compared with, and that only `confirm` or an unchanged rate skips that. A plain model follows generated weeks of rates and corrections.
 - Who may see and do what. One test also changes a collector's stubs and cash, and finds no difference in what another is sent. Any collector can still tell that a household has paid, and gaps in ids show how many entries others have made.
 - That a dismissed operator is left with no operator's token, after generated attempts to keep one.
 - That `/healthz` follows the database within ten seconds, whether it refuses connections, drops them or goes silent.

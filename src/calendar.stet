@@ -11,3 +11,10 @@ pub fn today() -> Date { beirut.to_local(Clock.now()).date }
 pub fn check_not_future(day: Date) {
   error.check(day <= today(), "That date is in the future.", code: "in_the_future")
 }
+
+// Writes the day as the API does. An error's sentence takes numbers, but neither a Date nor text.
+pub fn for_error(day: Date) -> error.Sentence {
+  "{two_digits(day.year / 100)}{two_digits(day.year)}-{two_digits(day.month)}-{two_digits(day.day)}"
+}
+
+fn two_digits(n: Int) -> error.Sentence { "{n / 10 % 10}{n % 10}" }

@@ -25,15 +25,16 @@ pub fn add_routes(edit router: http.Router<Bearer>) {
   })
 }
 
-data Correction is Json { lbp_per_usd: Rate, reason: Reason }
+data Correction is Json { lbp_per_usd: Rate, reason: Reason, confirm: Bool = false }
 data Corrected is Json { day: Date, lbp_per_usd: Rate, corrected: Int }
 
 fn correct_rate(operator: Operator, edit tx: Tx, day: Date, correction: Correction) -> Corrected {
-  Correction { lbp_per_usd, reason } = correction
+  Correction { lbp_per_usd, reason, confirm } = correction
   if rates.rate_on(operator.as_user(), edit tx, day) == lbp_per_usd {
     return Corrected { day, lbp_per_usd, corrected: 0 }
   }
 
+  vetted = rates.vet(operator.as_user(), edit tx, day, lbp_per_usd, confirm)
   books = hold_open_books(operator, edit tx)
   wrong = tx.all<Receipt>("""
     select * from {access.all_receipts(operator)}
@@ -48,7 +49,7 @@ fn correct_rate(operator: Operator, edit tx: Tx, day: Date, correction: Correcti
   }
 
   withdraw(operator, edit tx, wrong, reason)
-  rates.set(operator, edit tx, day, lbp_per_usd)
+  rates.set(operator, edit tx, vetted)
   enter(operator, edit tx, day, right, books)
 
   // This waits until they're all in, or newer credit would be spent ahead of theirs.

@@ -158,6 +158,17 @@ test "a dropped zero in a correction settles nothing unless it's confirmed" {
   })
 }
 
+test "a jump is refused before a closed book or too much change is" {
+  with_server(() => {
+    round = start_at(895_000)
+    _ = (set_rate("2027-01-04", 895_000), round.pay(1, usd: 1, on: day, change: 100_000))
+    expect refusal(correct()) == "409 rate_jump"
+    _ = (scene.blanks(round.book, 2, 50), scene.close(round.book))
+    expect refusal(correct()) == "409 rate_jump"
+    expect refusal(scene.correct_rate(day, 89_500, "k", confirm: true)) == "409 book_closed"
+  })
+}
+
 test "a correction takes an operator, a key, a reason, a rate and a day that has one" {
   with_server(() => {
     round = start_at(895_000)

@@ -20,7 +20,7 @@ test "an exchange is within 5% of its day's rate, and may leave the collector ov
 
     after = "exchanged_out 200.00, over 200.00; exchanged_in 17900000, short 17900000"
     expect standing(ali) == after
-    expect set_rate(on, 15_000).status() == 200 and standing(ali) == after
+    expect set_rate(on, 15_000, confirm: true).status() == 200 and standing(ali) == after
   })
 }
 

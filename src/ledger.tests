@@ -30,7 +30,7 @@ test "a settled line stays settled, and spare credit keeps its worth, when the p
     receipt = round.pay(1, lbp: 1_950_000, on: "2027-02-01")
     expect receipt.json_at("unapplied_usd") == "15.00"
 
-    _ = set_rate("2027-03-01", 140_000)
+    expect set_rate("2027-03-01", 140_000, confirm: true).status() == 200
     expect unpaid(round.home) == "" and balance(round.home).json_at("unapplied_usd") == "15.00"
     expect column(bill(round.home, "2027-02", 1150), "lines", "unpaid_usd") == "0.00 15.00"
     expect unpaid(round.home) == "15.00"

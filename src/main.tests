@@ -21,8 +21,10 @@ fn set_up_collector(name: Str) -> Customer {
   _ = operator().post("/households/{round.home}/bills", replaced)
   _ = (round.pay(first, usd: 5, lbp: 900_000), round.pay(first + 1, usd: 1))
   mistyped_on = "2027-02-{10 + collector.id}"
-  _ = (scene.set_rate(mistyped_on, 98_000), round.pay(first + 3, lbp: 89_000, on: mistyped_on))
-  expect scene.correct_rate(mistyped_on, 89_000, "{name}-rate").int_at("corrected") == 1
+  _ = scene.set_rate(mistyped_on, 98_000, confirm: true)
+  _ = round.pay(first + 3, lbp: 89_000, on: mistyped_on)
+  expect scene.correct_rate(mistyped_on, 89_000, "{name}-rate", confirm: true).int_at("corrected")
+    == 1
   _ = (scene.void(collector, book, first + 2), scene.blanks(book, first + 8, first + 9))
   _ = scene.hand_in(collector, name, usd: 5)
   _ = scene.hand_in(collector, "{name}-again", lbp: 1000, on: "2027-02-28")

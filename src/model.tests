@@ -55,7 +55,9 @@ data Trade { side: Side, day: Day, gave_dollars: Bool, cents: Cents, percent: Pe
 
 type Action =
   | set_rate(Day, Market)
+  | confirm_rate(Day, Market)
   | correct_rate(Day, Market)
+  | confirm_correction(Day, Market)
   | set_tariff(Month, Plan)
   | set_amps(Side, Amps)
   | bill(Visit)
@@ -160,10 +162,36 @@ fn Model.obstacles(self, wrong: [Stub], market: Market) -> List<(Text, Slip)> {
   found
 }
 
-fn Model.correct_rate(edit self, day: Day, market: Market) {
-  reply = scene.correct_rate(day.date, market.rate, "{@steps}")
+// No two of the days are equally far from the third.
+fn Model.would_jump(self, day: Day, market: Market) -> Bool {
+  if @rates.get(day) == market { return false }
+  others = @rates.entry_list().filter(other => other.key != day)
+  nearest = others.min_by(other => (other.key.days_back - day.days_back).abs()) else return false
+  not (nearest.value.rate * 90 <= market.rate * 100 <= nearest.value.rate * 110)
+}
+
+fn Model.set_rate(edit self, day: Day, market: Market, confirm: Bool) {
+  reply = scene.set_rate(day.date, market.rate, confirm)
+  is_used = @stubs.any(stub => stub.slip.day == day and stub.slip.thousands + stub.change > 0)
+  if is_used and @rates.get(day) != market {
+    expect scene.refusal(reply) == "409 rate_in_use"
+  } else if not confirm and @would_jump(day, market) {
+    expect scene.refusal(reply) == "409 rate_jump"
+  } else {
+    expect reply.status() == 200
+    @rates[day] = market
+  }
+}
+
+fn Model.correct_rate(edit self, day: Day, market: Market, confirm: Bool) {
+  reply = scene.correct_rate(day.date, market.rate, "{@steps}", confirm)
   if not @rates.has(day) {
     expect scene.refusal(reply) == "409 no_rate"
+    return
+  }
+
+  if not confirm and @would_jump(day, market) {
+    expect scene.refusal(reply) == "409 rate_jump"
     return
   }
 
@@ -330,13 +358,10 @@ fn Model.withdraw_entry(edit self, at: Int) {
 fn Model.act(edit self, action: Action) {
   @steps += 1
   match action {
-    :set_rate(day, market) => {
-      is_fixed = @rates.get(day) != market
-        and @stubs.any(stub => stub.slip.day == day and stub.slip.thousands + stub.change > 0)
-      expect scene.set_rate(day.date, market.rate).status() == if is_fixed { 409 } else { 200 }
-      if not is_fixed { @rates[day] = market }
-    }
-    :correct_rate(day, market) => @correct_rate(day, market)
+    :set_rate(day, market) => @set_rate(day, market, confirm: false)
+    :confirm_rate(day, market) => @set_rate(day, market, confirm: true)
+    :correct_rate(day, market) => @correct_rate(day, market, confirm: false)
+    :confirm_correction(day, market) => @correct_rate(day, market, confirm: true)
     :set_tariff(month, plan) => @set_tariff(month, plan)
     :set_amps(home, amps) => {
       body = json.object().put("amps", amps).finish()
@@ -492,7 +517,7 @@ fn expect_agreement(actions: [Action]) {
         model.expect_same_book(side)
       }
 
-      if action is :correct_rate(_, _) { expect_days_rates() }
+      if action is :correct_rate(_, _) | :confirm_correction(_, _) { expect_days_rates() }
       expect scene.column(operator().get("/shortages"), "items", "cash")
         == Side.all.map(side => model.cash(side)).join(" ")
     }
@@ -579,7 +604,7 @@ const mistyped_friday: List<Action> = [
 
 test "the server agrees with it around a rate's correction" (actions: Actions, market: Market) {
   set_time_limit(5m)
-  correction: List<Action> = [:correct_rate(:friday, market)]
+  correction: List<Action> = [:confirm_correction(:friday, market)]
   expect_agreement(mistyped_friday + actions + correction)
 }
 

@@ -90,3 +90,13 @@ pub fn is_near_rate(usd: Dollars, lbp: Pounds, rate: Rate) -> Bool {
   fair = usd.units * rate  // in hundredths of a pound
   20 * (lbp.units * 100 - fair).abs() <= fair
 }
+
+pub fn is_jump(rate: Rate, from: Rate) -> Bool {
+  claim result == not (90 * from <= 100 * rate <= 110 * from)
+
+  // A rate with a zero dropped or added is always caught, even if the real one has doubled or
+  // halved.
+  claim if 5 * rate <= from or rate >= 5 * from { result }
+
+  10 * (rate - from).abs() > from
+}

@@ -62,7 +62,7 @@ const week: List<Text> = [
 ]
 
 // Looks a day back, a day ahead, two days back and so on.
-fn nearest_other(known: Map<Int, Int>, offset: Int) -> (Int, Int)? {
+fn nearest_known(known: Map<Int, Int>, offset: Int) -> (Int, Int)? {
   for away in 1..week.size {
     for other in [offset - away, offset + away] {
       if known.get(other) is some(rate) { return (other, rate) }
@@ -85,7 +85,7 @@ fn send(entry: Entry, key: Str, edit known: Map<Int, Int>) {
   if is_correction and not known.has(offset) {
     expect refusal(reply) == "409 no_rate"
   } else if is_checked
-      and nearest_other(known, offset) is some((other, usual))
+      and nearest_known(known, offset) is some((other, usual))
       and not (usual * 90 <= rate * 100 <= usual * 110) {
     expect refusal(reply) == "409 rate_jump"
     expect reply.text_at("error").contains("{usual}, the rate for {week[other]}")

@@ -7,7 +7,7 @@ with scenarios
 test "pounds are converted at the rate of the day they were paid, however late the stub comes" {
   with_server(() => {
     round = start_round()
-    _ = (set_rate("2027-02-10", 80_000), set_rate("2027-03-01", 100_000))
+    _ = (set_rate("2027-02-10", 80_000), set_rate("2027-03-01", 100_000, confirm: true))
     receipt = round.pay(1, usd: 5.5, lbp: 1_000_000, on: "2027-02-10")
     expect receipt.int_at("lbp_per_usd") == 80_000 and receipt.json_at("credit_usd") == "18.00"
   })
@@ -83,7 +83,7 @@ test "any operator may enter an older receipt, at its own day's rate" {
   with_server(() => {
     go_back_to_january_8()
     var round = start_round()
-    _ = (set_rate("2026-12-07", 89_500), set_rate("2027-01-08", 100_000))
+    _ = (set_rate("2026-12-07", 89_500), set_rate("2027-01-08", 100_000, confirm: true))
     expect refusal(round.pay(1, lbp: 895_000, on: "2026-12-07")) == "400 too_old"
 
     round.collector.client = scene.with_new_token("Sami", scene.add_account("Sami", "operator"))
@@ -157,7 +157,7 @@ test "a stub that's entered twice at once is credited once" {
 test "the server and the database round pounds alike" {
   with_server(() => {
     round = start_round()
-    _ = (set_rate("2027-03-01", 100_000), set_rate("2027-02-01", 99_999_999))
+    _ = (set_rate("2027-03-01", 100_000), set_rate("2027-02-01", 99_999_999, confirm: true))
     expect round.pay(1, lbp: 500).json_at("credit_usd") == "0.01"
     expect round.pay(2, lbp: 499).json_at("credit_usd") == "0.00"
 

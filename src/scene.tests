@@ -52,7 +52,7 @@ pub fn correct_rate(day: Str, lbp_per_usd: Int, key: Str, confirm: Bool? = none)
 pub fn start_on_january_8() {
   scenarios.move_clock(-52 * 24h)
   _ = (set_rate("2027-01-05", 89_500), set_rate("2027-01-06", 89_500))
-  _ = set_rate("2027-01-07", 100_000)
+  _ = set_rate("2027-01-07", 100_000, confirm: true)
 }
 
 // It has 5 amps, and its meter starts at 1000.

@@ -62,7 +62,7 @@ def send_the_largest():
     most = {"collector_id": collector, "usd": 1_000_000, "lbp": 100_000_000_000}
     low, fair, high = "2020-02-01", "2020-02-02", "2020-02-03"
     for day, rate in [(low, 1), (fair, 100_000), (high, 100_000_000)]:
-        call("PUT", f"/rates/{day}", {"lbp_per_usd": rate})
+        call("PUT", f"/rates/{day}", {"lbp_per_usd": rate, "confirm": True})
     assert pay(low, usd=1_000_000, change_lbp=999_999)["credit_usd"] == 1
     assert pay(high, usd=1_000_000, change_lbp=most["lbp"])["credit_usd"] == 999_000
 
@@ -85,7 +85,7 @@ def run_for_years():
     collector, pay = start_round(2000)
     days = [str(date(2024, 1, 1) - timedelta(back)) for back in range(730)]
     for day in days:
-        call("PUT", f"/rates/{day}", {"lbp_per_usd": 89_500})
+        call("PUT", f"/rates/{day}", {"lbp_per_usd": 89_500, "confirm": day == days[0]})
         assert pay(day, usd=50, change_lbp=240_000)["credit_usd"] == Decimal("47.32")
         sale = {"gave": "usd", "usd": 10, "lbp": 890_000}
         call("POST", "/exchanges", {"collector_id": collector, "exchanged_on": day, **sale})

@@ -28,8 +28,9 @@ def new_book(collector, port=PORTS[0]):
     return pay
 
 
-def correct(day, rate, reason="mistyped"):
-    return call("POST", f"/rates/{day}/correction", {"lbp_per_usd": rate, "reason": reason})["corrected"]
+def correct(day, rate, reason="mistyped", confirm=False):
+    correction = {"lbp_per_usd": rate, "reason": reason, "confirm": confirm}
+    return call("POST", f"/rates/{day}/correction", correction)["corrected"]
 
 
 def receipts_of(day):
@@ -91,12 +92,12 @@ def correct_while_stubs_arrive(day, other_day):
 
 
 def send_the_largest(day):
-    call("PUT", f"/rates/{day}", {"lbp_per_usd": 100_000_000})
+    call("PUT", f"/rates/{day}", {"lbp_per_usd": 100_000_000, "confirm": True})
     home, pay = add_household(), new_book(add_collector("Nour")[0])
     pay(home, day, usd=1_000_000, lbp=100_000_000_000)
     pay(home, day, usd=1_000_000, change_lbp=999_999)
     for rate, credits in [(1, ["1", "100001000000"]), (100_000_000, ["999999.99", "1001000"])]:
-        assert correct(day, rate, "ع" * 1000) == 2
+        assert correct(day, rate, "ع" * 1000, confirm=True) == 2
         assert [receipt["credit_usd"] for receipt in receipts_of(day)] == list(map(Decimal, credits))
 
 

@@ -48,8 +48,8 @@ def run_a_month():
 
 def send_the_largest():
     call("PUT", "/tariffs/2024-01", {"usd_per_amp": 1000, "usd_per_kwh": 100})
-    call("PUT", f"/rates/{LOW_DAY}", {"lbp_per_usd": 1})
-    call("PUT", f"/rates/{HIGH_DAY}", {"lbp_per_usd": 100_000_000})
+    call("PUT", f"/rates/{LOW_DAY}", {"lbp_per_usd": 1, "confirm": True})
+    call("PUT", f"/rates/{HIGH_DAY}", {"lbp_per_usd": 100_000_000, "confirm": True})
     home = add_billed_household("ح" * 200, 10_000, "2024-01", 99_999_999)
     collector, token = add_collector("ع" * 200)
 
