@@ -76,3 +76,36 @@ test "the database refuses to enter a number again under another book" {
     }
   })
 }
+
+test "the operator sees every void that stands, in open and closed books, and a collector their own" {
+  with_server(() => {
+    (ali, rima, _) = (add_collector("Ali"), add_collector("Rima"), add_collector("Nour"))
+    lost = add_book(ali, 1, 3)
+    for number in [2, 3, 1] {
+      _ = ali.client.post("/books/{lost}/voids", "\{\"number\":{number},\"reason\":\"lost\"}")
+    }
+
+    expect scene.close(lost).status() == 200
+    _ = operator()
+      .post("/books", `{"collector_id":3,"series":"B","first_number":1,"last_number":9}`)
+    last = operator().post("/books/2/voids", `{"number":5,"reason":"torn"}`)
+    expect blanks(2, 6, 6).status() == 204
+
+    all = operator().get("/voids")
+    expect column(all, "items", "number") == "2 3 1 5"
+    expect column(all, "items", "reason") == `"lost" "lost" "lost" "torn"`
+    shown = operator().get("/books/2/stubs").json_at("items.0")
+    own = "[{shown.trim_suffix("}")},\"collector_id\":3,\"series\":\"B\"}]"
+    expect rima.client.get("/voids").json_at("items") == own
+    expect operator().get("/voids?collector_id={rima.id}").json_at("items") == own
+    expect rima.client.get("/voids?collector_id={ali.id}").int_at("items.size") == 0
+    expect column(operator().get("/shortages"), "items", "voided") == "3 1 0"
+
+    next = operator().get("/voids?limit=2").text_at("next")
+    expect column(operator().get("/voids?after={next}"), "items", "number") == "1 5"
+
+    expect scene.withdraw("/stubs/{last.int_at("id")}").status() == 204
+    expect column(operator().get("/voids"), "items", "number") == "2 3 1"
+    expect column(operator().get("/shortages"), "items", "voided") == "3 0 0"
+  })
+}
