@@ -26,6 +26,7 @@ fn set_up_collector(name: Str) -> Customer {
   expect scene.correct_rate(mistyped_on, 89_000, "{name}-rate", confirm: true).int_at("corrected")
     == 1
   _ = (scene.void(collector, book, first + 2), scene.blanks(book, first + 8, first + 9))
+  _ = scene.void(collector, book, first + 4)
   _ = scene.hand_in(collector, name, usd: 5)
   _ = scene.hand_in(collector, "{name}-again", lbp: 1000, on: "2027-02-28")
   _ = scene.exchange(collector, "{name}-buys", "lbp", 2, 180_000)
@@ -47,6 +48,7 @@ fn set_up_collector(name: Str) -> Customer {
     "/books",
     "/books/{book}/stubs",
     "/missing-stubs",
+    "/voids",
     "/receipts",
     "/handovers",
     "/exchanges",

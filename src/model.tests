@@ -441,14 +441,13 @@ fn Model.cash(self, side: Side) -> Text { cashbook.cash(@postings(side)) }
 
 data ListedStub is Json { id: Int, number: Int, state: Text }
 
+fn Stub.listed(self) -> ListedStub {
+  ListedStub { id: @id, number: number(@slip.book, @slip.leaf), state: @state }
+}
+
 fn Model.expect_same_book(self, side: Side) {
   Round { collector, book, .. } = copy @rounds[Int(side)]
-  stubs = @stubs.filter(stub => stub.slip.book == side).map(stub => ListedStub {
-    id: stub.id,
-    number: number(side, stub.slip.leaf),
-    state: stub.state,
-  })
-
+  stubs = @stubs.filter(stub => stub.slip.book == side).map(stub => stub.listed())
   expect items<ListedStub>(collector.client.get("/books/{book}/stubs"))
     == stubs.sorted_by(stub => stub.number)
 
@@ -464,6 +463,19 @@ fn Model.expect_same_book(self, side: Side) {
   from = if @steps % 2 == 0 { "" } else { Day.monday.date }
   expect collector.client.get("/accounts/{collector.id}/statement?from={from}").json_at("items")
     == cashbook.statement(@postings(side), from)
+}
+
+// A number leaves /missing-stubs unseen only if the operator has had its blank page back.
+fn Model.expect_no_hidden_stub(self) {
+  ids = @stubs.filter(stub => stub.state != "blank").map(stub => stub.id)
+  voids = items<ListedStub>(operator().get("/voids"))
+  receipts = items<Named>(operator().get("/receipts"))
+  expect (voids.map(stub => stub.id) + receipts.map(receipt => receipt.id)).sorted() == ids.sorted()
+
+  voided = @stubs.filter(stub => stub.state == "voided")
+  expect voids == voided.map(stub => stub.listed())
+  counts = Side.all.map(side => "{voided.count(stub => stub.slip.book == side)}")
+  expect scene.column(operator().get("/shortages"), "items", "voided") == counts.join(" ")
 }
 
 data Named is Json { id: Int }
@@ -517,6 +529,7 @@ fn expect_agreement(actions: [Action]) {
         model.expect_same_book(side)
       }
 
+      model.expect_no_hidden_stub()
       if action is :correct_rate(_, _) | :confirm_correction(_, _) { expect_days_rates() }
       expect scene.column(operator().get("/shortages"), "items", "cash")
         == Side.all.map(side => model.cash(side)).join(" ")
