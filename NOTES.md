@@ -51,7 +51,7 @@
 - A bill charges the household's amps as they are when it's issued, for the whole month. Changing the amps or the tariff later doesn't change it.
 - Only a household's latest bill can be deleted or withdrawn. Deleting keeps no copy, and is refused while anything is paid on the bill, even from earlier credit. Withdrawing keeps a copy, and what was paid becomes credit.
 - A book has up to 1,000 numbers, and no two books of one series share a number. A book can be deleted only while it has no stubs.
-- A stub that's lost has to be voided, with a reason, before its book can close.
+- A stub that's lost has to be voided, with a reason, before its book can close. A void counts for the book's collector, even if an operator entered it, and adds nothing to their shortage.
 - An operator may enter stubs in a collector's book. That cash is still the collector's to hand in.
 - A closed book has to be reopened before one of its stubs can be withdrawn.
 - Deleting an unused book and reopening a closed one leave no record.

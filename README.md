@@ -120,10 +120,12 @@ Operators may call them all, but only ADMIN_TOKEN may add an operator, or give o
 | `GET /withdrawals` | | |
 | **`GET /unpaid-lines`** | ✓ | [`household_id`], [`month`] |
 | **`GET /missing-stubs`** | ✓ | [`collector_id`] |
+| **`GET /voids`** | ✓ | [`collector_id`] |
 | **`GET /shortages`** | ✓ | |
 
 - A list has up to 100 `items`. If it has a `next`, pass that as `?after=` for more.
 - In `/missing-stubs`, `missing` is every number with no stub, and `skipped` is those that come before one that was entered.
+- `/voids` has each voided stub that stands, in open and closed books, in the order entered, with its book's `collector_id` and `series`. In `/shortages`, `voided` counts those in that collector's books. Nobody approves a void, so look there for money that was taken on a "lost" receipt.
 - A collector may date a receipt at most 31 days before today in Beirut. An older one gets 400 `too_old`, and an operator can enter it in their book.
 - To mend a wrong entry, withdraw it and enter it again. A receipt has the same id as its stub. In `/withdrawals`, `entry` has the `stub` and `receipt`, the `handover`, the `exchange`, the `write_off` or the `bill`, as it was shown just before.
 - Only a household's latest bill can be deleted or withdrawn. If anything is paid on it, deleting gets 409 `bill_paid`, so withdraw it.
@@ -171,7 +173,7 @@ Each proof stops at its function, and covers the calls that return. None covers 
 
 **Only tested:**
 - Which amps, readings and tariff a bill is given, and which receipt pays which line when several are applied at once.
-- What the lists and reports show, including the totals that go into a cash check or a statement. A paper model follows generated histories of bills, receipts, books, handovers, exchanges, write-offs and their corrections, and is compared after each step, down to each line and the receipts that paid it. That also shows that no exchange or write-off changes a household's credit or lines.
+- What the lists and reports show, including the totals that go into a cash check or a statement. A paper model follows generated histories of bills, receipts, books, handovers, exchanges, write-offs and their corrections, and is compared after each step, down to each line and the receipts that paid it. That also shows that no exchange or write-off changes a household's credit or lines, and that every stub but a blank is in `/receipts` or `/voids`.
 - That a rate's correction replaces the right receipts in their order, reopens no settled line, and changes no collector's cash or missing numbers. Its route checks for reopened lines on every call, and the database doesn't. The paper model follows corrections too.
 - Which day's rate a new one is compared with, and that only `confirm` or an unchanged rate skips that. A plain model follows generated weeks of rates and corrections.
 - Who may see and do what. One test also changes a collector's stubs and cash, and finds no difference in what another is sent. Any collector can still tell that a household has paid, and gaps in ids show how many entries others have made.

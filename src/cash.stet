@@ -5,12 +5,14 @@ import sql { Row }
 import time { Date }
 import server/db { Page, Tx }
 import server/http
+import server/row
 import server/row_ids { Id }
 import server/verbs { Verbs }
 import ./access { Accounts, Bearer, User }
 import ./inputs { Paging }
 import ./money { Lbp, Usd }
 import ./shortage { Amounts, Cash, CashCheck }
+import ./stubs
 
 pub fn add_routes(edit router: http.Router<Bearer>) {
   router.query("GET /shortages", list_shortages)
@@ -82,7 +84,7 @@ pub fn check(user: User, edit tx: Tx, collector: Id<Accounts>) -> CashCheck {
 }
 
 data Collector is Row { id: Id<Accounts>, name: Text }
-data Standing is Json { collector_id: Id<Accounts>, name: Text, cash: CashCheck }
+data Standing is Json { collector_id: Id<Accounts>, name: Text, cash: CashCheck, voided: Int }
 
 fn list_shortages(user: User, edit tx: Tx, paging: Paging) -> Page<Standing> {
   page = tx.page<Collector>(access.collectors(user), "id", paging.page())
@@ -90,6 +92,9 @@ fn list_shortages(user: User, edit tx: Tx, paging: Paging) -> Page<Standing> {
     collector_id: collector.id,
     name: collector.name,
     cash: check(user, edit tx, collector.id),
+    voided: row.required(
+      tx.one<Int>("select count(*) from {stubs.voids(user)} where collector_id = {collector.id}")
+    ),
   })
 
   Page { items, next: page.next }

@@ -559,5 +559,12 @@ pub Migrations is db.Schema {
               'usd', old.usd, 'lbp', old.lbp))
         """,
     ),
+    db.step(
+      "index_void_by_collector",
+      """
+        create index concurrently if not exists void_by_collector
+          on stub (collector_id, id) where state = 'voided'
+        """,
+    ),
   ]
 }

@@ -1,5 +1,6 @@
 // What became of each number in a book. A number with no stub here is missing.
 import error
+import format { Flat }
 import json { Json }
 import sql { Row }
 import server/db { Page, Tx }
@@ -15,6 +16,7 @@ pub fn add_routes(edit router: http.Router<Bearer>) {
   router.query("GET /books/:id/stubs", list_stubs)
   router.change("POST /books/:id/voids", enter_void)
   router.change("POST /books/:id/blanks", return_blanks)
+  router.query("GET /voids", list_voids)
 }
 
 pub type State = used | voided | blank
@@ -33,6 +35,29 @@ pub data Stub is Json, Row {
 fn list_stubs(user: User, edit tx: Tx, id: Id<Books>, paging: Paging) -> Page<Stub> {
   _ = books.find_book(user, edit tx, id)
   tx.page<Stub>(access.stubs(user).where("book_id = {id}"), "number", paging.page())
+}
+
+pub fn voids(user: User) -> sql.Rows<Stubs> {
+  access.stubs(user).where("state = 'voided'").read_only()
+}
+
+data VoidRow is Row { stub: Stub, collector_id: Id<Accounts>, series: Text }
+data Void is Json { stub: Flat<Stub>, collector_id: Id<Accounts>, series: Text }
+
+fn list_voids(user: User, edit tx: Tx, filter: books.Filter, paging: Paging) -> Page<Void> {
+  rows: sql.Rows<VoidRow> = """
+    select stub.*, book.series
+    from {voids(user)} join {books.matching(user, filter)}
+      on book.id = stub.book_id and book.collector_id = stub.collector_id
+    """
+  page = tx.page<VoidRow>(rows, "id", paging.page())
+  items = page.items.map(found => Void {
+    stub: Flat(found.stub),
+    collector_id: found.collector_id,
+    series: found.series,
+  })
+
+  Page { items, next: page.next }
 }
 
 fn check_enterable(book: Book, number: Number) {
