@@ -25,9 +25,9 @@ fn everything() -> List<Text> {
 }
 
 // Expects a 409 that names that stub, and changes nothing.
-fn expect_in_the_way(code: Str, book: Int, number: Int) {
+fn expect_in_the_way(code: Str, book: Int, number: Int, to: Int = 89_500) {
   before = everything()
-  reply = correct()
+  reply = correct("k", to)
   expect refusal(reply) == "409 {code}"
   expect reply.text_at("error").starts_with("Number {number} of book {book} ")
   expect everything() == before
@@ -222,13 +222,19 @@ test "a lower credit is refused when it leaves a settled line a cent short, and 
   })
 }
 
-test "a higher credit doesn't leave a settled line for an older one that a withdrawal reopened" {
+test "a settled line is covered ahead of an older one that a withdrawal reopened" {
   with_server(() => {
     round = start_at(98_500)
     _ = (bill(round.home, "2026-11", 1000), bill(round.home, "2026-12", 1000))
     _ = (round.pay(1, usd: 10, on: day), round.pay(2, lbp: 985_000, on: day))
     _ = scene.withdraw("/stubs/1")
-    expect_in_the_way("line_settled", round.book, 2)
+    for (rate, credit, left) in [(89_500, "11.01", "8.99"), (95_000, "10.37", "9.63")] {
+      expect correct("{rate}", to: rate).int_at("corrected") == 1
+      expect receipts("credit_usd") == credit and unpaid(round.home) == left
+      expect column(operator().get("/unpaid-lines"), "items", "month") == `"2026-11"`
+    }
+
+    expect_in_the_way("line_settled", round.book, 2, to: 98_600)  // That would credit 9.99.
   })
 }
 
