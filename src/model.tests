@@ -199,6 +199,14 @@ fn Model.correct_rate(edit self, day: Day, market: Market, confirm: Bool) {
     @rates.get(day) != market and stub.slip.day == day and stub.slip.thousands + stub.change > 0
   })
 
+  // This doesn't go by the paper's own order of payment, which could be as wrong as the server's.
+  if reply.contains("line_settled") {
+    was = @rates.get(day) else panic("it has one")
+    expect wrong.any(stub => {
+      cents_for(stub.slip, stub.change, market) < cents_for(stub.slip, stub.change, was)
+    })
+  }
+
   obstacles = @obstacles(wrong, market)
   if not obstacles.is_empty() {
     expect obstacles.any(((code, slip)) => {
@@ -530,7 +538,13 @@ fn expect_agreement(actions: [Action]) {
       }
 
       model.expect_no_hidden_stub()
-      if action is :correct_rate(_, _) | :confirm_correction(_, _) { expect_days_rates() }
+      if action is :correct_rate(_, _) | :confirm_correction(_, _) {
+        expect_days_rates()
+        for i, account in before {
+          expect account.payers_of_reopened(model.accounts[i]).is_empty()
+        }
+      }
+
       expect scene.column(operator().get("/shortages"), "items", "cash")
         == Side.all.map(side => model.cash(side)).join(" ")
     }
@@ -619,6 +633,31 @@ test "the server agrees with it around a rate's correction" (actions: Actions, m
   set_time_limit(5m)
   correction: List<Action> = [:confirm_correction(:friday, market)]
   expect_agreement(mistyped_friday + actions + correction)
+}
+
+type FewActions = List<Action> where it.size <= 4
+type FirstPayment = Int where 1 <= it <= 1500  // cents
+
+// The withdrawal reopens the oldest lines, behind those that Friday's pounds have paid.
+test "the server agrees with it as a correction follows a withdrawal" (
+  withdrawn: FirstPayment,
+  thousands: Thousands,
+  actions: FewActions,
+  market: Market,
+) {
+  set_time_limit(5m)
+  opening: List<Action> = [
+    :set_rate(:friday, :crashed),
+    :bill(Visit { home: :east, kwh: 10 }),
+    :bill(Visit { home: :east, kwh: 20 }),
+    east_pays(:east, 0, :monday, withdrawn),
+    east_pays(:west, 0, :friday, 0, 1000),
+    east_pays(:east, 1, :friday, 0, thousands),
+    :withdraw_stub(0),
+  ]
+
+  correction: List<Action> = [:confirm_correction(:friday, market)]
+  expect_agreement(opening + actions + correction)
 }
 
 test "the server agrees with it as a correction meets each thing that can be in its way" {

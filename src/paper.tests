@@ -80,12 +80,14 @@ pub data Replacement { old_id: Int, id: Int, credit_usd: Usd }
 
 // Leaves out any that are another household's.
 pub fn Account.replace(edit self, replacements: [Replacement]) {
+  settled = @lines().filter(line => line.unpaid_usd == 0)
   for Replacement { old_id, id, credit_usd } in replacements {
     paid_on = copy (@receipts.first_where(receipt => receipt.id == old_id) else continue).paid_on
     @strike_out(old_id)
     @receipts.push(Receipt { id, paid_on, credit_usd, applied: [], unapplied_usd: credit_usd })
   }
 
+  @pay_lines(line => settled.any(other => other.month == line.month and other.kind == line.kind))
   @pay_what_it_can()
 }
 
@@ -111,11 +113,14 @@ fn Account.strike_out(edit self, id: Int) {
   }
 }
 
-// Each line in turn takes from the oldest receipt that has anything left.
-fn Account.pay_what_it_can(edit self) {
+fn Account.pay_what_it_can(edit self) { @pay_lines(_ => true) }
+
+// Each of those lines in turn takes from the oldest receipt that has anything left.
+fn Account.pay_lines(edit self, is_chosen: fn(Line) -> Bool) {
   @receipts.sort_by(receipt => (receipt.paid_on[..], receipt.id))
   for edit bill in @bills {
     for edit line in bill.lines {
+      if not is_chosen(line) { continue }
       for edit receipt in @receipts { receipt.pay(edit line) }
     }
   }
