@@ -1,7 +1,7 @@
 # Notes
 
 ## Open questions
-**May a rate's correction reopen a settled line?** The ticket says that lines follow the new credits, and SPEC.md that a settled line never reopens because the exchange rate moved. They clash when, say, 8,950 was typed for 89,500 and the inflated credit has settled a bill. The service can't tell a slip from a move, so it keeps the spec's rule, and refuses that correction with 409 `line_settled`. The operator then has to withdraw each such stub by hand, which may be most of the day's.
+**May a correction move another receipt's payments, to keep a line settled?** A household's money goes first to its settled lines. That's taken to mean the replaced receipts and any spare credit, since a payment stays on its line for as long as its receipt and bill stand. So say that pounds settled a $10 line, and a $20 receipt in dollars then paid part of the next. A correction that lowers the pounds to $9.60 gets 409 `line_settled`, though the household has paid $29.60 in all. Taking $0.40 from the dollars would let it through, but would change what an untouched receipt paid.
 
 ## Rules that must always hold
 1. A receipt is credited once, at the rate of the day that it was paid.
@@ -11,7 +11,7 @@
 5. A receipt book closes only when every number is used, voided or returned blank.
 6. A collector's shortage is counted in each currency: without a recorded exchange, extra pounds never hide missing dollars.
 7. A collector sees and writes only their own books, and never records their own cash.
-8. A household never has spare credit while one of its lines is unpaid. The oldest line is paid first, from the oldest receipt.
+8. A household never has spare credit while one of its lines is unpaid. The oldest line is paid first, from the oldest receipt. The only exception is that a correction covers the lines that were settled first.
 9. A stub, a receipt, a handover, an exchange or a write-off is never edited. It goes only by an operator's withdrawal, which stays on record.
 10. A request is refused unless its token still stands when its transaction begins, and none can undo its own token's revocation.
 11. A bill with money paid on it never disappears without a withdrawal on record, which names the operator and the reason.
@@ -23,6 +23,7 @@
 17. Every receipt with pounds or change is credited at the rate that `/rates` shows for its day, even if it's entered during a correction.
 18. A rate's correction changes no collector's cash or statement, and no book's missing numbers.
 19. Without `confirm`, a day never gets a new rate that's more than 10% from the nearest other day's.
+20. A correction never reopens a settled line, and one that lowers no credit never gets `line_settled`.
 
 ## Other rules
 - One installation serves one generator. Its operators all see everything, and do everything but manage other operators.
@@ -43,9 +44,9 @@
 - An operator may enter a receipt of any age, at its own day's rate. A receipt that's been entered stands, however old it gets.
 - A rate is a whole number of pounds to the dollar. Once a receipt is converted at it, it changes only by a correction, which withdraws that day's receipts that have pounds or change, and enters them again as the operator's, in their old order.
 - The 10% is of the nearest other day's rate, however far off that day is, and even if it's in the future. `rate_in_use` comes before `rate_jump`, with or without `confirm`.
-- A correction is made whole or not at all. It's refused if a receipt to be replaced is in a closed book, if its change would leave no credit, or if a line that was settled would be left unpaid.
+- A correction is made whole or not at all. It's refused if a receipt to be replaced is in a closed book, if its change would leave no credit, or if a household's replaced receipts and spare credit can't cover the settled lines that those receipts had paid.
 - A correction to a new rate sets it even if there's no receipt to replace. While one runs, new stubs wait, whatever their day.
-- A correction's receipts are applied together, once all of them are in, to the oldest unpaid lines. So if a withdrawal has left an older line unpaid, even a higher credit can be refused for leaving a later, settled one.
+- A correction's receipts are applied together, once all of them are in: first to the lines that were settled, and then to the oldest unpaid ones. So if a withdrawal has left an older line unpaid, what had partly paid a later line moves to it.
 - While its bill stands, the only way that a settled line reopens is for an operator to withdraw a receipt that paid it, by itself and not in a rate's correction. Other receipts stay on the lines that they paid, and any spare credit is applied.
 - A household is billed once a month at most, in order. A month may be left out, and its power then goes on the next bill.
 - A bill charges the household's amps as they are when it's issued, for the whole month. Changing the amps or the tariff later doesn't change it.

@@ -72,7 +72,7 @@ Rates that are already stored aren't checked again, even when the day beside the
 operator POST /rates/$TODAY/correction -H 'Idempotency-Key: rate-1' --json '{"lbp_per_usd":89000,"reason":"Mistyped"}'
 ```
 
-It sets the rate, and replaces each of that day's receipts that has pounds or change with one that's credited at the new rate. The reply's `corrected` says how many. Each has the same book, number, household, date and cash, but a new id, and counts as entered by the operator. The old ones are in `/withdrawals`. Households' lines and balances follow the new credits, and no collector's cash changes.
+It sets the rate, and replaces each of that day's receipts that has pounds or change with one that's credited at the new rate. The reply's `corrected` says how many. Each has the same book, number, household, date and cash, but a new id, and counts as entered by the operator. The old ones are in `/withdrawals`. A household's new credits, with any that it has spare, go first to its lines that were settled, and the rest to its oldest unpaid lines. No collector's cash changes.
 
 If it can't be made whole, it gets 409 and changes nothing. The first two below are checked first. For the others, the `error` names one stub that's in the way, as in "Number 102 of book 1".
 
@@ -82,7 +82,7 @@ If it can't be made whole, it gets 409 and changes nothing. The first two below 
 | `rate_jump` | Check the rate, and confirm it if it's right. |
 | `book_closed` | Reopen that book, correct the rate, and close it again. |
 | `too_much_change` | At the new rate, that stub's change leaves no credit. Check the rate, or withdraw the stub. |
-| `line_settled` | **A correction never reopens a settled line.** If that line should reopen, withdraw the stub, correct the rate, and enter the stub again. |
+| `line_settled` | **A correction never reopens a settled line,** and the lower credit wouldn't cover one. If that line should reopen, withdraw the stub, correct the rate, and enter the stub again. |
 
 It takes about two seconds for 300 receipts, and new stubs wait until it's done. It has five minutes at most, and one that takes over 15 seconds can get 503 while other writes keep arriving.
 
@@ -141,7 +141,7 @@ NOTES.md has the rules, and the choices that the spec left open.
 - Given a rate, an exchange's amounts pass exactly when its pounds are 95% to 105% of its dollars.
 - Given the nearest day's rate, a new one counts as a jump exactly when it's more than 10% above or below that.
 - When receipts are applied, none pays more than is left of it, no line gets more than it asks, and no money is left over while a line is unpaid.
-- Each time they're applied, unpaid lines are paid in order, and receipts with money left are spent in order. That the order is oldest first is checked by the database. Earlier payments stay where they are, so a stub that's entered late can pay a later line than a newer receipt did.
+- Each time they're applied, lines are paid in the order given, and receipts with money left are spent in order. That the order is oldest first, apart from a correction's settled lines, is checked by the database. Earlier payments stay where they are, so a stub that's entered late can pay a later line than a newer receipt did.
 - Given the numbers that were entered, a book's missing numbers are exactly the others, in order and with no repeats. The skipped ones are exactly those below a number that was entered.
 - A book's size passes exactly when it's 1 to 1,000 numbers. A stub's number passes exactly when its book is open and has that number. Refusing one that's been entered already is left to the database.
 - Given today's date, a receipt is refused as too old exactly when a collector dates it more than 31 days back.
@@ -159,7 +159,7 @@ Each proof stops at its function, and covers the calls that return. None covers 
 - A receipt's credit is its dollars plus its pounds, or less its change, at its day's rate, and that rate can't change while the receipt stands. One with change has no pounds, and some credit.
 - A receipt pays only its own household's lines, and no more than it's worth.
 - A household owes exactly what its receipts don't cover, so it never has spare credit beside an unpaid line.
-- A new payment leaves no older line of the household unpaid, and no older receipt with money on it.
+- A new payment leaves no older receipt of the household with money on it. It leaves no older line unpaid either, unless it replaces a withdrawn payment on a line that was settled and stays so, as in a correction.
 - A line's amount is its quantity times its price, and none of those changes. What's unpaid agrees with the payments on it.
 - A payment goes only when its receipt or its line does, a line only with its bill, and a bill only if no later one is left.
 - A stub, a receipt, a handover, an exchange or a write-off is never edited. It goes only with a withdrawal on record, which names an operator, has the entry's amounts, and is never changed or deleted.
@@ -174,7 +174,7 @@ Each proof stops at its function, and covers the calls that return. None covers 
 **Only tested:**
 - Which amps, readings and tariff a bill is given, and which receipt pays which line when several are applied at once.
 - What the lists and reports show, including the totals that go into a cash check or a statement. A paper model follows generated histories of bills, receipts, books, handovers, exchanges, write-offs and their corrections, and is compared after each step, down to each line and the receipts that paid it. That also shows that no exchange or write-off changes a household's credit or lines, and that every stub but a blank is in `/receipts` or `/voids`.
-- That a rate's correction replaces the right receipts in their order, reopens no settled line, and changes no collector's cash or missing numbers. Its route checks for reopened lines on every call, and the database doesn't. The paper model follows corrections too.
+- That a rate's correction replaces the right receipts in their order, reopens no settled line, gets `line_settled` only if it lowers a credit, and changes no collector's cash or missing numbers. It leaves a settled line marked as paid, and both its route and the database check on every call that the payments still cover it. The paper model follows corrections too.
 - Which day's rate a new one is compared with, and that only `confirm` or an unchanged rate skips that. A plain model follows generated weeks of rates and corrections.
 - Who may see and do what. One test also changes a collector's stubs and cash, and finds no difference in what another is sent. Any collector can still tell that a household has paid, and gaps in ids show how many entries others have made.
 - That a dismissed operator is left with no operator's token, after generated attempts to keep one.

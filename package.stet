@@ -15,7 +15,8 @@ limits src/main.stet
   nobody may use http.IfSignedIn.admit, verbs.HasRole.admit
 
   // A collector's cash can't reach what a household has paid, and a rate can only by a correction.
-  only src/bills, src/receipts, src/withdrawals, src/corrections may use src/ledger.settle
+  only src/bills, src/receipts, src/withdrawals may use src/ledger.settle
+  only src/corrections may use src/ledger.cover_and_settle
   only src/withdrawals, src/corrections may use src/ledger.take_back, src/withdrawals.remove_stub
   only src/withdrawals may use src/bills.remove, src/access.all_withdrawals
   only src/bills may use src/access.all_lines, src/access.all_bills

@@ -7,7 +7,7 @@ import server/db { Tx }
 import server/http
 import server/row_ids { Id }
 import server/verbs { Verbs }
-import ./access { Bearer, Books, Lines, Operator }
+import ./access { Bearer, Books, Households, Operator }
 import ./books { Book }
 import ./inputs { Reason }
 import ./ledger { Taken }
@@ -41,11 +41,11 @@ fn correct_rate(operator: Operator, edit tx: Tx, day: Date, correction: Correcti
     where paid_on = {day} and lbp_per_usd is not null order by id
     """)
   right = wrong.map(receipt => at_rate(receipt, books, lbp_per_usd))
-  by_household = wrong.group_by(receipt => receipt.household_id)
 
-  var taken = List<Taken>()
-  for household, own in by_household {
-    taken.append(ledger.take_back(edit tx, household, own.map(receipt => receipt.id)))
+  var kept = Map<Id<Households>, List<Taken>>()
+  for household, own in wrong.group_by(receipt => receipt.household_id) {
+    ids = own.map(receipt => receipt.id)
+    kept[household] = ledger.take_back(edit tx, household, ids, keeps_settled: true)
   }
 
   withdraw(operator, edit tx, wrong, reason)
@@ -53,8 +53,12 @@ fn correct_rate(operator: Operator, edit tx: Tx, day: Date, correction: Correcti
   enter(operator, edit tx, day, right, books)
 
   // This waits until they're all in, or newer credit would be spent ahead of theirs.
-  for household, _ in by_household { ledger.settle(edit tx, household) }
-  check_still_settled(operator, edit tx, taken, wrong)
+  var uncovered = List<Taken>()
+  for household, lines in kept {
+    uncovered.append(ledger.cover_and_settle(edit tx, household, lines))
+  }
+
+  check_covered(uncovered, wrong)
   Corrected { day, lbp_per_usd, corrected: wrong.size }
 }
 
@@ -105,14 +109,8 @@ fn enter(operator: Operator, edit tx: Tx, day: Date, receipts: [Receipt], books:
 }
 
 // A settled line never reopens because a rate moved, and nothing here can tell a slip from a move.
-fn check_still_settled(operator: Operator, edit tx: Tx, taken: [Taken], receipts: [Receipt]) {
-  settled = taken.filter(part => part.was_settled)
-  reopened = tx.one<Id<Lines>>("""
-    select id from {access.lines(operator.as_user())}
-    where id = any({settled.map(part => part.line_id)}) and unpaid_usd > 0 order by id limit 1
-    """)
-    else return
-  part = settled.first_where(part => part.line_id == reopened) else panic("it's one of those")
+fn check_covered(uncovered: [Taken], receipts: [Receipt]) {
+  part = uncovered.min_by(line => line.line_id) else return
   payer = receipts.first_where(receipt => receipt.id == part.last_receipt_id)
     else panic("only these were taken back")
   fail in_the_way(

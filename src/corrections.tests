@@ -238,6 +238,20 @@ test "a settled line is covered ahead of an older one that a withdrawal reopened
   })
 }
 
+test "what the settled lines don't need goes to the oldest, and no other receipt's payment moves" {
+  with_server(() => {
+    round = start_at(98_500)
+    _ = (bill(round.home, "2026-11", 1000), bill(round.home, "2026-12", 1100))
+    _ = (round.pay(1, usd: 10, on: day), round.pay(2, lbp: 1_477_500, on: day))
+    _ = (round.pay(3, usd: 20, on: day), scene.withdraw("/stubs/1"))
+    expect unpaid(round.home) == "10.00 15.00"
+
+    expect correct("lower", to: 147_750).status() == 200 and unpaid(round.home) == "10.00 20.00"
+    expect correct("back", to: 98_500).status() == 200 and unpaid(round.home) == "5.00 20.00"
+    expect_in_the_way("line_settled", round.book, 2, to: 150_000)
+  })
+}
+
 test "a replaced receipt is spent after its day's others, and before a later day's" {
   with_server(() => {
     round = start_at(98_500)

@@ -566,5 +566,35 @@ pub Migrations is db.Schema {
           on stub (collector_id, id) where state = 'voided'
         """,
     ),
+    // These three are oldest_line_is_paid_first, with one exception. A line that was settled and
+    // stays so may have a withdrawn receipt's payments replaced, as in a rate's correction.
+    db_rules.on_insert(
+      "part_payment_skips_no_line",
+      "payment",
+      """
+        not exists (select 1 from line paid join line older on older.household_id = paid.household_id
+          where paid.id = new.line_id and paid.unpaid_usd > 0 and older.unpaid_usd > 0
+            and (older.month, older.kind = 'metered') < (paid.month, paid.kind = 'metered'))
+        """,
+    ),
+    db_rules.on_update(
+      "oldest_line_is_paid_down_first",
+      "line",
+      """
+        new.unpaid_usd >= old.unpaid_usd or not exists (select 1 from line older
+          where older.household_id = new.household_id and older.unpaid_usd > 0
+            and (older.month, older.kind = 'metered') < (new.month, new.kind = 'metered'))
+        """,
+    ),
+    db_rules.on_insert(
+      "prepaid_line_skips_no_line",
+      "line",
+      """
+        new.unpaid_usd = new.amount_usd or not exists (select 1 from line older
+          where older.household_id = new.household_id and older.unpaid_usd > 0
+            and (older.month, older.kind = 'metered') < (new.month, new.kind = 'metered'))
+        """,
+    ),
+    db_rules.drop("oldest_line_is_paid_first"),
   ]
 }

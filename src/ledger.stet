@@ -25,6 +25,12 @@ data Payment is Row { receipt_id: Id<Stubs>, line_id: Id<Lines>, amount_usd: Usd
 // Pays what the household owes from what's left of its receipts. Call it after any change to
 // either, in the same transaction.
 pub fn settle(edit tx: Tx, household: Id<Households>) {
+  _ = cover_and_settle(edit tx, household, [])
+}
+
+// Like `settle`, but first makes up what was taken off lines that were `kept` settled. Returns any
+// that the money doesn't cover, and the database then refuses to commit.
+pub fn cover_and_settle(edit tx: Tx, household: Id<Households>, kept: [Taken]) -> List<Taken> {
   rows = access.ledger_of(household)
   credits = tx.all<Credit>("""
     select id, left_usd from (
@@ -33,8 +39,9 @@ pub fn settle(edit tx: Tx, household: Id<Households>) {
       from {rows.receipts}) credit
     where left_usd > 0 order by paid_on, id
     """)
-  debts =
+  unpaid =
     tx.all<Debt>("select id, unpaid_usd from {rows.lines} where unpaid_usd > 0 order by month, id")
+  debts = kept.map(part => Debt { id: part.line_id, unpaid_usd: part.amount_usd }) + unpaid
 
   shares =
     allocation.allocate(credits.map(credit => credit.left_usd), debts.map(debt => debt.unpaid_usd))
@@ -47,37 +54,47 @@ pub fn settle(edit tx: Tx, household: Id<Households>) {
   _ = tx.insert_all(rows.payments, payments)
 
   // Each update of a row in one transaction is slower than the last, so a line gets only one.
-  for line_id, parts in payments.group_by(payment => payment.line_id) {
-    paid = parts.sum(part => part.amount_usd)
-    tx.must_change("update {rows.lines} set unpaid_usd = unpaid_usd - {paid} where id = {line_id}")
+  var paid = Map<Id<Lines>, Usd>()
+  for payment in payments { paid.get_or_insert(payment.line_id, 0) += payment.amount_usd }
+  for Debt { id, .. } in unpaid {
+    amount = paid.get(id) else continue
+    tx.must_change("update {rows.lines} set unpaid_usd = unpaid_usd - {amount} where id = {id}")
   }
+
+  kept.filter(part => paid.get(part.line_id) != part.amount_usd)
 }
 
 // What was taken off one line, and the newest of the receipts that it had come from.
 pub data Taken is Row {
   line_id: Id<Lines>,
   amount_usd: Usd,
-  was_settled: Bool,
+  is_kept: Bool,
   last_receipt_id: Id<Stubs>,
 }
 
 // Takes receipts' money off the lines that they paid. The same transaction has to delete those
-// receipts, or the database refuses this.
-pub fn take_back(edit tx: Tx, household: Id<Households>, receipts: [Id<Stubs>]) -> List<Taken> {
+// receipts, or the database refuses this. With `keeps_settled`, a settled line doesn't reopen, and
+// is returned for `cover_and_settle`.
+pub fn take_back(
+  edit tx: Tx,
+  household: Id<Households>,
+  receipts: [Id<Stubs>],
+  keeps_settled: Bool = false,
+) -> List<Taken> {
   Ledger { lines, payments, .. } = access.ledger_of(household)
   taken = tx.all<Taken>("""
-    select line_id, sum(payment.amount_usd) as amount_usd, unpaid_usd = 0 as was_settled,
-      max(receipt_id) as last_receipt_id
+    select line_id, sum(payment.amount_usd) as amount_usd,
+      {keeps_settled} and unpaid_usd = 0 as is_kept, max(receipt_id) as last_receipt_id
     from {payments} join {lines} on line.id = payment.line_id
     where receipt_id = any({receipts}) group by line_id, unpaid_usd order by line_id
     """)
-  for part in taken {
+  for part in taken.filter(part => not part.is_kept) {
     tx.must_change(
       "update {lines} set unpaid_usd = unpaid_usd + {part.amount_usd} where id = {part.line_id}"
     )
   }
 
-  taken
+  taken.filter(part => part.is_kept)
 }
 
 // The part of a receipt that went to one line.

@@ -131,28 +131,69 @@ test "the database refuses a receipt or a bill that leaves money beside an unpai
   })
 }
 
+// Enters a stub whose dollars all go to that line, beside whatever else the statement does.
+fn pay_by_hand(line: Int, usd: Int, beside: sql.Fragment<Beside>) -> sql.Statement {
+  """
+    with used as (
+      insert into stub (collector_id, book_id, number, state, entered_by)
+      values (2, 1, 50, 'used', 2) returning id),
+    entered as (
+      insert into receipt
+        (id, collector_id, book_id, number, household_id, paid_on, usd, lbp, credit_usd)
+      select id, 2, 1, 50, 1, '2027-03-01', {usd}::bigint, 0, {usd}::bigint from used),
+    {beside}
+    insert into payment (receipt_id, line_id, amount_usd) select id, {line}, {usd}::bigint from used
+    """
+}
+
+type Beside {}
+
 test "the database refuses to pay a line while an older one is unpaid" {
   with_server(() => {
     round = start_round()
     _ = (bill(round.home, "2027-01", 1100), bill(round.home, "2027-02", 1150))
 
-    // These are January's power, and February's amperage.
-    for line in [2, 3] {
+    // These are January's power, and February's amperage, in part and in full.
+    for (line, usd) in [(2, 5), (3, 5), (2, 40), (3, 10)] {
       scene.expect_refused(
-        "oldest_line_is_paid_first",
-        """
-          with used as (
-            insert into stub (collector_id, book_id, number, state, entered_by)
-            values (2, 1, 1, 'used', 2) returning id),
-          entered as (
-            insert into receipt
-              (id, collector_id, book_id, number, household_id, paid_on, usd, lbp, credit_usd)
-            select id, 2, 1, 1, 1, '2027-03-01', 5, 0, 5 from used),
-          paid as (update line set unpaid_usd = unpaid_usd - 5 where id = {line})
-          insert into payment (receipt_id, line_id, amount_usd) select id, {line}, 5 from used
-          """,
+        if usd == 5 { "part_payment_skips_no_line" } else { "oldest_line_is_paid_down_first" },
+        pay_by_hand(
+          line,
+          usd,
+          "paid as (update line set unpaid_usd = unpaid_usd - {usd}::bigint where id = {line})",
+        ),
       )
     }
+
+    _ = scene.set_tariff("2027-03")
+    new_line: sql.Fragment<Beside> = """
+      issued as (insert into bill values (1, '2027-03', 1150, 1150)),
+      added as (insert into line values (5, 1, '2027-03', 'amperage', 5, 2, 10, 0))
+      """
+    scene.expect_refused("prepaid_line_skips_no_line", pay_by_hand(5, 10, new_line))
+  })
+}
+
+fn withdrawing(stub: Int) -> sql.Fragment<Beside> {
+  """
+    recorded as (
+      insert into withdrawal (entry, reason, withdrawn_by)
+      select jsonb_build_object('stub', to_jsonb(receipt), 'receipt', to_jsonb(receipt)), 'x', 1
+      from receipt where id = {stub}),
+    gone as (delete from stub where id = {stub})
+    """
+}
+
+test "behind an unpaid line, the database lets only a settled one have a payment replaced" {
+  with_server(() => {
+    round = start_round()
+    _ = (bill(round.home, "2027-01", 1100), bill(round.home, "2027-02", 1150))
+    _ = (round.pay(1, usd: 10), round.pay(2, usd: 40), round.pay(3, usd: 5))
+    _ = scene.withdraw("/stubs/1")
+    scene.expect_refused("part_payment_skips_no_line", pay_by_hand(3, 5, withdrawing(3)))
+    scene.expect_refused("line_adds_up", pay_by_hand(2, 39, withdrawing(2)))
+    scene.send_sql(pay_by_hand(2, 40, withdrawing(2)))
+    expect unpaid(round.home) == "10.00 5.00 20.00"
   })
 }
 
