@@ -1,5 +1,5 @@
 import server/scenarios
-import ./scene { add_collector, operator, with_server }
+import ./scene { add_collector, bill, operator, refusal, unpaid, with_server }
 
 with scenarios
 
@@ -21,5 +21,25 @@ test "a household is found by part of its name or address" {
       found = operator().get("/households?search={words.percent_encode()}")
       expect found.int_at("items.size") == count
     }
+  })
+}
+
+test "an opening reading is mended only once the household's bill is gone" {
+  with_server(() => {
+    _ = scene.add_household("Haddad")
+    path = "/households/1"
+    expect operator().patch(path, `{"opening_reading":100}`).status() == 200
+    expect bill(1, "2026-10", 1100).status() == 201 and unpaid(1) == "10.00 400.00"
+
+    before = operator().get(path)
+    refused = operator().patch(path, `{"opening_reading":1000,"amps":10}`)
+    expect refusal(refused) == "409 already_billed" and operator().get(path).body == before.body
+    expect refused.text_at("error").contains("delete or withdraw its bills first")
+    expect operator().patch(path, `{"opening_reading":100,"name":"Khoury"}`).text_at("name")
+      == "Khoury"
+
+    expect operator().delete("{path}/bills/2026-10").status() == 204
+    expect operator().patch(path, `{"opening_reading":1000}`).status() == 200
+    expect bill(1, "2026-10", 1100).status() == 201 and unpaid(1) == "10.00 40.00"
   })
 }
