@@ -596,5 +596,14 @@ pub Migrations is db.Schema {
         """,
     ),
     db_rules.drop("oldest_line_is_paid_first"),
+    // The first bill has counted from it, so a change would mend nothing.
+    db_rules.on_update(
+      "billed_opening_reading_stays",
+      "household",
+      """
+        new.opening_reading = old.opening_reading
+          or not exists (select 1 from bill where household_id = old.id)
+        """,
+    ),
   ]
 }

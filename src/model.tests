@@ -17,6 +17,7 @@ type Thousands = Int where 0 <= it <= 3000  // of pounds
 type Percent = Int where 94 <= it <= 106    // of the day's rate
 type Use = Int where 0 <= it <= 100         // kWh
 type Amps = Int where 0 <= it <= 15
+type Opening = Int where 999 <= it <= 1001
 type Month = Int where 0 <= it <= 3  // counted from the first that can be billed
 type Pick = Int where 0 <= it <= 5   // one of those there are, counting round
 
@@ -60,6 +61,7 @@ type Action =
   | confirm_correction(Day, Market)
   | set_tariff(Month, Plan)
   | set_amps(Side, Amps)
+  | set_opening(Side, Opening)
   | bill(Visit)
   | delete_bill(Side)
   | withdraw_bill(Side)
@@ -234,6 +236,20 @@ fn Model.set_tariff(edit self, month: Int, plan: Plan) {
   @tariffs[month] = plan
 }
 
+fn Model.set_opening(edit self, home: Side, reading: Opening) {
+  path = "/households/{@rounds[Int(home)].home}"
+  reply = operator().patch(path, json.object().put("opening_reading", reading).finish())
+  edit account = @accounts[Int(home)]
+  if account.bills.is_empty() or account.opening_reading == reading {
+    expect reply.status() == 200
+    account.opening_reading = reading
+  } else {
+    expect scene.refusal(reply) == "409 already_billed"
+  }
+
+  expect operator().get(path).int_at("opening_reading") == account.opening_reading
+}
+
 fn Model.bill(edit self, visit: Visit) {
   next = months.count(month => @accounts[Int(visit.home)].bills.any(bill => bill.month >= month))
   at = if visit.skips_a_month { next + 1 } else { next }
@@ -376,6 +392,7 @@ fn Model.act(edit self, action: Action) {
       expect operator().patch("/households/{@rounds[Int(home)].home}", body).status() == 200
       @accounts[Int(home)].amps = amps
     }
+    :set_opening(home, reading) => @set_opening(home, reading)
     :bill(visit) => @bill(visit)
     :delete_bill(home) => @delete_bill(home)
     :withdraw_bill(home) => @withdraw_bill(home)
@@ -688,6 +705,7 @@ test "the server agrees with it while an operator mends one mistake after anothe
     :set_tariff(1, :dear),
     :bill(Visit { home: :east, kwh: 52 }),
     :delete_bill(:east),
+    :set_opening(:east, 999),
     :bill(Visit { home: :east, kwh: 25 }),
     :bill(Visit { home: :east, kwh: 3, on_new_meter: 30 }),
     east_pays(:east, 0, :monday, 1500),
