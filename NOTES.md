@@ -24,6 +24,7 @@
 18. A rate's correction changes no collector's cash or statement, and no book's missing numbers.
 19. Without `confirm`, a day never gets a new rate that's more than 10% from the nearest other day's.
 20. A correction never reopens a settled line, and one that lowers no credit never gets `line_settled`.
+21. A household's opening reading never changes while it has a bill, even if requests arrive together.
 
 ## Other rules
 - One installation serves one generator. Its operators all see everything, and do everything but manage other operators.

@@ -129,6 +129,7 @@ Operators may call them all, but only ADMIN_TOKEN may add an operator, or give o
 - A collector may date a receipt at most 31 days before today in Beirut. An older one gets 400 `too_old`, and an operator can enter it in their book.
 - To mend a wrong entry, withdraw it and enter it again. A receipt has the same id as its stub. In `/withdrawals`, `entry` has the `stub` and `receipt`, the `handover`, the `exchange`, the `write_off` or the `bill`, as it was shown just before.
 - Only a household's latest bill can be deleted or withdrawn. If anything is paid on it, deleting gets 409 `bill_paid`, so withdraw it.
+- While a household has a bill, a `PATCH` that would change its `opening_reading` is refused whole, with 409 `already_billed`. Delete or withdraw its bills, mend the reading, and issue them again.
 - A write that's repeated within a day with the same `Idempotency-Key` header is done once, except for a new token. A handover, an exchange, a write-off, a rate's correction and a bill's withdrawal have to have that header.
 - A refusal has an `error` to read, and most have a `code`, such as `no_rate`, `already_entered` or `missing_stubs`.
 
@@ -161,6 +162,7 @@ Each proof stops at its function, and covers the calls that return. None covers 
 - A household owes exactly what its receipts don't cover, so it never has spare credit beside an unpaid line.
 - A new payment leaves no older receipt of the household with money on it. It leaves no older line unpaid either, unless it replaces a withdrawn payment on a line that was settled and stays so, as in a correction.
 - A line's amount is its quantity times its price, and none of those changes. What's unpaid agrees with the payments on it.
+- A household's opening reading doesn't change while it has a bill.
 - A payment goes only when its receipt or its line does, a line only with its bill, and a bill only if no later one is left.
 - A stub, a receipt, a handover, an exchange or a write-off is never edited. It goes only with a withdrawal on record, which names an operator, has the entry's amounts, and is never changed or deleted.
 - A bill with money paid on it goes only with such a withdrawal, which has each paid line's amount and unpaid part.
@@ -182,4 +184,4 @@ Each proof stops at its function, and covers the calls that return. None covers 
 - That each write is refused if its token is revoked or replaced while it's on its way.
 - Which day it is in Beirut, that the routes apply the limits on dates, requests that race, and retries after a crash.
 
-test/month.py runs a month, and the largest inputs, through the built program. test/cash.py races write-offs on two copies of it, and adds up two years' statement. test/corrections.py corrects 300 receipts, and does so again while two copies take more stubs. test/long_history.py limits the rows that a request may read for a household with many receipts or bills, and needs psql. test/readme.py runs the month's example above.
+test/month.py runs a month, and the largest inputs, through the built program, and races opening readings with first bills. test/cash.py races write-offs on two copies of it, and adds up two years' statement. test/corrections.py corrects 300 receipts, and does so again while two copies take more stubs. test/long_history.py limits the rows that a request may read for a household with many receipts or bills, and needs psql. test/readme.py runs the month's example above.

@@ -67,7 +67,19 @@ fn change_household(
     opening_reading: before.opening_reading,
   })
 
+  if opening_reading != before.opening_reading { check_not_billed(operator.as_user(), edit tx, id) }
+
   after = Household { id, name, address, amps, opening_reading }
   tx.save(rows, before, after)
   after
+}
+
+fn check_not_billed(user: User, edit tx: Tx, id: Id<Households>) {
+  if tx.one<Text>("select month from {access.bills(user)} where household_id = {id} limit 1")
+      is not none {
+    fail error.conflict(
+      "To change that household's opening reading, delete or withdraw its bills first.",
+      code: "already_billed",
+    )
+  }
 }

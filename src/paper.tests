@@ -28,7 +28,12 @@ pub data Receipt is Json {
 pub data Balance is Json { billed_usd: Usd, credited_usd: Usd, unpaid_usd: Usd, unapplied_usd: Usd }
 
 // The bills are in the order of their months.
-pub data Account { amps: Int = 5, opening_reading: Int = 1000, bills: List<Bill> = [], receipts: List<Receipt> = [] }
+pub data Account {
+  amps: Int = 5,
+  opening_reading: Int = 1000,
+  bills: List<Bill> = [],
+  receipts: List<Receipt> = [],
+}
 
 pub fn Part.is_on(self, line: Line) -> Bool { @month == line.month and @kind == line.kind }
 

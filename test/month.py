@@ -1,6 +1,7 @@
 #!/usr/bin/env python3
 """Runs a neighborhood's month through two copies of the built server on one database, with all
 the collectors working at once. Then sends the largest values that the routes allow."""
+import time
 from concurrent.futures import ThreadPoolExecutor
 from datetime import date, timedelta
 from decimal import Decimal
@@ -46,6 +47,25 @@ def run_a_month():
     assert all_items("/missing-stubs") == []
 
 
+def mend_readings_as_bills_arrive():
+    """Whichever comes first, the bill starts from the opening reading that's shown."""
+    def mend(path):
+        try:
+            return call("PATCH", path, {"opening_reading": 1000}, port=PORTS[1])["opening_reading"]
+        except AssertionError as refusal:
+            assert "already_billed" in str(refusal), refusal
+            return 100
+
+    details = {"name": "Haddad", "address": "Hamra", "amps": 5, "opening_reading": 100}
+    with ThreadPoolExecutor(1) as pool:
+        for head_start in range(50):
+            path = f"/households/{call('POST', '/households', details)['id']}"
+            bill = pool.submit(call, "POST", f"{path}/bills", {"month": "2024-02", "meter_end": 1100})
+            time.sleep(head_start / 5000)
+            reading = mend(path)
+            assert bill.result()["meter_start"] == reading == call("GET", path)["opening_reading"]
+
+
 def send_the_largest():
     call("PUT", "/tariffs/2024-01", {"usd_per_amp": 1000, "usd_per_kwh": 100})
     call("PUT", f"/rates/{LOW_DAY}", {"lbp_per_usd": 1, "confirm": True})
@@ -75,4 +95,5 @@ def send_the_largest():
 if __name__ == "__main__":
     with serving(PORTS):
         run_a_month()
+        mend_readings_as_bills_arrive()
         send_the_largest()
