@@ -605,5 +605,12 @@ pub Migrations is db.Schema {
           or not exists (select 1 from bill where household_id = old.id)
         """,
     ),
+    // These are about new rows only, since earlier releases stored some with a mistyped year.
+    db_rules.on_insert("receipt_is_not_too_early", "receipt", "new.paid_on >= '2000-01-01'"),
+    db_rules.on_insert("handover_is_not_too_early", "handover", "new.handed_on >= '2000-01-01'"),
+    db_rules.on_insert("exchange_is_not_too_early", "exchange", "new.exchanged_on >= '2000-01-01'"),
+    db_rules.on_insert("rate_is_not_too_early", "rate", "new.day >= '2000-01-01'"),
+    db_rules.on_insert("tariff_is_not_too_early", "tariff", "new.month >= '2000-01'"),
+    db_rules.on_insert("bill_is_not_too_early", "bill", "new.month >= '2000-01'"),
   ]
 }
