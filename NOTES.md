@@ -42,7 +42,8 @@
 - A write-off is held to the shortage in each currency by itself, and is refused whole if either amount is too large.
 - A statement counts an entry on its own date, so a late entry or a withdrawal changes the rows from that day on. A voided or blank stub makes no row.
 - Dates are Beirut's. A receipt, a handover or an exchange can't be dated after today, nor a bill after this month. A write-off is dated the day that it's recorded.
-- An operator may enter a receipt of any age, at its own day's rate. A receipt that's been entered stands, however old it gets.
+- An operator may enter a receipt of any day from 2000 on, at its own day's rate. A receipt that's been entered stands, however old it gets.
+- A rate or a tariff that was stored for a date before 2000 stays, and can't be changed or corrected. A mistyped year from 2000 on, such as 2016 for 2026, isn't caught.
 - A rate is a whole number of pounds to the dollar. Once a receipt is converted at it, it changes only by a correction, which withdraws that day's receipts that have pounds or change, and enters them again as the operator's, in their old order.
 - The 10% is of the nearest other day's rate, however far off that day is, and even if it's in the future. `rate_in_use` comes before `rate_jump`, with or without `confirm`.
 - A correction is made whole or not at all. It's refused if a receipt to be replaced is in a closed book, if its change would leave no credit, or if a household's replaced receipts and spare credit can't cover the settled lines that those receipts had paid.

@@ -127,6 +127,7 @@ Operators may call them all, but only ADMIN_TOKEN may add an operator, or give o
 - In `/missing-stubs`, `missing` is every number with no stub, and `skipped` is those that come before one that was entered.
 - `/voids` has each voided stub that stands, in open and closed books, in the order entered, with its book's `collector_id` and `series`. In `/shortages`, `voided` counts those in that collector's books. Nobody approves a void, so look there for money that was taken on a "lost" receipt.
 - A collector may date a receipt at most 31 days before today in Beirut. An older one gets 400 `too_old`, and an operator can enter it in their book.
+- A new receipt, handover, exchange, rate, correction, tariff or bill that's dated before the year 2000 gets 400 `too_early`, though a collector's receipt gets `too_old`. Entries that were stored with such a date stand, and can be withdrawn.
 - To mend a wrong entry, withdraw it and enter it again. A receipt has the same id as its stub. In `/withdrawals`, `entry` has the `stub` and `receipt`, the `handover`, the `exchange`, the `write_off` or the `bill`, as it was shown just before.
 - Only a household's latest bill can be deleted or withdrawn. If anything is paid on it, deleting gets 409 `bill_paid`, so withdraw it.
 - While a household has a bill, a `PATCH` that would change its `opening_reading` is refused whole, with 409 `already_billed`. Delete or withdraw its bills, mend the reading, and issue them again.
@@ -146,6 +147,7 @@ NOTES.md has the rules, and the choices that the spec left open.
 - Given the numbers that were entered, a book's missing numbers are exactly the others, in order and with no repeats. The skipped ones are exactly those below a number that was entered.
 - A book's size passes exactly when it's 1 to 1,000 numbers. A stub's number passes exactly when its book is open and has that number. Refusing one that's been entered already is left to the database.
 - Given today's date, a receipt is refused as too old exactly when a collector dates it more than 31 days back.
+- A date is refused as too early exactly when its year is before 2000.
 - Given who's calling and whose token it is, an operator without ADMIN_TOKEN may change only their own and collectors' tokens, and may add only collectors. With it, they may change any token but account 1's.
 - Given a collector's six totals in each currency, their cash check shows those totals, and is short or over by exactly the sum under "Squaring a collector's cash".
 - Given those totals, a write-off passes exactly when neither amount is above the shortage in its currency.
@@ -169,6 +171,7 @@ Each proof stops at its function, and covers the calls that return. None covers 
 - So a settled line reopens or is replaced, or a household loses credit, only by a withdrawal. No handover, exchange or write-off can do that, and a rate changes a credit only once its receipt is withdrawn, as in a correction.
 - No handover, exchange or write-off names its own collector as the one who recorded it.
 - A new write-off is no more than its collector's shortage in either currency.
+- No receipt, handover, exchange, rate, tariff or bill is added with a date before 2000.
 - No token is stored for account 1.
 
 **Checked by the compiler:** the limits in package.stet say which modules may take the rates, handovers, exchanges or write-offs, apply receipts to lines, remove a bill, or record a withdrawal. They also keep a route from taking one of the library's signed-in callers, which don't check the token again in the request's transaction. Another module can only set a rate that has been through the check for a jump.

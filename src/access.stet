@@ -252,6 +252,7 @@ pub fn all_receipts(_: Operator) -> sql.Rows<Receipts> { Receipts.rows().read_on
 // This is the only way to add a receipt, and it takes none of another day.
 pub fn new_receipts(user: User, paid_on: Date) -> Writable<Receipts> {
   check_receipt_age(user.role, paid_on, calendar.today())
+  calendar.check_not_too_early(paid_on)
   narrowed(user, Receipts.rows(), "collector_id = {user.id}").restrict_to("paid_on = {paid_on}")
 }
 

@@ -49,10 +49,10 @@ test "a month can be billed from midnight on its first day in Beirut" {
 test "unpaid lines are listed by month, whenever they were billed" {
   with_server(() => {
     (round, other) = (scene.start_round(), add_household("Khoury"))
-    _ = (bill(other, "2027-02", 1000), bill(round.home, "0999-12", 1000))
+    _ = (bill(other, "2027-02", 1000), bill(round.home, "2000-01", 1000))
     _ = (bill(round.home, "2027-01", 1000), round.pay(1, usd: 1))
     listed = operator().get("/unpaid-lines")
-    expect scene.column(listed, "items", "month") == `"0999-12" "2027-01" "2027-02"`
+    expect scene.column(listed, "items", "month") == `"2000-01" "2027-01" "2027-02"`
     expect scene.column(listed, "items", "unpaid_usd") == "9.00 10.00 10.00"
   })
 }

@@ -9,6 +9,7 @@ import server/row_ids { Id }
 import server/verbs { Verbs }
 import ./access { Bearer, Books, Households, Operator }
 import ./books { Book }
+import ./calendar
 import ./inputs { Reason }
 import ./ledger { Taken }
 import ./money { Rate }
@@ -30,6 +31,7 @@ data Corrected is Json { day: Date, lbp_per_usd: Rate, corrected: Int }
 
 fn correct_rate(operator: Operator, edit tx: Tx, day: Date, correction: Correction) -> Corrected {
   Correction { lbp_per_usd, reason, confirm } = correction
+  calendar.check_not_too_early(day)
   if rates.rate_on(operator.as_user(), edit tx, day) == lbp_per_usd {
     return Corrected { day, lbp_per_usd, corrected: 0 }
   }

@@ -109,7 +109,9 @@ test "entries that were stored with an early year stand, and can be withdrawn" {
         expect withdraw(path).status() == 204
       }
 
-      expect unpaid(1) == "9.00" and scene.withdraw_bill(1, "0226-12", "k").status() == 204
+      expect scene.bill(1, "2027-01", 0).status() == 201 and unpaid(1) == "9.00 10.00"
+      expect scene.operator().delete("/households/1/bills/2027-01").status() == 204
+      expect scene.withdraw_bill(1, "0226-12", "k").status() == 204
     },
   )
 }

@@ -57,6 +57,7 @@ fn record_exchange(operator: Operator, edit tx: Tx, new: NewExchange) -> Created
     code: "no_money",
   )
   calendar.check_not_future(new.exchanged_on)
+  calendar.check_not_too_early(new.exchanged_on)
   rate = rates.rate_on(operator.as_user(), edit tx, new.exchanged_on)
   if not money.is_near_rate(new.usd, new.lbp, rate) {
     fail error.conflict(

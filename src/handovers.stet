@@ -46,6 +46,7 @@ fn record_handover(operator: Operator, edit tx: Tx, new: NewHandover) -> Created
   accounts.check_collector(operator, edit tx, new.collector_id)
   money.check_not_nothing(new.usd, new.lbp)
   calendar.check_not_future(new.handed_on)
+  calendar.check_not_too_early(new.handed_on)
 
   handovers = access.all_handovers(operator)
   handover = row.required(tx.execute_one<Handover>("""

@@ -35,6 +35,7 @@ pub fn rate_on(user: User, edit tx: Tx, day: Date) -> Rate {
 data NewRate is Json { lbp_per_usd: Rate, confirm: Bool = false }
 
 fn set_rate(operator: Operator, edit tx: Tx, day: Date, new: NewRate) -> DailyRate {
+  calendar.check_not_too_early(day)
   converted = tx.one<Int>("""
     select id from {access.all_receipts(operator)}
     where paid_on = {day} and lbp_per_usd <> {new.lbp_per_usd} limit 1

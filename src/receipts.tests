@@ -170,13 +170,13 @@ test "the server and the database round pounds alike" {
 test "a date at either end of the calendar is taken or refused" {
   with_server(() => {
     round = start_round()
-    expect set_rate("0000-01-01", 1).status() == 400  // Postgres has no year 0.
+    expect refusal(set_rate("0000-01-01", 1)) == "400 too_early"  // Postgres has no year 0.
     expect set_rate("9999-12-31", 1).status() == 200
     expect refusal(round.pay(1, lbp: 1, on: "9999-12-31")) == "400 in_the_future"
     expect round.pay(1, usd: 1, on: "0000-01-01").status() == 400
     expect refusal(round.pay(1, usd: 1, on: "0001-01-01")) == "400 too_old"
     expect round.by_operator().pay(1, usd: 1, on: "0000-01-01").status() == 400
-    expect round.by_operator().pay(1, usd: 1, on: "0001-01-01").text_at("paid_on") == "0001-01-01"
+    expect refusal(round.by_operator().pay(1, usd: 1, on: "0001-01-01")) == "400 too_early"
   })
 }
 

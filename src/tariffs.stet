@@ -6,6 +6,7 @@ import server/db { Page, Tx }
 import server/http
 import server/verbs { Verbs }
 import ./access { Bearer, Operator, User }
+import ./calendar
 import ./inputs { Paging }
 import ./power { AmpPrice, KwhPrice }
 
@@ -25,6 +26,7 @@ data Prices is Json { usd_per_amp: AmpPrice, usd_per_kwh: KwhPrice }
 
 // A bill keeps its own copy of the prices, so this changes none that has been issued.
 fn set_tariff(operator: Operator, edit tx: Tx, month: YearMonth, new: Prices) -> Tariff {
+  calendar.check_not_too_early(month.first_day())
   tx.execute("""
     insert into {access.all_tariffs(operator)} (month, usd_per_amp, usd_per_kwh)
     values ({month}, {new.usd_per_amp}, {new.usd_per_kwh})
