@@ -97,6 +97,24 @@ def correct_a_day_of_cents():
     assert cheap_call("POST", f"/rates/{DAY}/correction", correction)["corrected"] == 1000
 
 
+def correct_behind_reopened_lines():
+    """Pounds have settled the later half of 280 bills, and a withdrawal has reopened the rest."""
+    day = "2024-03-06"
+    with serving():
+        call("PUT", f"/rates/{day}", {"lbp_per_usd": 50_000})
+        home, book = add_household(), add_book(add_collector("Sami")[0], 7000, 7001)
+        for month in [f"{2000 + i // 12}-{i % 12 + 1:02}" for i in range(280)]:
+            call("PUT", f"/tariffs/{month}", {"usd_per_amp": 1, "usd_per_kwh": 0.01})
+            call("POST", f"/households/{home}/bills", {"month": month, "meter_end": 0})
+        path, stub = f"/books/{book}/receipts", {"household_id": home, "paid_on": day}
+        first = call("POST", path, {**stub, "number": 7000, "usd": 140})["id"]
+        call("POST", path, {**stub, "number": 7001, "lbp": 140 * 50_000})
+        call("POST", f"/stubs/{first}/withdrawal", {"reason": "mistyped"})
+
+    correction = {"lbp_per_usd": 49_000, "reason": "mistyped"}
+    assert cheap_call("POST", f"/rates/{day}/correction", correction)["corrected"] == 1
+
+
 def bill_a_household_that_paid_ahead_in_cents():
     with serving():
         call("PUT", "/tariffs/2024-01", {"usd_per_amp": 1, "usd_per_kwh": 0.01})
@@ -112,6 +130,7 @@ def bill_a_household_that_paid_ahead_in_cents():
 
 if __name__ == "__main__":
     correct_a_day_of_cents()
+    correct_behind_reopened_lines()
     use_every_ledger_route(0, bills=2, receipts=1000)
     use_every_ledger_route(2000, bills=280, receipts=100)
     use_every_ledger_route(4000, bills=280, receipts=1000)

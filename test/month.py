@@ -92,8 +92,21 @@ def send_the_largest():
     call("POST", f"/books/{books[0]}/close")
 
 
+def void_the_largest_book():
+    collector, token = add_collector("Sami")
+    book, numbers = add_book(collector, 50_000, 50_999), range(50_999, 49_999, -1)
+    for number in numbers:
+        call("POST", f"/books/{book}/voids", {"number": number, "reason": "ع" * 1000}, token)
+    call("POST", f"/books/{book}/close")
+
+    assert [void["number"] for void in all_items("/voids")] == list(numbers)
+    assert {row["collector_id"]: row["voided"] for row in all_items("/shortages") if row["voided"]} \
+        == {collector: 1000}
+
+
 if __name__ == "__main__":
     with serving(PORTS):
         run_a_month()
         mend_readings_as_bills_arrive()
         send_the_largest()
+        void_the_largest_book()
