@@ -1,30 +1,21 @@
 # Notes
 
-## Open questions
-**May a correction move another receipt's payments, to keep a line settled?** A household's money goes first to its settled lines. That's taken to mean the replaced receipts and any spare credit, since a payment stays on its line for as long as its receipt and bill stand. So say that pounds settled a $10 line, and a $20 receipt in dollars then paid part of the next. A correction that lowers the pounds to $9.60 gets 409 `line_settled`, though the household has paid $29.60 in all. Taking $0.40 from the dollars would let it through, but would change what an untouched receipt paid.
-
 ## Rules that must always hold
-1. A receipt is credited once, at the rate of the day that it was paid.
-2. Every cent of a receipt goes to its household's lines or stays as its credit, and no line is paid more than it asks.
-3. A settled line never reopens because the exchange rate moved.
-4. A household keeps full credit for its receipt even if the collector's cash comes up short.
-5. A receipt book closes only when every number is used, voided or returned blank.
-6. A collector's shortage is counted in each currency: without a recorded exchange, extra pounds never hide missing dollars.
-7. A collector sees and writes only their own books, and never records their own cash.
-8. A household never has spare credit while one of its lines is unpaid. The oldest line is paid first, from the oldest receipt. The only exception is that a correction covers the lines that were settled first.
-9. A stub, a receipt, a handover, an exchange or a write-off is never edited. It goes only by an operator's withdrawal, which stays on record.
-10. A request is refused unless its token still stands when its transaction begins, and none can undo its own token's revocation.
-11. A bill with money paid on it never disappears without a withdrawal on record, which names the operator and the reason.
-12. No collector can enter a receipt dated more than 31 days back.
+1. A receipt is credited once, at the rate that `/rates` shows for the day that it was paid, even if it's entered during a correction.
+2. Every cent of a receipt goes to its household's lines or stays as its credit. No line is paid more than it asks, and a household never has spare credit while one of its lines is unpaid.
+3. The oldest line is paid first, from the oldest receipt. The only exception is that a correction first covers the lines that were settled.
+4. A settled line never reopens because the exchange rate moved or was corrected, and a correction that lowers no credit never gets `line_settled`.
+5. A correction never moves another receipt's payments. It changes no collector's cash or statement, and no book's missing numbers.
+6. A household keeps full credit for its receipt even if the collector's cash comes up short. No handover, exchange or write-off changes any household's credit or lines.
+7. A receipt book closes only when every number is used, voided or returned blank.
+8. A collector's shortage is counted in each currency, so without a recorded exchange, extra pounds never hide missing dollars. In each, their statement adds up to exactly what `/shortages` shows.
+9. No write-off is more than the shortage when it's recorded, even if requests arrive together.
+10. A stub, a receipt, a handover, an exchange or a write-off is never edited. None of those, and no bill with money paid on it, goes without a withdrawal that stays on record, and names the operator and the reason.
+11. A collector sees and writes only their own books, never records their own cash, and can't enter a receipt that's dated more than 31 days back.
+12. A request is refused unless its token still stands when its transaction begins, and none can undo its own token's revocation.
 13. Without ADMIN_TOKEN, nobody can get a token for any operator's account but their own.
-14. In each currency, a collector's statement adds up to exactly what `/shortages` shows.
-15. No write-off is more than the shortage when it's recorded, even if requests arrive together.
-16. No exchange or write-off changes any household's credit or lines.
-17. Every receipt with pounds or change is credited at the rate that `/rates` shows for its day, even if it's entered during a correction.
-18. A rate's correction changes no collector's cash or statement, and no book's missing numbers.
-19. Without `confirm`, a day never gets a new rate that's more than 10% from the nearest other day's.
-20. A correction never reopens a settled line, and one that lowers no credit never gets `line_settled`.
-21. A household's opening reading never changes while it has a bill, even if requests arrive together.
+14. Without `confirm`, a day never gets a new rate that's more than 10% from the nearest other day's.
+15. A household's opening reading never changes while it has a bill, even if requests arrive together.
 
 ## Other rules
 - One installation serves one generator. Its operators all see everything, and do everything but manage other operators.
