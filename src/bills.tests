@@ -153,3 +153,18 @@ test "the database refuses a line that's mispriced, or the loss of an earlier bi
     scene.expect_refused("only_the_latest_bill_goes", "delete from bill where month = '2027-01'")
   })
 }
+
+test "a bill that's issued again takes today's amps, and only a key saves it from a late retry" {
+  with_server(() => {
+    move_clock(-52 * 24h)
+    home = add_household("Haddad")
+    _ = (bill(home, "2026-10", 1100), operator().patch("/households/{home}", `{"amps":15}`))
+    (keyed, path) = (operator().with_header("idempotency-key", "k"), "/households/1/bills/2026-10")
+    expect keyed.delete(path).status() == 204
+    expect bill(home, "2026-10", 1050).status() == 201 and unpaid(home) == "30.00 20.00"
+
+    expect keyed.delete(path).status() == 204 and unpaid(home) == "30.00 20.00"
+    expect operator().delete(path).status() == 204
+    expect operator().get("/households/{home}/bills").int_at("items.size") == 0
+  })
+}

@@ -44,3 +44,15 @@ test "a collector sees only their own books" {
     expect operator().get("/books?collector_id={ali.id}").int_at("items.size") == 1
   })
 }
+
+test "numbers that were returned blank can't be issued again in their series" {
+  with_server(() => {
+    (ali, rima) = (add_collector("Ali"), add_collector("Rima"))
+    book = add_book(ali, 101, 104)
+    round = scene.Round { collector: ali, book, home: scene.add_household("Haddad") }
+    _ = (round.pay(101, usd: 5), scene.blanks(book, 102, 104))
+    expect scene.close(book).status() == 200
+    expect issue(rima.id, 102, 104).status() == 409
+    expect issue(rima.id, 102, 104, "B").status() == 201
+  })
+}

@@ -335,3 +335,42 @@ test "whatever fails, a correction is made whole or not at all, and a retry make
     expect operator().get("/withdrawals").int_at("items.size") == 1
   })
 }
+
+test "another receipt's payment isn't moved to cover a settled line, but spare credit is" {
+  with_server(() => {
+    round = start_at(89_500)
+    _ = bill(round.home, "2026-12", 1100)
+    _ = (round.pay(1, lbp: 895_000, on: day), round.pay(2, usd: 20, on: day))
+    expect_in_the_way("line_settled", round.book, 1, to: 93_000)
+    expect unpaid(round.home) == "20.00"
+
+    _ = round.pay(3, usd: 20.38, on: day)
+    expect correct(to: 93_000).status() == 200 and unpaid(round.home) == ""
+    expect balance(round.home).json_at("unapplied_usd") == "0.00"
+  })
+}
+
+test "of the settled lines that would reopen, the first is reported, by its last payer" {
+  with_server(() => {
+    round = start_at(89_500)
+    other = Round { ..copy round, home: scene.add_household("Khoury") }
+    _ = (bill(round.home, "2026-12", 1000), bill(other.home, "2026-12", 1000))
+    _ = other.pay(1, lbp: 895_000, on: day)
+    _ = (round.pay(3, lbp: 447_500, on: day), round.pay(2, lbp: 447_500, on: day))
+    _ = other.pay(4, lbp: 1000, on: day)
+    expect_in_the_way("line_settled", round.book, 2, to: 93_000)
+  })
+}
+
+test "of a closed book and too much change, the earlier receipt's is reported" {
+  with_server(() => {
+    round = start_at(895_000)
+    closed = Round { ..copy round, book: scene.add_book(round.collector, 51, 51) }
+    _ = round.pay(1, usd: 1, on: day, change: 100_000)
+    _ = (closed.pay(51, usd: 1, on: day, change: 100_000), scene.close(closed.book))
+    _ = round.pay(2, usd: 1, on: day, change: 100_000)
+    expect_in_the_way("too_much_change", round.book, 1)
+    _ = scene.withdraw("/stubs/1")
+    expect_in_the_way("book_closed", closed.book, 51)
+  })
+}

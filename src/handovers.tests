@@ -90,3 +90,41 @@ test "a collector answers for all of their books, even one that has closed" {
     expect operator().get("/shortages").json_at("items.0.cash.usd.short") == "12.00"
   })
 }
+
+test "a handover or an exchange is refused for its collector, then its money, then its date" {
+  with_server(() => {
+    scenarios.move_clock(-52 * 24h)
+    (ali, on) = (add_collector("Ali"), "1999-12-31")
+    unknown = scene.Collector { ..copy ali, id: 99 }
+    expect hand_in(unknown, "k", 0, 0, on).status() == 404
+    expect refusal(hand_in(ali, "k", 0, 0, on)) == "400 no_money"
+    expect refusal(hand_in(ali, "k", 1, 0, on)) == "400 too_early"
+
+    expect scene.exchange(unknown, "k", "usd", 0, 89_500, on).status() == 404
+    expect refusal(scene.exchange(ali, "k", "usd", 0, 89_500, on)) == "400 no_money"
+    expect refusal(scene.exchange(ali, "k", "usd", 1, 89_500, on)) == "400 too_early"
+  })
+}
+
+test "two operators' handovers with one key both count, and an unknown collector has nothing" {
+  with_server(() => {
+    scenarios.move_clock(-52 * 24h)
+    round = start_round()
+    sami = scene.with_new_token("Sami", scene.add_account("Sami", "operator"))
+    body = `{"collector_id":2,"handed_on":"2027-01-08","usd":5}`
+    for client in [operator(), sami] {
+      expect client.with_header("idempotency-key", "k").post("/handovers", body).status() == 201
+    }
+
+    expect scene.column(operator().get("/handovers"), "items", "received_by") == "3 1"
+
+    _ = (set_rate("2027-01-08", 89_500), scene.void(round.collector, round.book, 1))
+    _ = scene.exchange(round.collector, "x", "usd", 1, 89_500, "2027-01-08")
+    _ = scene.write_off(round.collector, "w", lbp: 1000)
+    for list in ["/handovers", "/exchanges", "/write-offs", "/voids", "/books"] {
+      expect operator().get(list).int_at("items.size") > 0
+      nobodys = operator().get("{list}?collector_id=99")
+      expect nobodys.status() == 200 and nobodys.body == `{"items":[]}`
+    }
+  })
+}

@@ -119,3 +119,14 @@ test "of two rates that are far apart and arrive together, only one is set" {
     expect statuses.sorted() == [200, 409] and operator().get("/rates").int_at("items.size") == 1
   })
 }
+
+test "the nearest day's rate counts even if that day is months ahead" {
+  with_server(() => {
+    scenarios.move_clock(-52 * 24h)
+    _ = scene.set_rate("2027-06-01", 89_500)
+    slip = scene.set_rate("2027-01-05", 8950)
+    expect refusal(slip) == "409 rate_jump"
+    expect slip.text_at("error").contains("89500, the rate for 2027-06-01")
+    expect scene.set_rate("2027-01-05", 89_500).status() == 200
+  })
+}

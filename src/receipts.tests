@@ -290,3 +290,16 @@ test "the database holds change to its rate and its credit, and keeps it on reco
     )
   })
 }
+
+test "a stub is refused for its money, then its date, then its number, then its rate" {
+  with_server(() => {
+    go_back_to_january_8()
+    round = start_round()
+    expect round.pay(1, usd: 5, on: "2027-01-08").status() == 201
+    expect refusal(round.by_operator().pay(1, on: "1999-12-31")) == "400 no_money"
+    expect refusal(round.by_operator().pay(1, usd: 5, on: "1999-12-31")) == "400 too_early"
+    expect refusal(round.pay(1, usd: 5, on: "1999-12-31")) == "400 too_old"
+    expect refusal(round.pay(1, lbp: 1000, on: "2027-01-04")) == "409 already_entered"
+    expect refusal(round.pay(9, lbp: 1000, on: "2027-01-04")) == "409 no_rate"
+  })
+}
