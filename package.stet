@@ -16,8 +16,9 @@ limits src/main.stet
 
   // A collector's cash can't reach what a household has paid, and a rate can only by a correction.
   only src/bills, src/receipts, src/withdrawals may use src/ledger.settle
-  only src/corrections may use src/ledger.cover_and_settle
-  only src/withdrawals, src/corrections may use src/ledger.take_back, src/withdrawals.remove_stub
+  only src/withdrawals may use src/ledger.take_back
+  only src/corrections may use src/ledger.take_back_unsettled, src/ledger.cover_and_settle
+  only src/withdrawals, src/corrections may use src/withdrawals.remove_stub
   only src/withdrawals may use src/bills.remove, src/access.all_withdrawals
   only src/bills may use src/access.all_lines, src/access.all_bills
   only src/rates may use src/access.rates, src/access.all_rates

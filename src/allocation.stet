@@ -14,7 +14,8 @@ spec fn cents_to(shares: [Share], line: Int) -> Int {
   shares.sum(share => if share.line == line { share.amount.units } else { 0 })
 }
 
-// Takes what's left of each receipt and what's unpaid on each line, both oldest first.
+// Takes what's left of each receipt and what each line asks. Receipts are spent, and lines are
+// paid, in the order given, which is the caller's choice.
 pub fn allocate(credits: [Amount], debts: [Amount]) -> List<Share> {
   // A share only ever pays, so nothing is taken back from a line.
   claim every share in result {
@@ -29,17 +30,17 @@ pub fn allocate(credits: [Amount], debts: [Amount]) -> List<Share> {
   claim (every i in 0..credits.size { cents_from(result, i) == credits[i].units })
     or (every j in 0..debts.size { cents_to(result, j) == debts[j].units })
 
-  // A line gets nothing unless all the older ones are settled.
+  // A line gets nothing unless all those before it are paid in full.
   claim every share in result {
     every j in 0..share.line { cents_to(result, j) == debts[j].units }
   }
 
-  // A receipt pays nothing unless all the older ones are used up.
+  // A receipt pays nothing unless all those before it are used up.
   claim every share in result {
     every i in 0..share.receipt { cents_from(result, i) == credits[i].units }
   }
 
-  // An older receipt never pays a later line than a newer one does.
+  // An earlier receipt never pays a later line than a later receipt does.
   claim every one in result {
     every other in result {
       if one.receipt < other.receipt { one.line <= other.line }

@@ -11,7 +11,7 @@ import ./access { Bearer, Books, Households, Operator }
 import ./books { Book }
 import ./calendar
 import ./inputs { Reason }
-import ./ledger { Taken }
+import ./ledger { Payment }
 import ./money { Rate }
 import ./rates
 import ./receipts { Receipt }
@@ -44,10 +44,9 @@ fn correct_rate(operator: Operator, edit tx: Tx, day: Date, correction: Correcti
     """)
   right = wrong.map(receipt => at_rate(receipt, books, lbp_per_usd))
 
-  var kept = Map<Id<Households>, List<Taken>>()
+  var lost = Map<Id<Households>, List<Payment>>()
   for household, own in wrong.group_by(receipt => receipt.household_id) {
-    ids = own.map(receipt => receipt.id)
-    kept[household] = ledger.take_back(edit tx, household, ids, keeps_settled: true)
+    lost[household] = ledger.take_back_unsettled(edit tx, household, own.map(receipt => receipt.id))
   }
 
   withdraw(operator, edit tx, wrong, reason)
@@ -55,12 +54,12 @@ fn correct_rate(operator: Operator, edit tx: Tx, day: Date, correction: Correcti
   enter(operator, edit tx, day, right, books)
 
   // This waits until they're all in, or newer credit would be spent ahead of theirs.
-  var uncovered = List<Taken>()
-  for household, lines in kept {
-    uncovered.append(ledger.cover_and_settle(edit tx, household, lines))
+  var made = List<Payment>()
+  for household, payments in lost {
+    made.append(ledger.cover_and_settle(edit tx, household, payments))
   }
 
-  check_covered(uncovered, wrong)
+  check_covered(lost.values().flat_map(payments => copy payments), made, wrong)
   Corrected { day, lbp_per_usd, corrected: wrong.size }
 }
 
@@ -111,10 +110,14 @@ fn enter(operator: Operator, edit tx: Tx, day: Date, receipts: [Receipt], books:
 }
 
 // A settled line never reopens because a rate moved, and nothing here can tell a slip from a move.
-fn check_covered(uncovered: [Taken], receipts: [Receipt]) {
-  part = uncovered.min_by(line => line.line_id) else return
-  payer = receipts.first_where(receipt => receipt.id == part.last_receipt_id)
-    else panic("only these were taken back")
+// The error names the last receipt to have paid the first line that would.
+fn check_covered(lost: [Payment], made: [Payment], receipts: [Receipt]) {
+  (needed, got) = (ledger.totals_by_line(lost), ledger.totals_by_line(made))
+  uncovered = lost.filter(payment => got.get(payment.line_id) != needed.get(payment.line_id))
+  line = uncovered.map(payment => payment.line_id).min() else return
+  payers = Set.of(uncovered.filter(part => part.line_id == line).map(part => part.receipt_id))
+  payer = receipts.last_where(receipt => payers.has(receipt.id))
+    else panic("only these receipts' payments were lost")
   fail in_the_way(
     payer,
     "paid a settled line that would reopen. Withdraw it first.",

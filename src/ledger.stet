@@ -18,84 +18,121 @@ pub fn add_routes(edit router: http.Router<Bearer>) {
   router.query("GET /households/:id/balance", show_balance)
 }
 
-data Credit is Row { id: Id<Stubs>, left_usd: Amount }
-data Debt is Row { id: Id<Lines>, unpaid_usd: Amount }
-data Payment is Row { receipt_id: Id<Stubs>, line_id: Id<Lines>, amount_usd: Usd }
+// ## Paying
+
+data Credit is Row { receipt_id: Id<Stubs>, left_usd: Amount }
+data Debt is Row { line_id: Id<Lines>, owed_usd: Amount }
+pub data Payment is Row { receipt_id: Id<Stubs>, line_id: Id<Lines>, amount_usd: Usd }
 
 // Pays what the household owes from what's left of its receipts. Call it after any change to
 // either, in the same transaction.
 pub fn settle(edit tx: Tx, household: Id<Households>) {
-  _ = cover_and_settle(edit tx, household, [])
+  rows = access.ledger_of(household)
+  credits = spare_credits(edit tx, rows)
+  payments = share_out(credits, unpaid_lines(edit tx, rows))
+  _ = tx.insert_all(rows.payments, payments)
+  pay_down(edit tx, rows, payments)
 }
 
-// Like `settle`, but first makes up what was taken off lines that were `kept` settled. Returns any
-// that the money doesn't cover, and the database then refuses to commit.
-pub fn cover_and_settle(edit tx: Tx, household: Id<Households>, kept: [Taken]) -> List<Taken> {
-  rows = access.ledger_of(household)
-  credits = tx.all<Credit>("""
-    select id, left_usd from (
+// They're oldest first.
+fn spare_credits(edit tx: Tx, rows: Ledger) -> List<Credit> {
+  tx.all<Credit>("""
+    select id as receipt_id, left_usd from (
       select receipt.id, paid_on, credit_usd - (select coalesce(sum(amount_usd), 0)
         from {rows.payments} where payment.receipt_id = receipt.id) as left_usd
       from {rows.receipts}) credit
     where left_usd > 0 order by paid_on, id
     """)
-  unpaid =
-    tx.all<Debt>("select id, unpaid_usd from {rows.lines} where unpaid_usd > 0 order by month, id")
-  debts = kept.map(part => Debt { id: part.line_id, unpaid_usd: part.amount_usd }) + unpaid
+}
 
+// They're oldest first.
+fn unpaid_lines(edit tx: Tx, rows: Ledger) -> List<Debt> {
+  tx.all<Debt>("""
+    select id as line_id, unpaid_usd as owed_usd from {rows.lines}
+    where unpaid_usd > 0 order by month, id
+    """)
+}
+
+fn share_out(credits: [Credit], debts: [Debt]) -> List<Payment> {
   shares =
-    allocation.allocate(credits.map(credit => credit.left_usd), debts.map(debt => debt.unpaid_usd))
-  payments = shares.map(share => Payment {
-    receipt_id: credits[share.receipt].id,
-    line_id: debts[share.line].id,
+    allocation.allocate(credits.map(credit => credit.left_usd), debts.map(debt => debt.owed_usd))
+  shares.map(share => Payment {
+    receipt_id: credits[share.receipt].receipt_id,
+    line_id: debts[share.line].line_id,
     amount_usd: share.amount,
   })
+}
 
-  _ = tx.insert_all(rows.payments, payments)
-
-  // Each update of a row in one transaction is slower than the last, so a line gets only one.
-  var paid = Map<Id<Lines>, Usd>()
-  for payment in payments { paid.get_or_insert(payment.line_id, 0) += payment.amount_usd }
-  for Debt { id, .. } in unpaid {
-    amount = paid.get(id) else continue
-    tx.must_change("update {rows.lines} set unpaid_usd = unpaid_usd - {amount} where id = {id}")
+pub fn totals_by_line(payments: [Payment]) -> Map<Id<Lines>, Usd> {
+  var totals = Map<Id<Lines>, Usd>()
+  for payment in payments {
+    totals.get_or_insert(payment.line_id, 0) += payment.amount_usd
   }
 
-  kept.filter(part => paid.get(part.line_id) != part.amount_usd)
+  totals
 }
 
-// What was taken off one line, and the newest of the receipts that it had come from.
-pub data Taken is Row {
-  line_id: Id<Lines>,
-  amount_usd: Usd,
-  is_kept: Bool,
-  last_receipt_id: Id<Stubs>,
+// Each update of a row in one transaction is slower than the last, so a line gets only one.
+fn pay_down(edit tx: Tx, rows: Ledger, payments: [Payment]) {
+  for id, amount in totals_by_line(payments) {
+    tx.must_change("update {rows.lines} set unpaid_usd = unpaid_usd - {amount} where id = {id}")
+  }
 }
 
-// Takes receipts' money off the lines that they paid. The same transaction has to delete those
-// receipts, or the database refuses this. With `keeps_settled`, a settled line doesn't reopen, and
-// is returned for `cover_and_settle`.
-pub fn take_back(
+fn reopen(edit tx: Tx, rows: Ledger, payments: [Payment]) {
+  for id, amount in totals_by_line(payments) {
+    tx.must_change("update {rows.lines} set unpaid_usd = unpaid_usd + {amount} where id = {id}")
+  }
+}
+
+// ## Withdrawing a receipt
+
+// Takes the receipt's money off the lines that it paid, even settled ones. The same transaction has
+// to delete the receipt, or the database refuses this.
+pub fn take_back(edit tx: Tx, household: Id<Households>, receipt: Id<Stubs>) {
+  rows = access.ledger_of(household)
+  payments =
+    tx.all<Payment>("select * from {rows.payments} where receipt_id = {receipt} order by line_id")
+  reopen(edit tx, rows, payments)
+}
+
+// ## Replacing receipts
+// A rate's correction reopens no settled line. Such a line stays marked as paid while its payments
+// are deleted and made again, and the database refuses to commit unless they add up by then.
+
+data PaymentOnLine is Row { payment: Payment, is_settled: Bool }
+
+// Takes the receipts' money off the lines that aren't settled, and returns their other payments.
+// The same transaction has to delete the receipts, and pass those payments to `cover_and_settle`.
+pub fn take_back_unsettled(
   edit tx: Tx,
   household: Id<Households>,
   receipts: [Id<Stubs>],
-  keeps_settled: Bool = false,
-) -> List<Taken> {
-  Ledger { lines, payments, .. } = access.ledger_of(household)
-  taken = tx.all<Taken>("""
-    select line_id, sum(payment.amount_usd) as amount_usd,
-      {keeps_settled} and unpaid_usd = 0 as is_kept, max(receipt_id) as last_receipt_id
-    from {payments} join {lines} on line.id = payment.line_id
-    where receipt_id = any({receipts}) group by line_id, unpaid_usd order by line_id
+) -> List<Payment> {
+  rows = access.ledger_of(household)
+  paid = tx.all<PaymentOnLine>("""
+    select receipt_id, line_id, payment.amount_usd, unpaid_usd = 0 as is_settled
+    from {rows.payments} join {rows.lines} on line.id = payment.line_id
+    where receipt_id = any({receipts}) order by line_id
     """)
-  for part in taken.filter(part => not part.is_kept) {
-    tx.must_change(
-      "update {lines} set unpaid_usd = unpaid_usd + {part.amount_usd} where id = {part.line_id}"
-    )
-  }
-
-  taken.filter(part => part.is_kept)
+  reopen(edit tx, rows, paid.filter(part => not part.is_settled).map(part => part.payment))
+  paid.filter(part => part.is_settled).map(part => part.payment)
 }
+
+// Like `settle`, but the money first makes up for the payments that settled lines have `lost`.
+// Returns the payments that it made.
+pub fn cover_and_settle(edit tx: Tx, household: Id<Households>, lost: [Payment]) -> List<Payment> {
+  rows = access.ledger_of(household)
+  gaps = totals_by_line(lost)
+  credits = spare_credits(edit tx, rows)
+  debts = gaps.map((line_id, owed_usd) => Debt { line_id, owed_usd }) + unpaid_lines(edit tx, rows)
+  payments = share_out(credits, debts)
+  _ = tx.insert_all(rows.payments, payments)
+  pay_down(edit tx, rows, payments.filter(payment => not gaps.has(payment.line_id)))
+  payments
+}
+
+// ## Reports
 
 // The part of a receipt that went to one line.
 pub data Applied is Json, Row {

@@ -48,7 +48,7 @@ fn withdraw_stub(operator: Operator, edit tx: Tx, id: Id<Stubs>, why: Why) {
   row.required(tx.find<Book>(access.all_books(operator), stub.book_id)).check_open()
   receipt = tx.find<Receipt>(access.all_receipts(operator), id)
 
-  if receipt is some(wrong) { _ = ledger.take_back(edit tx, wrong.household_id, [id]) }
+  if receipt is some(wrong) { ledger.take_back(edit tx, wrong.household_id, id) }
   remove_stub(operator, edit tx, stub, receipt, why.reason)
   if receipt is some(wrong) { ledger.settle(edit tx, wrong.household_id) }
 }
