@@ -42,7 +42,10 @@ fn correct_rate(operator: Operator, edit tx: Tx, day: Date, correction: Correcti
     select * from {access.all_receipts(operator)}
     where paid_on = {day} and lbp_per_usd is not null order by id
     """)
-  right = wrong.map(receipt => at_rate(receipt, books, lbp_per_usd))
+  replacements = wrong.map(receipt => Replacement {
+    book: open_book_of(receipt, books),
+    receipt: at_rate(receipt, lbp_per_usd),
+  })
 
   var lost = Map<Id<Households>, List<Payment>>()
   for household, own in wrong.group_by(receipt => receipt.household_id) {
@@ -51,7 +54,7 @@ fn correct_rate(operator: Operator, edit tx: Tx, day: Date, correction: Correcti
 
   withdraw(operator, edit tx, wrong, reason)
   rates.set(operator, edit tx, vetted)
-  enter(operator, edit tx, day, right, books)
+  enter(operator, edit tx, day, replacements)
 
   // This waits until they're all in, or newer credit would be spent ahead of theirs.
   var made = List<Payment>()
@@ -78,32 +81,36 @@ fn in_the_way(receipt: Receipt, why: error.Sentence, code: error.Sentence) -> er
   error.conflict("Number {receipt.number} of book {receipt.book_id} {why}", code)
 }
 
-// Returns the receipt as it should have been credited. It gets a new id when it's entered.
-fn at_rate(receipt: Receipt, books: OpenBooks, rate: Rate) -> Receipt {
-  if not books.has(receipt.book_id) {
-    fail in_the_way(receipt, "can't be replaced until that book is reopened.", "book_closed")
-  }
+// A receipt as it should have been credited, and the book to enter it in, where it gets a new id.
+data Replacement { book: Book, receipt: Receipt }
 
+fn open_book_of(receipt: Receipt, books: OpenBooks) -> Book {
+  books.get(receipt.book_id)
+    else fail in_the_way(receipt, "can't be replaced until that book is reopened.", "book_closed")
+}
+
+fn at_rate(receipt: Receipt, rate: Rate) -> Receipt {
   credit_usd = money.credit_for(receipt.usd, receipt.lbp, receipt.change_lbp, rate)
     else fail in_the_way(receipt, "would have no credit after its change.", "too_much_change")
   Receipt { ..receipt, lbp_per_usd: rate, credit_usd }
 }
 
+// A receipt has the same id as its stub.
 fn withdraw(operator: Operator, edit tx: Tx, receipts: [Receipt], reason: Reason) {
-  ids = receipts.map(receipt => receipt.id)
-  used =
-    tx.all<Stub>("select * from {access.all_stubs(operator)} where id = any({ids}) order by id")
-  for i, stub in used {
-    withdrawals.remove_stub(operator, edit tx, stub, receipts[i], reason)
+  by_id = Map.of(receipts, receipt => (receipt.id, receipt))
+  used = tx.all<Stub>(
+    "select * from {access.all_stubs(operator)} where id = any({by_id.keys()}) order by id"
+  )
+  for stub in used {
+    withdrawals.remove_stub(operator, edit tx, stub, by_id.get(stub.id), reason)
   }
 }
 
-fn enter(operator: Operator, edit tx: Tx, day: Date, receipts: [Receipt], books: OpenBooks) {
+fn enter(operator: Operator, edit tx: Tx, day: Date, replacements: [Replacement]) {
   user = operator.as_user()
-  entered = receipts.map(receipt => {
-    book = books.get(receipt.book_id) else panic("at_rate refuses a closed book's receipt")
-    stub = stubs.enter(user, edit tx, book, receipt.number, :used)
-    Receipt { ..receipt, id: stub.id }
+  entered = replacements.map(new => {
+    stub = stubs.enter(user, edit tx, new.book, new.receipt.number, :used)
+    Receipt { ..new.receipt, id: stub.id }
   })
 
   _ = tx.insert_all(access.new_receipts(user, day), entered)
