@@ -9,7 +9,7 @@ import server/row_ids { Id }
 import server/verbs { Verbs }
 import ./access { Accounts, Bearer, Books, Operator, User }
 import ./accounts
-import ./inputs { Paging }
+import ./inputs { ByCollector, Paging }
 import ./numbering { Number }
 
 pub fn add_routes(edit router: http.Router<Bearer>) {
@@ -40,15 +40,8 @@ pub fn Book.check_open(self) {
   }
 }
 
-pub data Filter is http.Query { collector_id: Id<Accounts>? = none }
-
-pub fn matching(user: User, filter: Filter) -> sql.Rows<Books> {
-  rows = access.books(user)
-  if filter.collector_id is some(id) { rows.where("collector_id = {id}") } else { rows }
-}
-
-fn list_books(user: User, filter: Filter, paging: Paging) -> Page<Book> {
-  db.page<Book>(matching(user, filter), "id desc", paging.page())
+fn list_books(user: User, filter: ByCollector, paging: Paging) -> Page<Book> {
+  db.page<Book>(filter.narrow(access.books(user)), "id desc", paging.page())
 }
 
 pub fn find_book(user: User, edit tx: Tx, id: Id<Books>) -> Book {

@@ -10,7 +10,7 @@ import server/row_ids { Id }
 import server/verbs { Verbs }
 import ./access { Bearer, Books, Operator, User }
 import ./books { Book }
-import ./inputs { Paging }
+import ./inputs { ByCollector, Paging }
 import ./numbering
 
 pub fn add_routes(edit router: http.Router<Bearer>) {
@@ -23,9 +23,9 @@ pub fn add_routes(edit router: http.Router<Bearer>) {
 data Unfinished is Json { book: Flat<Book>, missing: List<Int>, skipped: List<Int> }
 data Entered is Row { book_id: Id<Books>, numbers: Set<Int> }
 
-fn list_missing(user: User, edit tx: Tx, filter: books.Filter, paging: Paging) -> Page<Unfinished> {
+fn list_missing(user: User, edit tx: Tx, filter: ByCollector, paging: Paging) -> Page<Unfinished> {
   stubs = access.stubs(user)
-  unfinished = books.matching(user, filter).where("""
+  unfinished = filter.narrow(access.books(user)).where("""
     closed_at is null
     and (select count(*) from {stubs} where stub.book_id = book.id) <= last_number - first_number
     """)

@@ -14,7 +14,7 @@ import ./access { Accounts, Bearer, Exchanges, Operator, User }
 import ./accounts
 import ./calendar
 import ./cash
-import ./inputs { Paging }
+import ./inputs { ByCollector, Paging }
 import ./money { Dollars, Pounds }
 import ./rates
 import ./shortage { CashCheck }
@@ -76,10 +76,6 @@ fn record_exchange(operator: Operator, edit tx: Tx, new: NewExchange) -> Created
   Created(CheckedExchange { exchange: Flat(exchange), cash: after })
 }
 
-data Filter is http.Query { collector_id: Id<Accounts>? = none }
-
-fn list_exchanges(user: User, filter: Filter, paging: Paging) -> Page<Exchange> {
-  var rows = access.exchanges(user)
-  if filter.collector_id is some(id) { rows = rows.where("collector_id = {id}") }
-  db.page<Exchange>(rows, "id desc", paging.page())
+fn list_exchanges(user: User, filter: ByCollector, paging: Paging) -> Page<Exchange> {
+  db.page<Exchange>(filter.narrow(access.exchanges(user)), "id desc", paging.page())
 }

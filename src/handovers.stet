@@ -13,7 +13,7 @@ import ./access { Accounts, Bearer, Handovers, Operator, User }
 import ./accounts
 import ./calendar
 import ./cash
-import ./inputs { Paging }
+import ./inputs { ByCollector, Paging }
 import ./money { Dollars, Pounds }
 import ./shortage { CashCheck }
 
@@ -58,10 +58,6 @@ fn record_handover(operator: Operator, edit tx: Tx, new: NewHandover) -> Created
   Created(CheckedHandover { handover: format.Flat(handover), cash: after })
 }
 
-data Filter is http.Query { collector_id: Id<Accounts>? = none }
-
-fn list_handovers(user: User, filter: Filter, paging: Paging) -> Page<Handover> {
-  var rows = access.handovers(user)
-  if filter.collector_id is some(id) { rows = rows.where("collector_id = {id}") }
-  db.page<Handover>(rows, "id desc", paging.page())
+fn list_handovers(user: User, filter: ByCollector, paging: Paging) -> Page<Handover> {
+  db.page<Handover>(filter.narrow(access.handovers(user)), "id desc", paging.page())
 }

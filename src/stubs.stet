@@ -9,7 +9,7 @@ import server/row_ids { Id }
 import server/verbs { Verbs }
 import ./access { Accounts, Bearer, Books, Operator, Stubs, User }
 import ./books { Book }
-import ./inputs { Paging, Reason }
+import ./inputs { ByCollector, Paging, Reason }
 import ./numbering { Number }
 
 pub fn add_routes(edit router: http.Router<Bearer>) {
@@ -41,23 +41,15 @@ pub fn voids(user: User) -> sql.Rows<Stubs> {
   access.stubs(user).where("state = 'voided'").read_only()
 }
 
-data VoidRow is Row { stub: Stub, collector_id: Id<Accounts>, series: Text }
-data Void is Json { stub: Flat<Stub>, collector_id: Id<Accounts>, series: Text }
+data Void is Json, Row { stub: Flat<Stub>, collector_id: Id<Accounts>, series: Text }
 
-fn list_voids(user: User, edit tx: Tx, filter: books.Filter, paging: Paging) -> Page<Void> {
-  rows: sql.Rows<VoidRow> = """
+fn list_voids(user: User, edit tx: Tx, filter: ByCollector, paging: Paging) -> Page<Void> {
+  rows: sql.Rows<Void> = """
     select stub.*, book.series
-    from {voids(user)} join {books.matching(user, filter)}
+    from {voids(user)} join {filter.narrow(access.books(user))}
       on book.id = stub.book_id and book.collector_id = stub.collector_id
     """
-  page = tx.page<VoidRow>(rows, "id", paging.page())
-  items = page.items.map(found => Void {
-    stub: Flat(found.stub),
-    collector_id: found.collector_id,
-    series: found.series,
-  })
-
-  Page { items, next: page.next }
+  tx.page<Void>(rows, "id", paging.page())
 }
 
 fn check_enterable(book: Book, number: Number) {

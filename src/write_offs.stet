@@ -13,7 +13,7 @@ import ./access { Accounts, Bearer, Operator, User, WriteOffs }
 import ./accounts
 import ./calendar
 import ./cash
-import ./inputs { Paging, Reason }
+import ./inputs { ByCollector, Paging, Reason }
 import ./money { Dollars, Pounds }
 import ./shortage { CashCheck }
 
@@ -61,10 +61,6 @@ fn record_write_off(operator: Operator, edit tx: Tx, new: NewWriteOff) -> Create
   Created(CheckedWriteOff { write_off: Flat(write_off), cash: after })
 }
 
-data Filter is http.Query { collector_id: Id<Accounts>? = none }
-
-fn list_write_offs(user: User, filter: Filter, paging: Paging) -> Page<WriteOff> {
-  var rows = access.write_offs(user)
-  if filter.collector_id is some(id) { rows = rows.where("collector_id = {id}") }
-  db.page<WriteOff>(rows, "id desc", paging.page())
+fn list_write_offs(user: User, filter: ByCollector, paging: Paging) -> Page<WriteOff> {
+  db.page<WriteOff>(filter.narrow(access.write_offs(user)), "id desc", paging.page())
 }
