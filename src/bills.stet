@@ -76,8 +76,7 @@ data NewBill is Json { month: YearMonth, meter_end: Reading, meter_change: Meter
 
 fn issue_bill(operator: Operator, edit tx: Tx, id: Id<Households>, new: NewBill) -> Created<Bill> {
   household = error.found(tx.find<Household>(access.all_households(operator), id))
-  calendar.check_not_future(new.month.first_day())
-  calendar.check_not_too_early(new.month.first_day())
+  calendar.check_from_2000_to_today(new.month.first_day())
 
   latest = latest_bill(operator, edit tx, id)
   if latest is some(bill) and bill.month >= new.month {

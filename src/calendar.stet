@@ -19,6 +19,11 @@ pub fn check_not_too_early(day: Date) {
   error.check(day.year >= 2000, "That date is before the year 2000.", code: "too_early")
 }
 
+pub fn check_from_2000_to_today(day: Date) {
+  check_not_future(day)
+  check_not_too_early(day)
+}
+
 // Writes the day as the API does. An error's sentence takes numbers, but neither a Date nor text.
 pub fn for_error(day: Date) -> error.Sentence {
   "{two_digits(day.year / 100)}{two_digits(day.year)}-{two_digits(day.month)}-{two_digits(day.day)}"

@@ -1,14 +1,15 @@
 // Adds up a collector's cash from their entries. No total is stored, so none can go stale.
 import error
+import format { Flat }
 import json { Json }
 import sql { Row }
 import time { Date }
 import server/db { Page, Tx }
-import server/http
+import server/http { Created }
 import server/row
 import server/row_ids { Id }
 import server/verbs { Verbs }
-import ./access { Accounts, Bearer, User }
+import ./access { Accounts, Bearer, Operator, User }
 import ./inputs { Paging }
 import ./money { Lbp, Usd }
 import ./shortage { Amounts, Cash, CashCheck }
@@ -79,19 +80,32 @@ pub fn totals(user: User, edit tx: Tx, collector: Id<Accounts>) -> Cash {
 }
 
 // Returns where the collector stands now.
-pub fn check(user: User, edit tx: Tx, collector: Id<Accounts>) -> CashCheck {
+fn standing(user: User, edit tx: Tx, collector: Id<Accounts>) -> CashCheck {
   shortage.compare(totals(user, edit tx, collector))
 }
 
-data Collector is Row { id: Id<Accounts>, name: Text }
-data Standing is Json { collector_id: Id<Accounts>, name: Text, cash: CashCheck, voided: Int }
+// A new handover, exchange or write-off, and where its collector stands after it.
+pub data Recorded<T> { entry: Flat<T>, cash: CashCheck }
+pub Recorded<T: Json> is Json
 
-fn list_shortages(user: User, edit tx: Tx, paging: Paging) -> Page<Standing> {
+pub fn recorded<T>(
+  operator: Operator,
+  edit tx: Tx,
+  collector: Id<Accounts>,
+  take entry: T,
+) -> Created<Recorded<T>> {
+  Created(Recorded { entry: Flat(entry), cash: standing(operator.as_user(), edit tx, collector) })
+}
+
+data Collector is Row { id: Id<Accounts>, name: Text }
+data ShortageRow is Json { collector_id: Id<Accounts>, name: Text, cash: CashCheck, voided: Int }
+
+fn list_shortages(user: User, edit tx: Tx, paging: Paging) -> Page<ShortageRow> {
   page = tx.page<Collector>(access.collectors(user), "id", paging.page())
-  items = page.items.map(collector => Standing {
+  items = page.items.map(collector => ShortageRow {
     collector_id: collector.id,
     name: collector.name,
-    cash: check(user, edit tx, collector.id),
+    cash: standing(user, edit tx, collector.id),
     voided: row.required(
       tx.one<Int>("select count(*) from {stubs.voids(user)} where collector_id = {collector.id}")
     ),

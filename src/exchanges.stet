@@ -1,7 +1,6 @@
 // Money that collectors changed from one currency to the other. Like a handover, it moves only what
 // they owe.
 import error
-import format { Flat }
 import json { Json }
 import sql { Row }
 import time { Date }
@@ -13,11 +12,10 @@ import server/verbs { Verbs }
 import ./access { Accounts, Bearer, Exchanges, Operator, User }
 import ./accounts
 import ./calendar
-import ./cash
+import ./cash { Recorded }
 import ./inputs { ByCollector, Paging }
 import ./money { Dollars, Pounds }
 import ./rates
-import ./shortage { CashCheck }
 
 pub fn add_routes(edit router: http.Router<Bearer>) {
   router.change("POST /exchanges", record_exchange, key: :required)
@@ -46,18 +44,18 @@ data NewExchange is Json {
   lbp: Pounds = 0,
 }
 
-// `cash` is where the collector stands after this exchange.
-data CheckedExchange is Json { exchange: Flat<Exchange>, cash: CashCheck }
-
-fn record_exchange(operator: Operator, edit tx: Tx, new: NewExchange) -> Created<CheckedExchange> {
+fn record_exchange(
+  operator: Operator,
+  edit tx: Tx,
+  new: NewExchange,
+) -> Created<Recorded<Exchange>> {
   accounts.check_collector(operator, edit tx, new.collector_id)
   error.check(
     new.usd > 0 and new.lbp > 0,
     "Give both the dollars and the pounds.",
     code: "no_money",
   )
-  calendar.check_not_future(new.exchanged_on)
-  calendar.check_not_too_early(new.exchanged_on)
+  calendar.check_from_2000_to_today(new.exchanged_on)
   rate = rates.rate_on(operator.as_user(), edit tx, new.exchanged_on)
   if not money.is_near_rate(new.usd, new.lbp, rate) {
     fail error.conflict(
@@ -72,8 +70,7 @@ fn record_exchange(operator: Operator, edit tx: Tx, new: NewExchange) -> Created
     values ({new.collector_id}, {new.exchanged_on}, {new.gave}, {new.usd}, {new.lbp}, {operator.id})
     returning *
     """))
-  after = cash.check(operator.as_user(), edit tx, new.collector_id)
-  Created(CheckedExchange { exchange: Flat(exchange), cash: after })
+  cash.recorded(operator, edit tx, new.collector_id, exchange)
 }
 
 fn list_exchanges(user: User, filter: ByCollector, paging: Paging) -> Page<Exchange> {

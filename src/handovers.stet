@@ -1,6 +1,5 @@
 // The cash that collectors hand in. Nothing here writes to a receipt or a line, so a shortage is
 // the collector's alone.
-import format
 import json { Json }
 import sql { Row }
 import time { Date }
@@ -12,10 +11,9 @@ import server/verbs { Verbs }
 import ./access { Accounts, Bearer, Handovers, Operator, User }
 import ./accounts
 import ./calendar
-import ./cash
+import ./cash { Recorded }
 import ./inputs { ByCollector, Paging }
 import ./money { Dollars, Pounds }
-import ./shortage { CashCheck }
 
 pub fn add_routes(edit router: http.Router<Bearer>) {
   // Unlike a stub, a handover has no number, so only the key tells a retry from more cash.
@@ -39,14 +37,14 @@ data NewHandover is Json {
   lbp: Pounds = 0,
 }
 
-// `cash` is where the collector stands after this handover.
-data CheckedHandover is Json { handover: format.Flat<Handover>, cash: CashCheck }
-
-fn record_handover(operator: Operator, edit tx: Tx, new: NewHandover) -> Created<CheckedHandover> {
+fn record_handover(
+  operator: Operator,
+  edit tx: Tx,
+  new: NewHandover,
+) -> Created<Recorded<Handover>> {
   accounts.check_collector(operator, edit tx, new.collector_id)
   money.check_not_nothing(new.usd, new.lbp)
-  calendar.check_not_future(new.handed_on)
-  calendar.check_not_too_early(new.handed_on)
+  calendar.check_from_2000_to_today(new.handed_on)
 
   handovers = access.all_handovers(operator)
   handover = row.required(tx.execute_one<Handover>("""
@@ -54,8 +52,7 @@ fn record_handover(operator: Operator, edit tx: Tx, new: NewHandover) -> Created
     values ({new.collector_id}, {new.handed_on}, {new.usd}, {new.lbp}, {operator.id})
     returning *
     """))
-  after = cash.check(operator.as_user(), edit tx, new.collector_id)
-  Created(CheckedHandover { handover: format.Flat(handover), cash: after })
+  cash.recorded(operator, edit tx, new.collector_id, handover)
 }
 
 fn list_handovers(user: User, filter: ByCollector, paging: Paging) -> Page<Handover> {

@@ -1,6 +1,5 @@
 // Shortages that an operator has forgiven. The loss is the operator's, and never a household's.
 import error
-import format { Flat }
 import json { Json }
 import sql { Row }
 import time { Date }
@@ -12,10 +11,10 @@ import server/verbs { Verbs }
 import ./access { Accounts, Bearer, Operator, User, WriteOffs }
 import ./accounts
 import ./calendar
-import ./cash
+import ./cash { Recorded }
 import ./inputs { ByCollector, Paging, Reason }
 import ./money { Dollars, Pounds }
-import ./shortage { CashCheck }
+import ./shortage
 
 pub fn add_routes(edit router: http.Router<Bearer>) {
   router.change("POST /write-offs", record_write_off, key: :required)
@@ -39,10 +38,11 @@ data NewWriteOff is Json {
   lbp: Pounds = 0,
 }
 
-// `cash` is where the collector stands after this write-off.
-data CheckedWriteOff is Json { write_off: Flat<WriteOff>, cash: CashCheck }
-
-fn record_write_off(operator: Operator, edit tx: Tx, new: NewWriteOff) -> Created<CheckedWriteOff> {
+fn record_write_off(
+  operator: Operator,
+  edit tx: Tx,
+  new: NewWriteOff,
+) -> Created<Recorded<WriteOff>> {
   accounts.check_collector(operator, edit tx, new.collector_id)
   money.check_not_nothing(new.usd, new.lbp)
   before = cash.totals(operator.as_user(), edit tx, new.collector_id)
@@ -57,8 +57,7 @@ fn record_write_off(operator: Operator, edit tx: Tx, new: NewWriteOff) -> Create
       {operator.id})
     returning *
     """))
-  after = cash.check(operator.as_user(), edit tx, new.collector_id)
-  Created(CheckedWriteOff { write_off: Flat(write_off), cash: after })
+  cash.recorded(operator, edit tx, new.collector_id, write_off)
 }
 
 fn list_write_offs(user: User, filter: ByCollector, paging: Paging) -> Page<WriteOff> {
