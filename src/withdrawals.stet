@@ -31,7 +31,7 @@ pub fn add_routes(edit router: http.Router<Bearer>) {
   router.read("GET /withdrawals", list_withdrawals)
 }
 
-data Why is Json { reason: Reason }
+data NewWithdrawal is Json { reason: Reason }
 
 // What was withdrawn, as the API showed it then. The database's rules read its JSON.
 data Entry is Json {
@@ -43,50 +43,65 @@ data Entry is Json {
   bill: Bill? = none,
 }
 
-fn withdraw_stub(operator: Operator, edit tx: Tx, id: Id<Stubs>, why: Why) {
+fn withdraw_stub(operator: Operator, edit tx: Tx, id: Id<Stubs>, new: NewWithdrawal) {
   stub = error.found(tx.find<Stub>(access.all_stubs(operator), id))
   row.required(tx.find<Book>(access.all_books(operator), stub.book_id)).check_open()
   receipt = tx.find<Receipt>(access.all_receipts(operator), id)
 
   if receipt is some(wrong) { ledger.take_back(edit tx, wrong.household_id, id) }
-  remove_stub(operator, edit tx, stub, receipt, why.reason)
+  remove_stub(operator, edit tx, stub, receipt, new.reason)
   if receipt is some(wrong) { ledger.settle(edit tx, wrong.household_id) }
 }
 
 // The caller takes back what its receipt paid first, and settles the household afterward.
 pub fn remove_stub(operator: Operator, edit tx: Tx, stub: Stub, receipt: Receipt?, reason: Reason) {
   tx.delete(access.all_stubs(operator), stub)  // Its receipt and payments go with it.
-  record(operator, edit tx, Entry { stub, receipt }, Why { reason })
+  record(operator, edit tx, Entry { stub, receipt }, reason)
 }
 
-fn withdraw_handover(operator: Operator, edit tx: Tx, id: Id<Handovers>, why: Why) {
-  handover = error.found(tx.find<Handover>(access.all_handovers(operator), id))
-  tx.delete(access.all_handovers(operator), handover)
-  record(operator, edit tx, Entry { handover }, why)
+fn withdraw_handover(operator: Operator, edit tx: Tx, id: Id<Handovers>, new: NewWithdrawal) {
+  handover: Handover = take_out(edit tx, access.all_handovers(operator), id)
+  record(operator, edit tx, Entry { handover }, new.reason)
 }
 
-fn withdraw_exchange(operator: Operator, edit tx: Tx, id: Id<Exchanges>, why: Why) {
-  exchange = error.found(tx.find<Exchange>(access.all_exchanges(operator), id))
-  tx.delete(access.all_exchanges(operator), exchange)
-  record(operator, edit tx, Entry { exchange }, why)
+fn withdraw_exchange(operator: Operator, edit tx: Tx, id: Id<Exchanges>, new: NewWithdrawal) {
+  exchange: Exchange = take_out(edit tx, access.all_exchanges(operator), id)
+  record(operator, edit tx, Entry { exchange }, new.reason)
 }
 
-fn withdraw_write_off(operator: Operator, edit tx: Tx, id: Id<WriteOffs>, why: Why) {
-  write_off = error.found(tx.find<WriteOff>(access.all_write_offs(operator), id))
-  tx.delete(access.all_write_offs(operator), write_off)
-  record(operator, edit tx, Entry { write_off }, why)
+fn withdraw_write_off(operator: Operator, edit tx: Tx, id: Id<WriteOffs>, new: NewWithdrawal) {
+  write_off: WriteOff = take_out(edit tx, access.all_write_offs(operator), id)
+  record(operator, edit tx, Entry { write_off }, new.reason)
 }
 
-fn withdraw_bill(operator: Operator, edit tx: Tx, id: Id<Households>, month: YearMonth, why: Why) {
+// Deletes the row and returns it, or fails with 404. This is all that a cash entry needs, since no
+// stored total depends on it.
+fn take_out<R: Row, T: sql.Named + row_ids.Table of sql.Param>(
+  edit tx: Tx,
+  rows: sql.Writable<T, sql.Everyone>,
+  id: Id<T>,
+) -> R {
+  entry = error.found(tx.find<R>(rows, id))
+  tx.delete(rows, entry)
+  entry
+}
+
+fn withdraw_bill(
+  operator: Operator,
+  edit tx: Tx,
+  id: Id<Households>,
+  month: YearMonth,
+  new: NewWithdrawal,
+) {
   bill = bills.find_removable(operator, edit tx, id, month)
   bills.remove(operator, edit tx, bill)
-  record(operator, edit tx, Entry { bill }, why)
+  record(operator, edit tx, Entry { bill }, new.reason)
 }
 
-fn record(operator: Operator, edit tx: Tx, entry: Entry, why: Why) {
+fn record(operator: Operator, edit tx: Tx, entry: Entry, reason: Reason) {
   tx.execute("""
     insert into {access.all_withdrawals(operator)} (entry, reason, withdrawn_by)
-    values ({json.encode(entry)}, {why.reason}, {operator.id})
+    values ({json.encode(entry)}, {reason}, {operator.id})
     """)
 }
 
