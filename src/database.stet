@@ -1,4 +1,7 @@
 // The tables, and the rules that the database checks before each commit.
+//
+// The steps are a history, so a later one can end a rule. Each rule here is in force unless its
+// comment begins "No longer in force", and says what took its place. When you end one, mark it so.
 import server/db
 import server/db_rules
 import server/idempotency_sql
@@ -127,6 +130,8 @@ pub Migrations is db.Schema {
           where book_id = book.id and number between book.first_number and book.last_number)
         """,
     ),
+    // No longer in force: this step's check on lbp_per_usd, and its receipt_is_fully_credited.
+    // add_receipt_change replaces both. The rest of the step stands.
     db.step(
       "create_receipt",
       """
@@ -247,8 +252,7 @@ pub Migrations is db.Schema {
           from line where household_id = household.id)
         """,
     ),
-    // These two are about new payments only. A withdrawal can leave an old line unpaid behind a
-    // settled one, and a late stub can be older than a receipt that's been spent.
+    // No longer in force: see part_payment_skips_no_line and the two rules after it.
     db_rules.on_insert(
       "oldest_line_is_paid_first",
       "payment",
@@ -258,8 +262,7 @@ pub Migrations is db.Schema {
             and (older.month, older.kind = 'metered') < (paid.month, paid.kind = 'metered'))
         """,
     ),
-    // While a household still owes, credit_is_applied leaves nothing on any of its receipts, so
-    // there's no need to add up each one.
+    // No longer in force: see receipts_are_spent_in_order.
     db_rules.on_insert(
       "oldest_receipt_is_spent_first",
       "payment",
@@ -371,9 +374,13 @@ pub Migrations is db.Schema {
       "validate_handover_receiver",
       "alter table handover validate constraint nobody_receives_their_own_cash",
     ),
-    // This is oldest_receipt_is_spent_first, without adding up the older receipts once for each
-    // that a bill spends. If the same transaction (xmin) goes on to spend a receipt that's no
-    // older, that payment's check covers this one.
+    // A new payment leaves no money on an older receipt of its household. Earlier payments aren't
+    // held to that, since a late stub can be older than a receipt that's been spent.
+    //
+    // The last clause is the rule, and the first two save adding up the older receipts each time.
+    // If the same transaction (xmin) goes on to spend a receipt that's no older, that payment's
+    // check covers this one. And while a household still owes, credit_is_applied leaves nothing on
+    // any of its receipts.
     db_rules.on_insert(
       "receipts_are_spent_in_order",
       "payment",
@@ -441,7 +448,8 @@ pub Migrations is db.Schema {
           check (id <> 1 or token_hash is null)
         """,
     ),
-    // receipt_check is the name that Postgres gave the check on lbp_per_usd.
+    // A receipt has a rate exactly if it has pounds or change, and is credited in full at that
+    // rate. receipt_check is the name that Postgres gave the check on lbp_per_usd.
     db.step(
       "add_receipt_change",
       """
@@ -566,8 +574,10 @@ pub Migrations is db.Schema {
           on stub (collector_id, id) where state = 'voided'
         """,
     ),
-    // These three are oldest_line_is_paid_first, with one exception. A line that was settled and
-    // stays so may have a withdrawn receipt's payments replaced, as in a rate's correction.
+    // These three keep new money off a line while an older line is unpaid, whether it pays part of
+    // the line, lowers what's unpaid on it, or arrives with it. Earlier payments aren't held to
+    // that, since a withdrawal can leave an old line unpaid behind a settled one. A line that was
+    // settled and stays so may have a withdrawn receipt's payments replaced, as in a correction.
     db_rules.on_insert(
       "part_payment_skips_no_line",
       "payment",

@@ -7,6 +7,20 @@ import ./scene { admin_token, unpaid, withdraw }
 
 with scenarios
 
+// Returns the steps that came before the one which added that index.
+fn steps_before(name: Str) -> List<db.Step> {
+  at = Migrations.steps.find_where(step => {
+    step.statement().text_if_constant() is some(text) and text.contains(name)
+  })
+
+  copy Migrations.steps[..(at else panic("a step adds it"))]
+}
+
+// Each of these releases ended just before the next one added the index that's named.
+const first_release: List<db.Step> = steps_before("unpaid_line_by_household")
+const release_with_stored_admin_tokens: List<db.Step> = steps_before("withdrawal_by_household")
+const release_with_early_years: List<db.Step> = steps_before("void_by_collector")
+
 // A withdrawal left January unpaid behind a February that's partly paid.
 const first_release_rows: Sql = """
   insert into account (name, role) values ('Ali', 'collector');
@@ -31,7 +45,7 @@ const first_release_rows: Sql = """
 test "the later rules can be added to rows that the first release saved" {
   test_db.run(
     main.main,
-    Migrations.steps[..22],
+    first_release,
     autostart: false,
     settings: ["ADMIN_TOKEN={admin_token}", "PORT=8090"],
     inserts: [first_release_rows],
@@ -58,7 +72,7 @@ const stored_tokens: Sql = """
 test "a token that an earlier release stored for account 1 stops working, and others go on" {
   test_db.run(
     main.main,
-    Migrations.steps[..48],
+    release_with_stored_admin_tokens,
     settings: ["ADMIN_TOKEN={admin_token}"],
     inserts: [stored_tokens],
     () => {
@@ -91,7 +105,7 @@ const mistyped_years: Sql = """
 test "entries that were stored with an early year stand, and can be withdrawn" {
   test_db.run(
     main.main,
-    Migrations.steps[..64],
+    release_with_early_years,
     settings: ["ADMIN_TOKEN={admin_token}"],
     inserts: [mistyped_years],
     () => {
