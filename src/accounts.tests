@@ -27,7 +27,7 @@ test "a revoked token stops working" {
 
 test "a dismissed operator keeps no way in through account 1" {
   with_server(() => {
-    sami = scene.with_new_token("Sami", scene.add_account("Sami", "operator"))
+    sami = scene.add_operator("Sami")
     spare = sami.post("/accounts/1/token", "")
     expect operator().delete("/accounts/2/token").status() == 204
     expect sami.get("/accounts").status() == 401
@@ -38,8 +38,8 @@ test "a dismissed operator keeps no way in through account 1" {
 
 test "another operator manages collectors and their own token, and no other operator" {
   with_server(() => {
-    sami = scene.with_new_token("Sami", scene.add_account("Sami", "operator"))
-    nour = scene.with_new_token("Nour", scene.add_account("Nour", "operator"))
+    sami = scene.add_operator("Sami")
+    nour = scene.add_operator("Nour")
     expect sami.post("/accounts", `{"name":"Rima","role":"operator"}`).status() == 403
     for (account, status) in [(1, 403), (3, 403), (4, 404)] {
       expect sami.post("/accounts/{account}/token", "").status() == status
@@ -101,7 +101,7 @@ test "an operator whose token has just been revoked can't give themselves anothe
 
 test "a renewal that races a revocation leaves no token that works" {
   with_server(() => {
-    sami = scene.with_new_token("Sami", scene.add_account("Sami", "operator"))
+    sami = scene.add_operator("Sami")
     path = "/accounts/2/token"
     statuses = simulate(only: [], () => tasks.map_index(2, i => {
       if i == 0 { sami.post(path, "").status() } else { operator().delete(path).status() }

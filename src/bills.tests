@@ -156,7 +156,7 @@ test "the database refuses a line that's mispriced, or the loss of an earlier bi
 
 test "a bill that's issued again takes today's amps, and only a key saves it from a late retry" {
   with_server(() => {
-    move_clock(-52 * 24h)
+    scene.go_back_to_january_8()
     home = add_household("Haddad")
     _ = (bill(home, "2026-10", 1100), operator().patch("/households/{home}", `{"amps":15}`))
     (keyed, path) = (operator().with_header("idempotency-key", "k"), "/households/1/bills/2026-10")

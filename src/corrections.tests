@@ -8,7 +8,7 @@ const day: Str = "2027-01-05"
 
 // It's 2027-01-08, and January 5 has that rate.
 fn start_at(rate: Int) -> Round {
-  scenarios.move_clock(-52 * 24h)
+  scene.go_back_to_january_8()
   _ = set_rate(day, rate)
   scene.start_round()
 }
@@ -40,7 +40,7 @@ test "a corrected receipt pays what it should have, and the old one stays on rec
     expect round.pay(7, lbp: 4_475_000, on: day).json_at("credit_usd") == "5.00"
     (old_receipt, old_stub) = (operator().get("/receipts"), operator().get("/books/1/stubs"))
 
-    sami = scene.with_new_token("Sami", scene.add_account("Sami", "operator"))
+    sami = scene.add_operator("Sami")
     reply = sami.with_header("idempotency-key", "k")
       .post("/rates/{day}/correction", `{"lbp_per_usd":89500,"reason":"One zero too many"}`)
     expect reply.status() == 200

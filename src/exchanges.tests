@@ -51,7 +51,7 @@ test "an exchange has a collector, two amounts, a currency, a key and a day that
 test "only an operator records an exchange, and only its collector sees it" {
   with_server(() => {
     (ali, rima) = (add_collector("Ali"), add_collector("Rima"))
-    sami = scene.with_new_token("Sami", scene.add_account("Sami", "operator"))
+    sami = scene.add_operator("Sami")
     _ = set_rate("2027-03-01", 90_000)
     expect ali.client.with_header("idempotency-key", "k").post("/exchanges", a_dollar).status()
       == 403
@@ -111,23 +111,15 @@ test "an exchange moves what's owed until it's withdrawn, and never a household'
   })
 }
 
-fn withdraw_by_hand(entry: Str) -> sql.Statement {
-  """
-    with recorded as (insert into withdrawal (entry, reason, withdrawn_by) values ({entry}, 'x', 1))
-    delete from exchange
-    """
-}
-
 test "the database keeps an exchange until a withdrawal states it" {
   with_server(() => {
     _ = (set_rate("2027-03-01", 900), exchange(add_collector("Ali"), "k", "usd", 1, 900))
     entry = `{"exchange":{"id":1,"collector_id":2,"gave":"usd","usd":1,"lbp":900}}`
     rule = "exchange_goes_by_withdrawal"
-    scene.expect_refused(rule, withdraw_by_hand(entry.replace(`:"usd"`, `:"lbp"`)))
-    for field in ["id", "collector_id", "usd", "lbp"] {
-      scene.expect_refused(rule, withdraw_by_hand(entry.replace("\"{field}\":", "\"{field}\":1")))
-    }
-
-    scene.send_sql(withdraw_by_hand(entry))
+    other_way = entry.replace(`:"usd"`, `:"lbp"`)
+    scene.expect_refused(rule, scene.withdraw_by_hand(other_way, "delete from exchange"))
+    fields = ["id", "collector_id", "usd", "lbp"]
+    scene.expect_misstatements_refused(rule, entry, fields, "delete from exchange")
+    scene.send_sql(scene.withdraw_by_hand(entry, "delete from exchange"))
   })
 }

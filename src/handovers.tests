@@ -93,7 +93,7 @@ test "a collector answers for all of their books, even one that has closed" {
 
 test "a handover or an exchange is refused for its collector, then its money, then its date" {
   with_server(() => {
-    scenarios.move_clock(-52 * 24h)
+    scene.go_back_to_january_8()
     (ali, on) = (add_collector("Ali"), "1999-12-31")
     unknown = scene.Collector { ..copy ali, id: 99 }
     expect hand_in(unknown, "k", 0, 0, on).status() == 404
@@ -108,9 +108,9 @@ test "a handover or an exchange is refused for its collector, then its money, th
 
 test "two operators' handovers with one key both count, and an unknown collector has nothing" {
   with_server(() => {
-    scenarios.move_clock(-52 * 24h)
+    scene.go_back_to_january_8()
     round = start_round()
-    sami = scene.with_new_token("Sami", scene.add_account("Sami", "operator"))
+    sami = scene.add_operator("Sami")
     body = `{"collector_id":2,"handed_on":"2027-01-08","usd":5}`
     for client in [operator(), sami] {
       expect client.with_header("idempotency-key", "k").post("/handovers", body).status() == 201

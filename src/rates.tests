@@ -122,7 +122,7 @@ test "of two rates that are far apart and arrive together, only one is set" {
 
 test "the nearest day's rate counts even if that day is months ahead" {
   with_server(() => {
-    scenarios.move_clock(-52 * 24h)
+    scene.go_back_to_january_8()
     _ = scene.set_rate("2027-06-01", 89_500)
     slip = scene.set_rate("2027-01-05", 8950)
     expect refusal(slip) == "409 rate_jump"

@@ -61,11 +61,9 @@ test "tomorrow begins at midnight in Beirut" {
   })
 }
 
-fn go_back_to_january_8() { move_clock(-52 * 24h) }
-
 test "a collector may date a receipt 31 days back, and an older one saves nothing" {
   with_server(() => {
-    go_back_to_january_8()
+    scene.go_back_to_january_8()
     round = start_round()
     expect round.pay(1, usd: 5, on: "2026-12-08").status() == 201
     late = round.pay(2, usd: 5, on: "2026-12-07")
@@ -81,12 +79,12 @@ test "a collector may date a receipt 31 days back, and an older one saves nothin
 
 test "any operator may enter an older receipt, at its own day's rate" {
   with_server(() => {
-    go_back_to_january_8()
+    scene.go_back_to_january_8()
     var round = start_round()
     _ = (set_rate("2026-12-07", 89_500), set_rate("2027-01-08", 100_000, confirm: true))
     expect refusal(round.pay(1, lbp: 895_000, on: "2026-12-07")) == "400 too_old"
 
-    round.collector.client = scene.with_new_token("Sami", scene.add_account("Sami", "operator"))
+    round.collector.client = scene.add_operator("Sami")
     entered = round.pay(1, lbp: 895_000, on: "2026-12-07")
     expect entered.status() == 201 and entered.json_at("credit_usd") == "10.00"
     expect operator().get("/shortages").int_at("items.0.cash.lbp.short") == 895_000
@@ -282,18 +280,14 @@ test "the database holds change to its rate and its credit, and keeps it on reco
     entry = `{"stub":{"id":1},"receipt":{"household_id":1,"usd":1,"lbp":0,"credit_usd":1}}`
     scene.expect_refused(
       "change_goes_by_withdrawal",
-      """
-        with recorded as (
-          insert into withdrawal (entry, reason, withdrawn_by) values ({entry}, 'x', 1))
-        delete from stub
-        """,
+      scene.withdraw_by_hand(entry, "delete from stub"),
     )
   })
 }
 
 test "a stub is refused for its money, then its date, then its number, then its rate" {
   with_server(() => {
-    go_back_to_january_8()
+    scene.go_back_to_january_8()
     round = start_round()
     expect round.pay(1, usd: 5, on: "2027-01-08").status() == 201
     expect refusal(round.by_operator().pay(1, on: "1999-12-31")) == "400 no_money"

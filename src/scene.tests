@@ -30,6 +30,9 @@ pub fn with_new_token(name: Str, account: Int) -> TestClient {
   with_token(name, operator().post("/accounts/{account}/token", "").text_at("token"))
 }
 
+// Adds an operator who has their own token, and not ADMIN_TOKEN.
+pub fn add_operator(name: Str) -> TestClient { with_new_token(name, add_account(name, "operator")) }
+
 pub data Collector { id: Int, client: TestClient }
 
 pub fn add_collector(name: Str) -> Collector {
@@ -48,9 +51,12 @@ pub fn correct_rate(day: Str, lbp_per_usd: Int, key: Str, confirm: Bool? = none)
   operator().with_header("idempotency-key", key).post("/rates/{day}/correction", body)
 }
 
+// That's 52 days before a scene starts.
+pub fn go_back_to_january_8() { scenarios.move_clock(-52 * 24h) }
+
 // Makes it 2027-01-08, with rates for January 5 to 7.
 pub fn start_on_january_8() {
-  scenarios.move_clock(-52 * 24h)
+  go_back_to_january_8()
   _ = (set_rate("2027-01-05", 89_500), set_rate("2027-01-06", 89_500))
   _ = set_rate("2027-01-07", 100_000, confirm: true)
 }
@@ -111,6 +117,34 @@ pub fn send_sql(statement: sql.Statement) {
 // Expects that rule or constraint to refuse the statement.
 pub fn expect_refused(rule: Str, statement: sql.Statement) {
   expect send_sql(statement) fails e and "{e.detail()}".contains(rule)
+}
+
+pub type Deletion {}
+
+// Records a withdrawal that has this JSON, and deletes rows in the same statement.
+pub fn withdraw_by_hand(
+  entry: Str,
+  deletion: sql.Fragment<Deletion>,
+  account: Int = 1,
+) -> sql.Statement {
+  """
+    with recorded as (
+      insert into withdrawal (entry, reason, withdrawn_by) values ({entry}, 'x', {account}))
+    {deletion}
+    """
+}
+
+// Expects that rule to refuse the withdrawal if any one of these numbers in its entry is wrong.
+pub fn expect_misstatements_refused(
+  rule: Str,
+  entry: Str,
+  fields: [Str],
+  deletion: sql.Fragment<Deletion>,
+) {
+  for field in fields {
+    misstated = entry.replace("\"{field}\":", "\"{field}\":1")
+    expect_refused(rule, withdraw_by_hand(misstated, deletion))
+  }
 }
 
 // A collector, a book of theirs, and a household that they call on.

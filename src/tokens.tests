@@ -29,10 +29,8 @@ fn play(move: Move, edit held: List<TestClient>) {
 
 fn expect_no_way_in(moves: [Move]) {
   with_server(() => {
-    var held: List<TestClient> = [
-      scene.with_new_token("Sami", scene.add_account("Sami", "operator")),
-    ]
-    nour = scene.with_new_token("Nour", scene.add_account("Nour", "operator"))
+    var held: List<TestClient> = [scene.add_operator("Sami")]
+    nour = scene.add_operator("Nour")
     _ = scene.add_collector("Ali")
     for move in moves { play(move, edit held) }
 

@@ -3,7 +3,7 @@ import tasks
 import server/scenarios
 import ./scene {
   bill, blanks, close, hand_in, operator, refusal, set_rate, start_round, unpaid, with_server,
-  withdraw,
+  withdraw, withdraw_by_hand,
 }
 
 with scenarios
@@ -128,25 +128,20 @@ test "the database refuses to take a household's credit away with no withdrawal 
   })
 }
 
-fn withdraw_by_hand(entry: Str, operator_id: Int = 1) -> sql.Statement {
-  """
-    with recorded as (
-      insert into withdrawal (entry, reason, withdrawn_by) values ({entry}, 'x', {operator_id}))
-    delete from stub where id = 1
-    """
-}
-
 test "the database refuses a withdrawal that misstates its receipt, or isn't an operator's" {
   with_server(() => {
     _ = start_round().pay(1, usd: 5)
     entry = `{"stub":{"id":1},"receipt":{"household_id":1,"usd":5,"lbp":0,"credit_usd":5}}`
-    scene.expect_refused("only_an_operator_withdraws", withdraw_by_hand(entry, 2))
-    scene.expect_refused("stub_goes_by_withdrawal", withdraw_by_hand(`{"stub":{"id":2}}`))
-    scene.expect_refused("receipt_goes_by_withdrawal", withdraw_by_hand(`{"stub":{"id":1}}`))
-    for field in ["household_id", "usd", "lbp", "credit_usd"] {
-      misstated = entry.replace("\"{field}\":", "\"{field}\":1")
-      scene.expect_refused("receipt_goes_by_withdrawal", withdraw_by_hand(misstated))
-    }
+    deletion: sql.Fragment<scene.Deletion> = "delete from stub where id = 1"
+    scene.expect_refused(
+      "only_an_operator_withdraws",
+      withdraw_by_hand(entry, deletion, account: 2),
+    )
+    scene.expect_refused("stub_goes_by_withdrawal", withdraw_by_hand(`{"stub":{"id":2}}`, deletion))
+    rule = "receipt_goes_by_withdrawal"
+    scene.expect_refused(rule, withdraw_by_hand(`{"stub":{"id":1}}`, deletion))
+    fields = ["household_id", "usd", "lbp", "credit_usd"]
+    scene.expect_misstatements_refused(rule, entry, fields, deletion)
   })
 }
 
@@ -159,11 +154,7 @@ test "the database keeps a handover until it's withdrawn, and keeps a withdrawal
     misstated = `{"handover":{"id":2,"collector_id":2,"usd":4,"lbp":0}}`
     scene.expect_refused(
       "handover_goes_by_withdrawal",
-      """
-        with recorded as (
-          insert into withdrawal (entry, reason, withdrawn_by) values ({misstated}, 'x', 1))
-        delete from handover
-        """,
+      withdraw_by_hand(misstated, "delete from handover"),
     )
     scene.expect_refused("handover_is_final", "update handover set usd = 50")
     scene.expect_refused("withdrawal_is_final", "update withdrawal set reason = 'none'")
@@ -229,7 +220,7 @@ test "a paid bill is withdrawn on record, and a retry leaves the corrected one a
     _ = (bill(round.home, "2026-11", 1000), round.pay(1, usd: 10))
     expect refusal(operator().delete("/households/1/bills/2026-11")) == "409 bill_paid"
     shown = operator().get("/households/1/bills").json_at("items.0")
-    sami = scene.with_new_token("Sami", scene.add_account("Sami", "operator"))
+    sami = scene.add_operator("Sami")
     (path, why) = ("/households/1/bills/2026-11/withdrawal", `{"reason":"Wrong tariff"}`)
     expect round.collector.client.with_header("idempotency-key", "k").post(path, why).status()
       == 403
@@ -299,13 +290,6 @@ test "whatever fails, a bill goes together with its record" {
   })
 }
 
-fn withdraw_bill_by_hand(entry: Str) -> sql.Statement {
-  """
-    with recorded as (insert into withdrawal (entry, reason, withdrawn_by) values ({entry}, 'x', 1))
-    delete from bill
-    """
-}
-
 test "the database keeps a paid bill until a withdrawal of its own states what was paid" {
   with_server(() => {
     round = start_round()
@@ -318,11 +302,13 @@ test "the database keeps a paid bill until a withdrawal of its own states what w
     )
 
     entry = `{"bill":{"household_id":1,"lines":[{"id":3,"amount_usd":10,"unpaid_usd":6}]}}`
-    for field in ["household_id", "id", "amount_usd", "unpaid_usd"] {
-      misstated = entry.replace("\"{field}\":", "\"{field}\":1")
-      scene.expect_refused("paid_line_goes_by_withdrawal", withdraw_bill_by_hand(misstated))
-    }
-
-    scene.send_sql(withdraw_bill_by_hand(entry))
+    fields = ["household_id", "id", "amount_usd", "unpaid_usd"]
+    scene.expect_misstatements_refused(
+      "paid_line_goes_by_withdrawal",
+      entry,
+      fields,
+      "delete from bill",
+    )
+    scene.send_sql(withdraw_by_hand(entry, "delete from bill"))
   })
 }

@@ -68,7 +68,7 @@ test "a write-off has a collector, some money, a reason and a key, and can't be 
 test "only an operator records a write-off, on Beirut's day, and only its collector sees it" {
   with_server(() => {
     (round, rima) = (start_round(), add_collector("Rima"))
-    sami = scene.with_new_token("Sami", scene.add_account("Sami", "operator"))
+    sami = scene.add_operator("Sami")
     ali = round.collector
     _ = round.pay(1, usd: 5)
     scenarios.move_clock(13h + 5m)  // It's just after midnight there.
@@ -145,23 +145,13 @@ test "a correction leaves a write-off standing, so it shows as over until it's w
   })
 }
 
-fn withdraw_by_hand(entry: Str) -> sql.Statement {
-  """
-    with recorded as (insert into withdrawal (entry, reason, withdrawn_by) values ({entry}, 'x', 1))
-    delete from write_off
-    """
-}
-
 test "the database keeps a write-off until a withdrawal states it" {
   with_server(() => {
     round = start_round()
     _ = (round.pay(1, usd: 5), write_off(round.collector, "k", usd: 5))
     entry = `{"write_off":{"id":1,"collector_id":2,"usd":5,"lbp":0}}`
-    for field in ["id", "collector_id", "usd", "lbp"] {
-      misstated = entry.replace("\"{field}\":", "\"{field}\":1")
-      scene.expect_refused("write_off_goes_by_withdrawal", withdraw_by_hand(misstated))
-    }
-
-    scene.send_sql(withdraw_by_hand(entry))
+    (rule, fields) = ("write_off_goes_by_withdrawal", ["id", "collector_id", "usd", "lbp"])
+    scene.expect_misstatements_refused(rule, entry, fields, "delete from write_off")
+    scene.send_sql(scene.withdraw_by_hand(entry, "delete from write_off"))
   })
 }
