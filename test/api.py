@@ -8,9 +8,21 @@ import urllib.request
 import uuid
 from contextlib import contextmanager
 from decimal import Decimal
+from itertools import count
 
 ADMIN = "a-token-for-this-script-alone"
 PORTS = [int(os.environ["PORT"]) + copy for copy in range(2)]
+
+
+class Refusal(Exception):
+    """A reply that isn't a success. Its `code` is None if it has none."""
+
+    def __init__(self, request, status, body):
+        super().__init__(f"{request}: {status} {body}")
+        try:
+            self.code = json.loads(body).get("code")
+        except ValueError:
+            self.code = None
 
 
 def call(method, path, body=None, token=ADMIN, port=PORTS[0]):
@@ -22,7 +34,17 @@ def call(method, path, body=None, token=ADMIN, port=PORTS[0]):
         with urllib.request.urlopen(request, timeout=60) as reply:
             return json.loads(reply.read() or "null", parse_float=Decimal)
     except urllib.error.HTTPError as refusal:
-        raise AssertionError(f"{method} {path}: {refusal.code} {refusal.read()}") from None
+        raise Refusal(f"{method} {path}", refusal.code, refusal.read()) from None
+
+
+def call_unless(code, method, path, body, port=PORTS[0]):
+    """Returns None if the call is refused with that code. Any other refusal fails the script."""
+    try:
+        return call(method, path, body, port=port)
+    except Refusal as refusal:
+        if refusal.code != code:
+            raise
+        return None
 
 
 def all_items(path):
@@ -48,9 +70,30 @@ def add_collector(name):
     return account, call("POST", f"/accounts/{account}/token")["token"]
 
 
+def add_household(name="Haddad", address="Hamra", amps=5, opening_reading=0):
+    details = {"name": name, "address": address, "amps": amps, "opening_reading": opening_reading}
+    return call("POST", "/households", details)["id"]
+
+
 def add_book(collector, first, last):
     details = {"collector_id": collector, "first_number": first, "last_number": last}
     return call("POST", "/books", details)["id"]
+
+
+first_numbers = count(0, 1000)
+
+
+def start_book(collector, port=PORTS[0]):
+    """Issues the next book of 1,000 numbers, counting from 0. Returns a function with which an
+    operator enters its next stub."""
+    first = next(first_numbers)
+    book, numbers = add_book(collector, first, first + 999), count(first)
+
+    def pay(home, day, **money):
+        stub = {"number": next(numbers), "household_id": home, "paid_on": day, **money}
+        return call("POST", f"/books/{book}/receipts", stub, port=port)
+
+    return pay
 
 
 @contextmanager

@@ -5,24 +5,9 @@ from concurrent.futures import ThreadPoolExecutor
 from datetime import date, timedelta
 from decimal import Decimal
 
-from api import PORTS, add_book, add_collector, all_items, call, serving
+from api import PORTS, add_collector, add_household, all_items, call, call_unless, serving, start_book
 
 AMOUNTS = ["collected", "handed_in", "change_given", "exchanged_in", "exchanged_out", "written_off"]
-
-
-def start_round(first_number):
-    """Returns a new collector, and a function that enters their next stub."""
-    collector, _ = add_collector("Ali")
-    book = add_book(collector, first_number, first_number + 999)
-    details = {"name": "Haddad", "address": "Hamra", "amps": 5, "opening_reading": 0}
-    home = call("POST", "/households", details)["id"]
-    numbers = iter(range(first_number, first_number + 1000))
-
-    def pay(day, **money):
-        stub = {"number": next(numbers), "household_id": home, "paid_on": day, **money}
-        return call("POST", f"/books/{book}/receipts", stub)
-
-    return collector, pay
 
 
 def checked_statement(collector):
@@ -35,43 +20,35 @@ def checked_statement(collector):
     return rows
 
 
-def is_refused(code, path, body, port=PORTS[0]):
-    """Posts the body. A refusal with any other code fails the script."""
-    try:
-        call("POST", path, body, port=port)
-    except AssertionError as refusal:
-        assert code in str(refusal), refusal
-        return True
-    return False
-
-
 def write_off_together():
-    collector, pay = start_round(0)
-    pay("2020-01-01", usd=20)
+    collector, _ = add_collector("Ali")
+    home, pay = add_household(), start_book(collector)
+    pay(home, "2020-01-01", usd=20)
 
     entry = {"collector_id": collector, "reason": "stolen", "usd": 3}
     with ThreadPoolExecutor(20) as pool:
-        refused = pool.map(lambda port: is_refused("more_than_short", "/write-offs", entry, port),
-                           PORTS * 10)
-        assert sum(refused) == 14
+        replies = pool.map(
+            lambda port: call_unless("more_than_short", "POST", "/write-offs", entry, port), PORTS * 10)
+        assert list(replies).count(None) == 14
     assert checked_statement(collector)[-1]["cash"]["usd"]["short"] == 2
 
 
 def send_the_largest():
-    collector, pay = start_round(1000)
+    collector, _ = add_collector("Ali")
+    home, pay = add_household(), start_book(collector)
     most = {"collector_id": collector, "usd": 1_000_000, "lbp": 100_000_000_000}
     low, fair, high = "2020-02-01", "2020-02-02", "2020-02-03"
     for day, rate in [(low, 1), (fair, 100_000), (high, 100_000_000)]:
         call("PUT", f"/rates/{day}", {"lbp_per_usd": rate, "confirm": True})
-    assert pay(low, usd=1_000_000, change_lbp=999_999)["credit_usd"] == 1
-    assert pay(high, usd=1_000_000, change_lbp=most["lbp"])["credit_usd"] == 999_000
+    assert pay(home, low, usd=1_000_000, change_lbp=999_999)["credit_usd"] == 1
+    assert pay(home, high, usd=1_000_000, change_lbp=most["lbp"])["credit_usd"] == 999_000
 
     sale = {**most, "gave": "usd"}
     for day in [low, high]:
-        assert is_refused("far_from_rate", "/exchanges", {**sale, "exchanged_on": day})
+        assert call_unless("far_from_rate", "POST", "/exchanges", {**sale, "exchanged_on": day}) is None
 
     for _ in range(2):
-        pay(fair, usd=most["usd"], lbp=most["lbp"])
+        pay(home, fair, usd=most["usd"], lbp=most["lbp"])
     why = {"reason": "ع" * 1000}
     sold = call("POST", "/exchanges", {**sale, "exchanged_on": fair})
     forgiven = call("POST", "/write-offs", {**most, **why})
@@ -82,11 +59,12 @@ def send_the_largest():
 
 
 def run_for_years():
-    collector, pay = start_round(2000)
+    collector, _ = add_collector("Ali")
+    home, pay = add_household(), start_book(collector)
     days = [str(date(2024, 1, 1) - timedelta(back)) for back in range(730)]
     for day in days:
         call("PUT", f"/rates/{day}", {"lbp_per_usd": 89_500, "confirm": day == days[0]})
-        assert pay(day, usd=50, change_lbp=240_000)["credit_usd"] == Decimal("47.32")
+        assert pay(home, day, usd=50, change_lbp=240_000)["credit_usd"] == Decimal("47.32")
         sale = {"gave": "usd", "usd": 10, "lbp": 890_000}
         call("POST", "/exchanges", {"collector_id": collector, "exchanged_on": day, **sale})
         handed = {"usd": 39, "lbp": 650_000}

@@ -3,29 +3,9 @@
 stubs, and with the largest amounts."""
 from concurrent.futures import ThreadPoolExecutor
 from decimal import Decimal
-from itertools import count
 from threading import Event
 
-from api import PORTS, add_book, add_collector, all_items, call, serving
-
-numbers = count(0, 1000)
-
-
-def add_household():
-    details = {"name": "Haddad", "address": "Hamra", "amps": 5, "opening_reading": 0}
-    return call("POST", "/households", details)["id"]
-
-
-def new_book(collector, port=PORTS[0]):
-    """Returns a function that enters the next stub of a new book."""
-    first = next(numbers)
-    book, leaves = add_book(collector, first, first + 999), count(first)
-
-    def pay(home, day, **money):
-        stub = {"number": next(leaves), "household_id": home, "paid_on": day, **money}
-        return call("POST", f"/books/{book}/receipts", stub, port=port)
-
-    return pay
+from api import PORTS, add_collector, add_household, all_items, call, serving, start_book
 
 
 def correct(day, rate, reason="mistyped", confirm=False):
@@ -41,7 +21,7 @@ def correct_300(day):
     call("PUT", f"/rates/{day}", {"lbp_per_usd": 98_500})
     call("PUT", "/tariffs/2023-12", {"usd_per_amp": 2, "usd_per_kwh": 0.4})
     collectors = [add_collector(name)[0] for name in ["Ali", "Rima"]]
-    books = [new_book(collector) for collector in collectors]
+    books = [start_book(collector) for collector in collectors]
     for n in range(300):
         home = add_household()
         call("POST", f"/households/{home}/bills", {"month": "2023-12", "meter_end": 0})
@@ -77,7 +57,7 @@ def correct_while_stubs_arrive(day, other_day):
         stop.clear()
         started.clear()
         before = len(receipts_of(paid_on))
-        rounds = [(new_book(collector, port), home) for port in PORTS for home in [1, add_household()]]
+        rounds = [(start_book(collector, port), home) for port in PORTS for home in [1, add_household()]]
         with ThreadPoolExecutor(len(rounds)) as pool:
             payers = [pool.submit(keep_paying, pay, home, paid_on) for pay, home in rounds]
             try:
@@ -93,7 +73,7 @@ def correct_while_stubs_arrive(day, other_day):
 
 def send_the_largest(day):
     call("PUT", f"/rates/{day}", {"lbp_per_usd": 100_000_000, "confirm": True})
-    home, pay = add_household(), new_book(add_collector("Nour")[0])
+    home, pay = add_household(), start_book(add_collector("Nour")[0])
     pay(home, day, usd=1_000_000, lbp=100_000_000_000)
     pay(home, day, usd=1_000_000, change_lbp=999_999)
     for rate, credits in [(1, ["1", "100001000000"]), (100_000_000, ["999999.99", "1001000"])]:

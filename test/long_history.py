@@ -5,7 +5,7 @@ import os
 import subprocess
 import time
 
-from api import add_book, add_collector, call, serving
+from api import add_book, add_collector, add_household, call, serving
 
 DAY = "2024-03-05"
 MAX_READS = 50  # in one request, for each receipt and line that's stored
@@ -28,11 +28,6 @@ def fill_with_cents(book, home, rate=None):
         insert into receipt
           (id, collector_id, book_id, number, household_id, paid_on, usd, lbp, lbp_per_usd, credit_usd)
         select id, collector_id, book_id, number, {home}, '{DAY}', {cash}, 0.01 from used""")
-
-
-def add_household():
-    details = {"name": "Haddad", "address": "Hamra", "amps": 1, "opening_reading": 0}
-    return call("POST", "/households", details)["id"]
 
 
 def rows_read():
@@ -60,7 +55,7 @@ def use_every_ledger_route(first_number, bills, receipts):
     first_bill, *later_bills = [{"month": month, "meter_end": receipts - 100} for month in months]
     with serving():
         collector, _ = add_collector("Rima")
-        home = add_household()
+        home = add_household(amps=1)
         book = add_book(collector, first_number, first_number + 1)
         fill_with_cents(add_book(collector, first_number + 2, first_number + 1 + receipts), home)
         for month in months:
@@ -89,7 +84,7 @@ def correct_a_day_of_cents():
     with serving():
         call("PUT", f"/rates/{DAY}", {"lbp_per_usd": 100_000})
         call("PUT", "/tariffs/2024-01", {"usd_per_amp": 1000, "usd_per_kwh": 0.01})
-        home = add_household()
+        home = add_household(amps=1)
         fill_with_cents(add_book(add_collector("Nour")[0], 6000, 6999), home, rate=100_000)
         call("POST", f"/households/{home}/bills", {"month": "2024-01", "meter_end": 0})
 
@@ -102,7 +97,7 @@ def correct_behind_reopened_lines():
     day = "2024-03-06"
     with serving():
         call("PUT", f"/rates/{day}", {"lbp_per_usd": 50_000})
-        home, book = add_household(), add_book(add_collector("Sami")[0], 7000, 7001)
+        home, book = add_household(amps=1), add_book(add_collector("Sami")[0], 7000, 7001)
         for month in [f"{2000 + i // 12}-{i % 12 + 1:02}" for i in range(280)]:
             call("PUT", f"/tariffs/{month}", {"usd_per_amp": 1, "usd_per_kwh": 0.01})
             call("POST", f"/households/{home}/bills", {"month": month, "meter_end": 0})
@@ -119,7 +114,7 @@ def bill_a_household_that_paid_ahead_in_cents():
     with serving():
         call("PUT", "/tariffs/2024-01", {"usd_per_amp": 1, "usd_per_kwh": 0.01})
         collector, _ = add_collector("Ali")
-        home = add_household()
+        home = add_household(amps=1)
         for first in range(10_000, 20_000, 1000):
             fill_with_cents(add_book(collector, first, first + 999), home)
 

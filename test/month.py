@@ -6,15 +6,14 @@ from concurrent.futures import ThreadPoolExecutor
 from datetime import date, timedelta
 from decimal import Decimal
 
-from api import PORTS, add_book, add_collector, all_items, call, serving
+from api import PORTS, add_book, add_collector, add_household, all_items, call, call_unless, serving
 
 HOUSEHOLDS, COLLECTORS = 200, 4
 DAY, LOW_DAY, HIGH_DAY = [str(date.today() - timedelta(days)) for days in [1, 2, 3]]
 
 
 def add_billed_household(name, amps, month, kwh):
-    details = {"name": name, "address": name, "amps": amps, "opening_reading": 0}
-    home = call("POST", "/households", details)["id"]
+    home = add_household(name, address=name, amps=amps)
     call("POST", f"/households/{home}/bills", {"month": month, "meter_end": kwh})
     return home
 
@@ -50,16 +49,12 @@ def run_a_month():
 def mend_readings_as_bills_arrive():
     """Whichever comes first, the bill starts from the opening reading that's shown."""
     def mend(path):
-        try:
-            return call("PATCH", path, {"opening_reading": 1000}, port=PORTS[1])["opening_reading"]
-        except AssertionError as refusal:
-            assert "already_billed" in str(refusal), refusal
-            return 100
+        mended = call_unless("already_billed", "PATCH", path, {"opening_reading": 1000}, PORTS[1])
+        return 100 if mended is None else mended["opening_reading"]
 
-    details = {"name": "Haddad", "address": "Hamra", "amps": 5, "opening_reading": 100}
     with ThreadPoolExecutor(1) as pool:
         for head_start in range(50):
-            path = f"/households/{call('POST', '/households', details)['id']}"
+            path = f"/households/{add_household(opening_reading=100)}"
             bill = pool.submit(call, "POST", f"{path}/bills", {"month": "2024-02", "meter_end": 1100})
             time.sleep(head_start / 5000)
             reading = mend(path)
