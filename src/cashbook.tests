@@ -1,5 +1,6 @@
-// A collector's cash as a clerk would keep it on paper. It's written from the ticket's words, and
-// calls none of the server's code. Its answers are the JSON that the API should send.
+// A collector's cash as a clerk would keep it on paper. It's written from README.md's "Squaring a
+// collector's cash", and calls none of the server's code. Its answers are the JSON that the API
+// should send.
 import ./money { Lbp, Usd }
 
 // `sign` is what an amount in the column does to what's owed.

@@ -79,7 +79,12 @@ type Action =
 
 type Actions = List<Action> where it.size <= 20
 
-data Stub { id: Int, state: Text, slip: Slip, change: Int = 0 }
+// A stub that was used for a payment. `change` is in pounds.
+data Paid { id: Int, slip: Slip, change: Int }
+
+// What has become of one number. The cases have the API's names.
+type State = used | voided | blank
+data Stub { id: Int, book: Side, leaf: Leaf, state: State }
 
 // What an operator has recorded about a collector's cash. `path` is as in /handovers/1.
 data CashEntry { path: Text, side: Side, postings: List<Posting> }
@@ -90,6 +95,7 @@ data Model {
   tariffs: Map<Int, Plan> = Map(),
   accounts: List<Account> = [Account {}, Account {}],
   stubs: List<Stub> = [],
+  paid: List<Paid> = [],  // one for each stub that was used, with its id
   entries: List<CashEntry> = [],
   withdrawn: List<Text> = [],
   steps: Int = 0,
@@ -105,7 +111,23 @@ const months: List<Text> =
   List.filled_by(60, i => "{2020 + (i + 10) / 12}-{((i + 10) % 12 + 1).zero_pad(2)}")
 
 fn Model.has(self, book: Side, leaf: Int) -> Bool {
-  @stubs.any(stub => stub.slip.book == book and stub.slip.leaf == leaf)
+  @stubs.any(stub => stub.book == book and stub.leaf == leaf)
+}
+
+fn Model.add_paid(edit self, paid: Paid) {
+  @stubs.push(Stub { id: paid.id, book: paid.slip.book, leaf: paid.slip.leaf, state: :used })
+  @paid.push(paid)
+}
+
+fn Model.remove_stub(edit self, id: Int) {
+  @stubs.retain(stub => stub.id != id)
+  @paid.retain(paid => paid.id != id)
+  @withdrawn.push("stub {id}")
+}
+
+// Returns that day's receipts that have pounds or change.
+fn Model.converted_on(self, day: Day) -> List<Paid> {
+  @paid.filter(paid => paid.slip.day == day and paid.slip.thousands + paid.change > 0)
 }
 
 fn cents_for(slip: Slip, change: Int, market: Market) -> Int {
@@ -132,17 +154,17 @@ fn Model.pay(edit self, slip: Slip, change: Int = 0) {
     expect scene.refusal(reply) == "400 too_much_change"
   } else {
     id = reply.int_at("id")
-    @stubs.push(Stub { id, state: "used", slip, change })
+    @add_paid(Paid { id, slip, change })
     @accounts[Int(slip.home)].add_receipt(id, slip.day.date, Usd.units(credit))
   }
 }
 
-fn Stub.at(self, market: Market, new_id: Int) -> Replacement {
+fn Paid.at(self, market: Market, new_id: Int) -> Replacement {
   Replacement { old_id: @id, id: new_id, credit_usd: Usd.units(cents_for(@slip, @change, market)) }
 }
 
 // Returns each stub that's in the way of a correction, with the code for why.
-fn Model.obstacles(self, wrong: [Stub], market: Market) -> List<(Text, Slip)> {
+fn Model.obstacles(self, wrong: [Paid], market: Market) -> List<(Text, Slip)> {
   var found = List<(Text, Slip)>()
   for stub in wrong {
     if @closed.has(stub.slip.book) { found.push(("book_closed", stub.slip)) }
@@ -152,9 +174,13 @@ fn Model.obstacles(self, wrong: [Stub], market: Market) -> List<(Text, Slip)> {
   }
 
   if not found.is_empty() { return found }
+
+  // A day's receipts are spent in the order of their ids, and replacements would be the newest.
+  last_id = @stubs.map(stub => stub.id).max() else 0
+  replacements = List.filled_by(wrong.size, i => wrong[i].at(market, last_id + 1 + i))
   for account in @accounts {
     var tried = copy account
-    tried.replace(wrong.map(stub => stub.at(market, stub.id + 1_000_000)))
+    tried.replace(replacements)
     payers = account.payers_of_reopened(tried)
     for stub in wrong.filter(stub => payers.has(stub.id)) {
       found.push(("line_settled", stub.slip))
@@ -174,7 +200,7 @@ fn Model.would_jump(self, day: Day, market: Market) -> Bool {
 
 fn Model.set_rate(edit self, day: Day, market: Market, confirm: Bool) {
   reply = scene.set_rate(day.date, market.rate, confirm)
-  is_used = @stubs.any(stub => stub.slip.day == day and stub.slip.thousands + stub.change > 0)
+  is_used = not @converted_on(day).is_empty()
   if is_used and @rates.get(day) != market {
     expect scene.refusal(reply) == "409 rate_in_use"
   } else if not confirm and @would_jump(day, market) {
@@ -197,9 +223,7 @@ fn Model.correct_rate(edit self, day: Day, market: Market, confirm: Bool) {
     return
   }
 
-  wrong = @stubs.filter(stub => {
-    @rates.get(day) != market and stub.slip.day == day and stub.slip.thousands + stub.change > 0
-  })
+  wrong = if @rates.get(day) == market { List<Paid>() } else { @converted_on(day) }
 
   // This doesn't go by the paper's own order of payment, which could be as wrong as the server's.
   if reply.contains("line_settled") {
@@ -225,9 +249,8 @@ fn Model.correct_rate(edit self, day: Day, market: Market, confirm: Bool) {
   replacements = List.filled_by(wrong.size, i => wrong[i].at(market, newest[i].id))
   for edit account in @accounts { account.replace(replacements) }
   for i, stub in wrong {
-    @stubs.retain(other => other.id != stub.id)
-    @stubs.push(Stub { ..copy stub, id: newest[i].id })
-    @withdrawn.push("stub {stub.id}")
+    @remove_stub(stub.id)
+    @add_paid(Paid { ..stub, id: newest[i].id })
   }
 }
 
@@ -296,8 +319,14 @@ fn Model.withdraw_bill(edit self, home: Side) {
   @accounts[Int(home)].delete_latest_bill()
 }
 
-fn unused(id: Int, state: Str, book: Side, leaf: Leaf) -> Stub {
-  Stub { id, state, slip: Slip { book, leaf, home: book, day: :friday, cents: 0, thousands: 0 } }
+fn Model.void(edit self, book: Side, leaf: Leaf) {
+  round = @rounds[Int(book)]
+  reply = scene.void(round.collector, round.book, number(book, leaf))
+  is_taken = @has(book, leaf)
+  expect reply.status() == if is_taken { 409 } else { 201 }
+  if not is_taken {
+    @stubs.push(Stub { id: reply.int_at("id"), book, leaf, state: :voided })
+  }
 }
 
 fn Model.blanks(edit self, book: Side, first: Leaf, last: Leaf) {
@@ -309,19 +338,21 @@ fn Model.blanks(edit self, book: Side, first: Leaf, last: Leaf) {
   if is_taken { return }
   for listed in items<ListedStub>(operator().get("/books/{id}/stubs")) {
     if range.first_where(leaf => number(book, leaf) == listed.number) is some(leaf) {
-      @stubs.push(unused(listed.id, "blank", book, leaf))
+      @stubs.push(Stub { id: listed.id, book, leaf, state: :blank })
     }
   }
 }
 
 fn Model.withdraw_stub(edit self, at: Int) {
-  Stub { id, slip, .. } = @stubs[at]
-  is_closed = @closed.has(slip.book)
+  Stub { id, book, .. } = @stubs[at]
+  is_closed = @closed.has(book)
   expect scene.withdraw("/stubs/{id}").status() == if is_closed { 409 } else { 204 }
   if is_closed { return }
-  _ = @stubs.remove(at)
-  @withdrawn.push("stub {id}")
-  @accounts[Int(slip.home)].withdraw(id)
+  if @paid.first_where(paid => paid.id == id) is some(paid) {
+    @accounts[Int(paid.slip.home)].withdraw(id)
+  }
+
+  @remove_stub(id)
 }
 
 fn Model.hand_in(edit self, side: Side, cents: Cents, thousands: Thousands) {
@@ -398,14 +429,7 @@ fn Model.act(edit self, action: Action) {
     :withdraw_bill(home) => @withdraw_bill(home)
     :pay(slip) => @pay(slip)
     :pay_with_change(slip) => @pay(Slip { ..slip, thousands: 0 }, change: slip.thousands * 1000)
-    :void(book, leaf) => {
-      round = @rounds[Int(book)]
-      reply = scene.void(round.collector, round.book, number(book, leaf))
-      expect reply.status() == if @has(book, leaf) { 409 } else { 201 }
-      if reply.status() == 201 {
-        @stubs.push(unused(reply.int_at("id"), "voided", book, leaf))
-      }
-    }
+    :void(book, leaf) => @void(book, leaf)
     :blanks(book, one, other) => @blanks(book, min(one, other), max(one, other))
     :withdraw_stub(pick) => if not @stubs.is_empty() { @withdraw_stub(pick % @stubs.size) }
     :hand_in(side, cents, thousands) => @hand_in(side, cents, thousands)
@@ -452,7 +476,7 @@ fn expect_nothing_reopened(before: Account, after: Account) {
 
 fn Model.postings(self, side: Side) -> List<Posting> {
   var postings = List<Posting>()
-  for stub in @stubs.filter(stub => stub.slip.book == side and stub.state == "used") {
+  for stub in @paid.filter(paid => paid.slip.book == side) {
     Slip { day, cents, thousands, .. } = stub.slip
     postings.push(Posting { day: day.date, column: :collected, cents, pounds: thousands * 1000 })
     postings.push(Posting { day: day.date, column: :change_given, pounds: stub.change })
@@ -467,12 +491,12 @@ fn Model.cash(self, side: Side) -> Text { cashbook.cash(@postings(side)) }
 data ListedStub is Json { id: Int, number: Int, state: Text }
 
 fn Stub.listed(self) -> ListedStub {
-  ListedStub { id: @id, number: number(@slip.book, @slip.leaf), state: @state }
+  ListedStub { id: @id, number: number(@book, @leaf), state: @state.name }
 }
 
 fn Model.expect_same_book(self, side: Side) {
   Round { collector, book, .. } = copy @rounds[Int(side)]
-  stubs = @stubs.filter(stub => stub.slip.book == side).map(stub => stub.listed())
+  stubs = @stubs.filter(stub => stub.book == side).map(stub => stub.listed())
   expect items<ListedStub>(collector.client.get("/books/{book}/stubs"))
     == stubs.sorted_by(stub => stub.number)
 
@@ -492,14 +516,14 @@ fn Model.expect_same_book(self, side: Side) {
 
 // A number leaves /missing-stubs unseen only if the operator has had its blank page back.
 fn Model.expect_no_hidden_stub(self) {
-  ids = @stubs.filter(stub => stub.state != "blank").map(stub => stub.id)
+  ids = @stubs.filter(stub => stub.state != :blank).map(stub => stub.id)
   voids = items<ListedStub>(operator().get("/voids"))
   receipts = items<Named>(operator().get("/receipts"))
   expect (voids.map(stub => stub.id) + receipts.map(receipt => receipt.id)).sorted() == ids.sorted()
 
-  voided = @stubs.filter(stub => stub.state == "voided")
+  voided = @stubs.filter(stub => stub.state == :voided)
   expect voids == voided.map(stub => stub.listed())
-  counts = Side.all.map(side => "{voided.count(stub => stub.slip.book == side)}")
+  counts = Side.all.map(side => "{voided.count(stub => stub.book == side)}")
   expect scene.column(operator().get("/shortages"), "items", "voided") == counts.join(" ")
 }
 
