@@ -1,9 +1,8 @@
 // The histories that the server and the paper model are run through. Most have an opening that's
 // written by hand, and go on with generated actions.
 import server/scenarios
-import ./model {
-  Action, Cents, Day, Leaf, Market, Side, Slip, Thousands, Trade, Visit, expect_agreement,
-}
+import ./comparisons { expect_agreement }
+import ./model { Action, Cents, Day, Leaf, Market, Side, Slip, Thousands, Trade, Visit }
 
 with scenarios
 

@@ -1,12 +1,15 @@
-// Runs generated histories on the server and on a paper model, which is written from the spec's
-// words and calls none of the server's code. Each side has a collector, a book and a household.
+// A paper model of the whole service, which is written from the spec's words and calls none of the
+// server's code. Each action sends a request, expects the reply that the model gives, and brings
+// the model up to date. Each side has a collector, a book and a household.
+//
+// comparisons.tests checks the rest of what the server shows, and histories.tests has the tests.
 import json { Json }
 import server/scenarios { Reply }
 import ./cashbook { Column, Posting }
 import ./money { Lbp, Usd }
-import ./paper { Account, Balance, Bill, Line, Receipt, Replacement }
+import ./paper { Account, Bill, Line, Replacement }
 import ./power { FineUsd }
-import ./scene { Round, operator, with_server }
+import ./scene { Round, items, operator }
 
 with scenarios
 
@@ -78,16 +81,16 @@ pub type Action =
   | reopen(Side)
 
 // A stub that was used for a payment. `change` is in pounds.
-data Paid { id: Int, slip: Slip, change: Int }
+pub data Paid { id: Int, slip: Slip, change: Int }
 
 // What has become of one number. The cases have the API's names.
-type State = used | voided | blank
-data Stub { id: Int, book: Side, leaf: Leaf, state: State }
+pub type State = used | voided | blank
+pub data Stub { id: Int, book: Side, leaf: Leaf, state: State }
 
 // What an operator has recorded about a collector's cash. `path` is as in /handovers/1.
-data CashEntry { path: Text, side: Side, postings: List<Posting> }
+pub data CashEntry { path: Text, side: Side, postings: List<Posting> }
 
-data Model {
+pub data Model {
   rounds: List<Round>,
   rates: Map<Day, Market> = Map(),
   tariffs: Map<Int, Plan> = Map(),
@@ -100,15 +103,28 @@ data Model {
   closed: Set<Side> = Set(),
 }
 
-const leaves: List<Leaf> = [0, 1, 2]
+// What the model reads of a list's items.
+pub data Named is Json { id: Int }
+pub data ListedStub is Json { id: Int, number: Int, state: Text }
 
-fn number(book: Side, leaf: Int) -> Int { Int(book) * 3 + leaf }
+pub const leaves: List<Leaf> = [0, 1, 2]
+
+pub fn number(book: Side, leaf: Int) -> Int { Int(book) * 3 + leaf }
 
 // They start in November, so that most histories cross into a new year.
 const months: List<Text> =
   List.filled_by(60, i => "{2020 + (i + 10) / 12}-{((i + 10) % 12 + 1).zero_pad(2)}")
 
-fn Model.has(self, book: Side, leaf: Int) -> Bool {
+// Call it once the server is running, with an empty database.
+pub fn Model.start() -> Model { Model { rounds: Side.all.map(side => start_side(side)) } }
+
+fn start_side(side: Side) -> Round {
+  collector = scene.add_collector(side.name)
+  book = scene.add_book(collector, number(side, 0), number(side, 2))
+  Round { collector, book, home: scene.add_household(side.name) }
+}
+
+pub fn Model.has(self, book: Side, leaf: Int) -> Bool {
   @stubs.any(stub => stub.book == book and stub.leaf == leaf)
 }
 
@@ -127,6 +143,8 @@ fn Model.remove_stub(edit self, id: Int) {
 fn Model.converted_on(self, day: Day) -> List<Paid> {
   @paid.filter(paid => paid.slip.day == day and paid.slip.thousands + paid.change > 0)
 }
+
+// ## Receipts
 
 fn cents_for(slip: Slip, change: Int, market: Market) -> Int {
   worth = slip.cents * market.rate + (slip.thousands * 1000 - change) * 100
@@ -156,6 +174,8 @@ fn Model.pay(edit self, slip: Slip, change: Int = 0) {
     @accounts[Int(slip.home)].add_receipt(id, slip.day.date, Usd.units(credit))
   }
 }
+
+// ## Rates and corrections
 
 fn Paid.at(self, market: Market, new_id: Int) -> Replacement {
   Replacement { old_id: @id, id: new_id, credit_usd: Usd.units(cents_for(@slip, @change, market)) }
@@ -252,6 +272,8 @@ fn Model.correct_rate(edit self, day: Day, market: Market, confirm: Bool) {
   }
 }
 
+// ## Bills
+
 fn Model.set_tariff(edit self, month: Int, plan: Plan) {
   expect scene.set_tariff(months[month], "{plan.per_amp}", "{plan.per_kwh}").status() == 200
   @tariffs[month] = plan
@@ -317,6 +339,8 @@ fn Model.withdraw_bill(edit self, home: Side) {
   @accounts[Int(home)].delete_latest_bill()
 }
 
+// ## Voids, blanks and withdrawn stubs
+
 fn Model.void(edit self, book: Side, leaf: Leaf) {
   round = @rounds[Int(book)]
   reply = scene.void(round.collector, round.book, number(book, leaf))
@@ -352,6 +376,22 @@ fn Model.withdraw_stub(edit self, at: Int) {
 
   @remove_stub(id)
 }
+
+// ## Collectors' cash
+
+pub fn Model.postings(self, side: Side) -> List<Posting> {
+  var postings = List<Posting>()
+  for stub in @paid.filter(paid => paid.slip.book == side) {
+    Slip { day, cents, thousands, .. } = stub.slip
+    postings.push(Posting { day: day.date, column: :collected, cents, pounds: thousands * 1000 })
+    postings.push(Posting { day: day.date, column: :change_given, pounds: stub.change })
+  }
+
+  postings + @entries.filter(entry => entry.side == side).flat_map(entry => copy entry.postings)
+}
+
+// Returns the JSON that says where a collector stands.
+pub fn Model.cash(self, side: Side) -> Text { cashbook.cash(@postings(side)) }
 
 fn Model.hand_in(edit self, side: Side, cents: Cents, thousands: Thousands) {
   collector = @rounds[Int(side)].collector
@@ -408,7 +448,9 @@ fn Model.withdraw_entry(edit self, at: Int) {
   @withdrawn.push(path)
 }
 
-fn Model.act(edit self, action: Action) {
+// ## Any action
+
+pub fn Model.act(edit self, action: Action) {
   @steps += 1
   match action {
     :set_rate(day, market) => @set_rate(day, market, confirm: false)
@@ -444,150 +486,4 @@ fn Model.act(edit self, action: Action) {
       @closed.retain(other => other != book)
     }
   }
-}
-
-data Items<T> { items: List<T> }
-Items<T: Json> is Json
-
-fn items<T: Json + Owned>(reply: Reply) -> List<T> { json.decode<Items<T>>(reply.body).items }
-
-fn expect_same_account(home: Int, account: Account) {
-  expect items<Bill>(operator().get("/households/{home}/bills")) == account.bills.reversed()
-  expect items<Line>(operator().get("/unpaid-lines?household_id={home}"))
-    == account.lines().filter(line => line.unpaid_usd > 0)
-  expect json.decode<Balance>(scene.balance(home).body) == account.balance()
-  for receipt in account.receipts {
-    expect json.decode<Receipt>(operator().get("/receipts/{receipt.id}").body) == receipt
-  }
-}
-
-// This holds the model itself to the rule: a line owes more only by what a withdrawn receipt paid.
-fn expect_nothing_reopened(before: Account, after: Account) {
-  withdrawn = before.receipts.filter(gone => not after.receipts.any(kept => kept.id == gone.id))
-  parts = withdrawn.flat_map(receipt => copy receipt.applied)
-  (earlier, later) = (before.lines(), after.lines())
-  for i in 0..min(earlier.size, later.size) {
-    taken_back = parts.filter(part => part.is_on(earlier[i])).sum(part => part.amount_usd)
-    expect later[i].unpaid_usd <= earlier[i].unpaid_usd + taken_back
-  }
-}
-
-fn Model.postings(self, side: Side) -> List<Posting> {
-  var postings = List<Posting>()
-  for stub in @paid.filter(paid => paid.slip.book == side) {
-    Slip { day, cents, thousands, .. } = stub.slip
-    postings.push(Posting { day: day.date, column: :collected, cents, pounds: thousands * 1000 })
-    postings.push(Posting { day: day.date, column: :change_given, pounds: stub.change })
-  }
-
-  postings + @entries.filter(entry => entry.side == side).flat_map(entry => copy entry.postings)
-}
-
-// Returns the JSON that says where a collector stands.
-fn Model.cash(self, side: Side) -> Text { cashbook.cash(@postings(side)) }
-
-data ListedStub is Json { id: Int, number: Int, state: Text }
-
-fn Stub.listed(self) -> ListedStub {
-  ListedStub { id: @id, number: number(@book, @leaf), state: @state.name }
-}
-
-fn Model.expect_same_book(self, side: Side) {
-  Round { collector, book, .. } = copy @rounds[Int(side)]
-  stubs = @stubs.filter(stub => stub.book == side).map(stub => stub.listed())
-  expect items<ListedStub>(collector.client.get("/books/{book}/stubs"))
-    == stubs.sorted_by(stub => stub.number)
-
-  missing = leaves.filter(leaf => not @has(side, leaf)).map(leaf => number(side, leaf))
-  skipped = missing.filter(gap => stubs.any(stub => stub.number > gap))
-  report = operator().get("/missing-stubs?collector_id={collector.id}")
-  for (field, numbers) in [("missing", copy missing), ("skipped", skipped)] {
-    expected = if missing.is_empty() { "" } else { json.encode(numbers) }
-    expect scene.column(report, "items", field) == expected
-  }
-
-  expect scene.column(collector.client.get("/shortages"), "items", "cash") == @cash(side)
-  from = if @steps % 2 == 0 { "" } else { Day.monday.date }
-  expect collector.client.get("/accounts/{collector.id}/statement?from={from}").json_at("items")
-    == cashbook.statement(@postings(side), from)
-}
-
-// A number leaves /missing-stubs unseen only if the operator has had its blank page back.
-fn Model.expect_no_hidden_stub(self) {
-  ids = @stubs.filter(stub => stub.state != :blank).map(stub => stub.id)
-  voids = items<ListedStub>(operator().get("/voids"))
-  receipts = items<Named>(operator().get("/receipts"))
-  expect (voids.map(stub => stub.id) + receipts.map(receipt => receipt.id)).sorted() == ids.sorted()
-
-  voided = @stubs.filter(stub => stub.state == :voided)
-  expect voids == voided.map(stub => stub.listed())
-  counts = Side.all.map(side => "{voided.count(stub => stub.book == side)}")
-  expect scene.column(operator().get("/shortages"), "items", "voided") == counts.join(" ")
-}
-
-data Named is Json { id: Int }
-
-data Entry is Json {
-  stub: Named? = none,
-  handover: Named? = none,
-  exchange: Named? = none,
-  write_off: Named? = none,
-  bill: Bill? = none,
-}
-
-data Withdrawal is Json { entry: Entry }
-
-fn withdrawals_on_record() -> List<Text> {
-  items<Withdrawal>(operator().get("/withdrawals")).reversed().map(record => {
-    if record.entry.stub is some(stub) { return "stub {stub.id}" }
-    if record.entry.bill is some(bill) { return json.encode(bill) }
-    if record.entry.exchange is some(exchange) { return "/exchanges/{exchange.id}" }
-    if record.entry.write_off is some(write_off) { return "/write-offs/{write_off.id}" }
-    "/handovers/{record.entry.handover?.id else panic("it names an entry")}"
-  })
-}
-
-data DailyRate is Json { day: Text, lbp_per_usd: Int }
-data Converted is Json { paid_on: Text, lbp_per_usd: Int? = none }
-
-fn expect_days_rates() {
-  rates = items<DailyRate>(operator().get("/rates"))
-  for receipt in items<Converted>(operator().get("/receipts")) {
-    lbp_per_usd = receipt.lbp_per_usd else continue
-    expect rates.has(DailyRate { day: receipt.paid_on, lbp_per_usd })
-  }
-}
-
-fn start_side(side: Side) -> Round {
-  collector = scene.add_collector(side.name)
-  book = scene.add_book(collector, number(side, 0), number(side, 2))
-  Round { collector, book, home: scene.add_household(side.name) }
-}
-
-pub fn expect_agreement(actions: [Action]) {
-  with_server(() => {
-    var model = Model { rounds: Side.all.map(side => start_side(side)) }
-    for action in actions {
-      before = copy model.accounts
-      model.act(action)
-      for side in Side.all {
-        expect_same_account(model.rounds[Int(side)].home, model.accounts[Int(side)])
-        expect_nothing_reopened(before[Int(side)], model.accounts[Int(side)])
-        model.expect_same_book(side)
-      }
-
-      model.expect_no_hidden_stub()
-      if action is :correct_rate(_, _) | :confirm_correction(_, _) {
-        expect_days_rates()
-        for i, account in before {
-          expect account.payers_of_reopened(model.accounts[i]).is_empty()
-        }
-      }
-
-      expect scene.column(operator().get("/shortages"), "items", "cash")
-        == Side.all.map(side => model.cash(side)).join(" ")
-    }
-
-    expect withdrawals_on_record() == model.withdrawn
-  })
 }

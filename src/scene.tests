@@ -78,6 +78,11 @@ pub fn bill(household: Int, month: Str, meter_end: Int) -> Reply {
   operator().post("/households/{household}/bills", body)
 }
 
+data Items<T> { items: List<T> }
+Items<T: Json> is Json
+
+pub fn items<T: Json + Owned>(reply: Reply) -> List<T> { json.decode<Items<T>>(reply.body).items }
+
 // Returns one field of each of a list's items, with spaces between them.
 pub fn column(reply: Reply, list: Str, field: Str) -> Text {
   List.filled_by(reply.int_at("{list}.size"), i => reply.json_at("{list}.{i}.{field}")).join(" ")
