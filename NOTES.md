@@ -18,35 +18,40 @@
 15. A household's opening reading never changes while it has a bill, even if requests arrive together.
 
 ## Other rules
-- One installation serves one generator. Its operators all see everything, and do everything but manage other operators.
-- Every collector can read every household, its bills and its balance, and take its money.
+### Accounts
+- One installation serves one generator, and its operators all see everything.
+- Every collector can take any household's money, and can tell that it has paid someone else.
 - Ids count up, so their gaps show a collector how many entries others have made, though nothing of what's in them.
-- Account 1 signs in by ADMIN_TOKEN alone, and only changing that setting replaces or revokes it.
-- Only ADMIN_TOKEN adds an operator, or gives or revokes another operator's token. Any operator may add collectors, and give or revoke a collector's token or their own.
-- Bills are in dollars. Pounds are converted when their stub is entered, at the rate of the day written on the receipt. A stub with pounds or change is refused until that day has a rate.
-- Change is given only in pounds, for dollars, and never on a receipt that also takes pounds. The credit is the dollars less the change, rounded once, with half a cent going to the household. It has to come to a cent or more.
-- Each receipt is rounded by itself, and no cent is forgiven. At 89,500, three payments of 250,000 and one of 145,000 leave $0.01 on a $10 line.
-- The oldest month is paid first, and amperage before metered power. What's left over stays as credit, and pays the next bill. Credit is spent in the order of the days on its receipts, and within a day in the order they were entered.
-- Cash is checked by collector, over all of their books. Money counts as short from when its stub is entered until it's handed in, given as change, exchanged or written off.
-- An exchange moves what a collector owes by its real amounts, even if that leaves them over. Its pounds have to be 95% to 105% of its dollars at its day's rate. That's checked only on entry, and the rate can still change.
-- An exchange that lacks either amount, or has zero for it, gets 400 `no_money`.
-- A write-off is held to the shortage in each currency by itself, and is refused whole if either amount is too large.
-- A statement counts an entry on its own date, so a late entry or a withdrawal changes the rows from that day on. A voided or blank stub makes no row.
-- Dates are Beirut's. A receipt, a handover or an exchange can't be dated after today, nor a bill after this month. A write-off is dated the day that it's recorded.
-- An operator may enter a receipt of any day from 2000 on, at its own day's rate. A receipt that's been entered stands, however old it gets.
-- A rate or a tariff that was stored for a date before 2000 stays, and can't be changed or corrected. A mistyped year from 2000 on, such as 2016 for 2026, isn't caught.
-- A rate is a whole number of pounds to the dollar. Once a receipt is converted at it, it changes only by a correction, which withdraws that day's receipts that have pounds or change, and enters them again as the operator's, in their old order.
-- The 10% is of the nearest other day's rate, however far off that day is, and even if it's in the future. `rate_in_use` comes before `rate_jump`, with or without `confirm`.
-- A correction is made whole or not at all. It's refused if a receipt to be replaced is in a closed book, if its change would leave no credit, or if a household's replaced receipts and spare credit can't cover the settled lines that those receipts had paid.
-- A correction to a new rate sets it even if there's no receipt to replace. While one runs, new stubs wait, whatever their day.
-- A correction's receipts are applied together, once all of them are in: first to the lines that were settled, and then to the oldest unpaid ones. So if a withdrawal has left an older line unpaid, what had partly paid a later line moves to it.
-- While its bill stands, the only way that a settled line reopens is for an operator to withdraw a receipt that paid it, by itself and not in a rate's correction. Other receipts stay on the lines that they paid, and any spare credit is applied.
+
+### Dates
+- Dates are Beirut's. A receipt, a handover or an exchange can't be dated after today, nor a bill after this month.
+- An entry that an earlier release stored with a date before 2000 can be withdrawn, but such a rate or tariff can't be changed or corrected.
+
+### Bills
 - A household is billed once a month at most, in order. A month may be left out, and its power then goes on the next bill.
-- A bill charges the household's amps as they are when it's issued, for the whole month. Changing the amps or the tariff later doesn't change it.
-- Only a household's latest bill can be deleted or withdrawn. Deleting keeps no copy, and is refused while anything is paid on the bill, even from earlier credit. Withdrawing keeps a copy, and what was paid becomes credit.
-- A book has up to 1,000 numbers, and no two books of one series share a number. A book can be deleted only while it has no stubs.
+- A bill charges for a whole month, by the amps and the tariff as they are when it's issued.
+- Earlier credit that has gone to a bill counts as paid on it. When a bill is withdrawn, what was paid becomes credit.
+
+### Books
+- No two books of one series share a number. A book can be deleted only while it has no stubs.
 - A stub that's lost has to be voided, with a reason, before its book can close. A void counts for the book's collector, even if an operator entered it, and adds nothing to their shortage.
-- An operator may enter stubs in a collector's book. That cash is still the collector's to hand in.
-- A closed book has to be reopened before one of its stubs can be withdrawn.
-- Deleting an unused book and reopening a closed one leave no record.
-- Cash that's handed in ahead of its stubs shows as `over` until they're entered. So does change that a collector gave from their own pounds. One who changes money shows as short in one currency and over in the other until an operator records the exchange.
+- A closed book has to be reopened before one of its stubs can be withdrawn. Reopening leaves no record.
+
+### Receipts
+- A stub with pounds or change is refused until its day has a rate, which is a whole number of pounds.
+- Each receipt is rounded by itself, and no cent is forgiven. At 89,500, three payments of 250,000 and one of 145,000 leave $0.01 on a $10 line.
+- Within a month, amperage is paid before metered power. Credit is spent in the order of the days on its receipts, and within a day in the order they were entered.
+- A payment stays on its line for as long as its receipt and its bill stand. So a stub that's entered late can pay a later line than a newer receipt did.
+- Withdrawing a receipt reopens the lines that it paid, even settled ones, and any spare credit is then applied.
+
+### Rates and corrections
+- The nearest other day counts for `rate_jump` however far off it is, and even if it's in the future. `rate_in_use` comes before `rate_jump`, with or without `confirm`.
+- A correction to a new rate sets it even if there's no receipt to replace. While one runs, new stubs wait, whatever their day.
+- A correction enters its receipts again in their old order, and applies them together once all are in. So if a withdrawal has left an older line unpaid, what had partly paid a later line moves to it.
+- Only the replaced receipts and spare credit can cover a settled line. So a correction that lowers a credit can get `line_settled` even though another receipt has partly paid a later line.
+
+### Cash
+- Cash is checked by collector, over all of their books, including stubs that an operator entered in them. Money counts as short from when its stub is entered.
+- Cash that's handed in ahead of its stubs shows as `over` until they're entered. So does change that a collector gave from their own pounds.
+- An exchange moves what a collector owes by its real amounts, even if that leaves them over. One that lacks either amount, or has zero for it, gets 400 `no_money`.
+- A statement counts an entry on its own date, so a late entry or a withdrawal changes the rows from that day on. A voided or blank stub makes no row.
