@@ -137,7 +137,7 @@ Operators may call them all, but only ADMIN_TOKEN may add an operator, or give o
 | **`GET /voids`** | ✓ | [`collector_id`] |
 | **`GET /shortages`** | ✓ | |
 
-A list has up to 100 `items`, and `?limit=` asks for fewer. If it has a `next`, pass that as `?after=` for more. `/voids` lists the voided stubs of open and closed books, in the order entered, and `voided` in `/shortages` counts each collector's.
+A list has up to 100 `items`, and `?limit=` asks for fewer. If it has a `next`, pass that as `?after=` for more. `/voids` lists the voided stubs of open and closed books, in the order entered, each with its book's `collector_id` and `series`, and `voided` in `/shortages` counts each collector's.
 
 A write that's repeated within a day with the same `Idempotency-Key` header is done once, except for a new token. A handover, an exchange, a write-off, a rate's correction and a bill's withdrawal have to have that header.
 
@@ -160,17 +160,17 @@ NOTES.md has the rules that must always hold, and the finer ones that this page 
 
 ## What's proved, and what's only tested
 ### Proved
-The sums are proved for every input. Each proof stops at its function, and covers the calls that return. None covers a route or a SQL statement, so fetching a sum's inputs, and saving and showing its answer, are checked by the database or only tested.
+The sums below are proved for every input. Each proof stops at its function, and covers the calls that return. None covers a route or a SQL statement, so fetching a sum's inputs, and saving and showing its answer, are checked by the database or only tested.
 
 **Bills.** The power used is the difference of the meter's readings, or what both meters counted if one was replaced. It's refused exactly when a meter ran backward. A bill charges its amps exactly and then its power to the nearest cent, at the tariff's prices.
 
 **Receipts.** Given a rate, a receipt's credit is its dollars plus its pounds, or less its change, to the nearest cent. Half a cent goes to the household, and one receipt for a sum's full price in pounds leaves none of it owing. Change is too much exactly when it leaves no credit. When receipts are applied, none pays more than is left of it, no line gets more than it asks, and no money is left over while a line is unpaid. They're spent, and lines are paid, in the order given.
 
-**Books.** A book's size passes exactly when it's 1 to 1,000 numbers, and a stub's number exactly when its book is open and has that number. Given the numbers that were entered, the missing ones are exactly the others, in order and with no repeats, and the skipped ones are exactly those below one that was entered.
+**Books.** A book's size passes exactly when it's 1 to 1,000 numbers, and a stub's number exactly when its book is open and has that number. Refusing one that's been entered already is left to the database. Given the numbers that were entered, the missing ones are exactly the others, in order and with no repeats, and the skipped ones are exactly those below one that was entered.
 
 **Cash.** Given a collector's six totals in each currency, they're shown with those totals, and as short or over by exactly the sum under "Squaring a collector's cash". A write-off passes exactly when neither amount is above that shortage. Given each day's totals, a statement's row has its day's amounts and what's owed by then, and the last row agrees with the shortage of the same totals.
 
-**Limits.** Given the rate to compare with, an exchange passes exactly when it's within 5% of it, and a new rate is a jump exactly when it's more than 10% away. Given today's date, a receipt is too old exactly when a collector dates it more than 31 days back. A date is too early exactly when it's before 2000. Given who's calling, an operator without ADMIN_TOKEN may add only collectors, and change only their own and collectors' tokens. With it, they may change any token but account 1's.
+**Limits.** Given the rate to compare with, an exchange's pounds pass exactly when they're 95% to 105% of its dollars, and a new rate is a jump exactly when it's more than 10% away. Given today's date, a receipt is too old exactly when a collector dates it more than 31 days back. A date is too early exactly when it's before 2000. Given who's calling and whose token it is, an operator without ADMIN_TOKEN may add only collectors, and change only their own and collectors' tokens. With it, they may change any token but account 1's.
 
 ### Checked by the database
 These are checked at every commit, whichever route or program writes.

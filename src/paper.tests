@@ -1,6 +1,6 @@
-// A household's account as a clerk would keep it on paper. It's written from SPEC.md and NOTES.md,
-// and calls none of the server's code. Its records have the API's names, so a reply can be read
-// into them and compared.
+// A household's account as a clerk would keep it on paper. It's written from SPEC.md, README.md and
+// NOTES.md, and calls none of the server's code. Its records have the API's names, so a reply can
+// be read into them and compared.
 import json { Json }
 import ./money { Usd }
 import ./power { FineUsd }
